@@ -1,0 +1,56 @@
+// Paces the fans on a tea factory's withering troughs, so that each batch reaches its target
+// moisture when a roller is free.
+//
+// What must never happen, and what stops it:
+// - A worker changes the equipment. `State.rules` refuses that, whichever route tries.
+
+import cores
+import settings
+import system
+import server/auth
+import server/config
+import server/http
+import server/members
+import server/saved_state
+import ./access { Role }
+import ./accounts
+import ./equipment
+import ./state { database }
+
+fn add_routes(edit router: http.Router<Text>) {
+  accounts.add_routes(edit router)
+  equipment.add_routes(edit router)
+  router.health("/healthz", () => true)
+}
+
+fn sign_in(request: http.SignInRequest) -> auth.SignIn<Text> {
+  members.identify_caller(request, database.members())
+}
+
+pub fn main() {
+  system.private_file_modes()  // so that this machine's other users can't read what it saves
+  host = settings.host("HOST") else "127.0.0.1"
+  port = settings.port("PORT") else 8080
+  http_config = http.Config {
+    max_body: 65_536,
+    staff_role: Role.officer.rank,
+    logged_params: ["trough"],
+  }
+
+  // Check the settings first, since opening the data may upgrade it, and that can't be undone.
+  http_config.validate(host)
+  with saved_state.Store = database.open() {
+    members.add_admin_from_env("ADMIN_NAME", "ADMIN_PASSWORD", database, role: Role.manager.rank)
+    cores.each(config.core_count(port), _ => {
+      http.serve(
+        host,
+        port,
+        http_config,
+        sign_in,
+        http.coded_errors,
+        add_routes,
+        store: database.upkeep(),
+      )
+    })
+  }
+}
