@@ -5,3 +5,13 @@ pub type Name = Text where 1 <= it.size <= 64
 
 // Cubic meters of air a minute.
 pub type Airflow = Int where 1 <= it <= 100_000
+
+// A scale may show nothing, but a quantity of leaf weighs something. Their `units` are grams.
+pub type Kilograms = Decimal(3)
+pub type ScaleWeight = Kilograms where 0 <= it <= 100_000
+pub type LeafWeight = Kilograms where 0 < it <= 100_000
+
+pub type Percent = Decimal(2)
+
+// Water as a share of the leaf's whole weight.
+pub type Moisture = Percent where 1 <= it <= 99

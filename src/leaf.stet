@@ -1,0 +1,69 @@
+// The mass balance of the leaf in a trough. Drying takes only water, so while nobody handles the
+// leaf its dry matter stays the same, and its weight tells its moisture. Adding or removing leaf
+// changes the dry matter along with the weight.
+import ./units { LeafWeight, Moisture, Percent, ScaleWeight }
+
+pub type Leaf { pub readonly weight: LeafWeight, pub readonly dry_micrograms: Size }
+  claim is_possible(@weight, @dry_micrograms)
+
+// Whether leaf of this weight and dry matter would have a moisture of 1% to 99%.
+fn is_possible(weight: LeafWeight, dry_micrograms: Int) -> Bool {
+  weight.units * 10_000 <= dry_micrograms <= weight.units * 990_000
+}
+
+fn dry_micrograms_in(weight: LeafWeight, moisture: Moisture) -> Size {
+  weight.units * (10_000 - moisture.units) * 100
+}
+
+pub fn Leaf.new(weight: LeafWeight, moisture: Moisture) -> Leaf {
+  claim result.weight == weight and result.moisture() == moisture
+
+  Leaf { weight, dry_micrograms: dry_micrograms_in(weight, moisture) }
+}
+
+// The dry matter in each gram of leaf, in micrograms.
+pub fn Leaf.dry_share(self) -> Int { @dry_micrograms / @weight.units }
+
+pub fn Leaf.moisture(self) -> Moisture { Percent.units((1_000_000 - @dry_share() + 50) / 100) }
+
+// The same leaf at the weight that a scale shows, or none if water alone can't explain that weight.
+pub fn Leaf.weighed(self, shown: ScaleWeight) -> Leaf? {
+  claim if shown == @weight { result == self }
+  claim if result is some(leaf) {
+    leaf.weight == shown and leaf.dry_micrograms == @dry_micrograms
+  }
+
+  weight = try LeafWeight.of(shown)
+  if is_possible(weight, @dry_micrograms) { Leaf { ..self, weight } } else { none }
+}
+
+// What's left once `removed` is taken out, or none if nothing would be.
+pub fn Leaf.without(self, removed: LeafWeight) -> Leaf? {
+  claim (result is none) == (removed >= @weight)
+  claim if result is some(left) {
+    left.weight == @weight - removed and left.moisture() == @moisture()
+  }
+
+  @resized(try LeafWeight.of(@weight - removed))
+}
+
+// The mixture once `added` is put in, or none if that's more than a trough's scale can show. Leaf
+// whose `moisture` isn't given counts as being as wet as the rest.
+pub fn Leaf.mixed_with(self, added: LeafWeight, moisture: Moisture?) -> Leaf? {
+  claim (result is none) == (@weight + added > 100_000)
+  claim if result is some(mixed) { mixed.weight == @weight + added }
+  claim if result is some(mixed) and moisture is none { mixed.moisture() == @moisture() }
+  claim if result is some(mixed) and moisture is some(given) {
+    min(given, @moisture()) <= mixed.moisture() <= max(given, @moisture())
+  }
+
+  weight = try LeafWeight.of(@weight + added)
+  given = moisture else return @resized(weight)
+  Leaf { weight, dry_micrograms: @dry_micrograms + dry_micrograms_in(added, given) }
+}
+
+fn Leaf.resized(self, weight: LeafWeight) -> Leaf {
+  claim result.weight == weight and result.dry_share() == @dry_share()
+
+  Leaf { weight, dry_micrograms: weight.units * @dry_share() }
+}

@@ -1,0 +1,24 @@
+fn withered() -> Leaf {
+  Leaf(1000, 78).weighed(550) else panic("that's a possible weight")
+}
+
+test "lost weight is lost water" {
+  expect withered().moisture() == 60
+  expect Leaf(1000, 78).weighed(1100)?.moisture() == 80
+}
+
+test "a weight that water can't explain is refused" {
+  expect Leaf(1000, 78).weighed(each(0, 220, 23_000)) is none
+}
+
+test "drying is measured against what's left after a removal" {
+  left = withered().without(110) else panic("there's enough leaf")
+  expect left.moisture() == 60
+  expect left.weighed(400)?.moisture() == 56
+  expect withered().without(550) is none
+}
+
+test "added leaf changes the moisture only if it's said to be wetter or drier" {
+  expect withered().mixed_with(550, none)?.moisture() == 60
+  expect withered().mixed_with(550, 80)?.moisture() == 70
+}
