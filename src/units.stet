@@ -15,3 +15,18 @@ pub type Percent = Decimal(2)
 
 // Water as a share of the leaf's whole weight.
 pub type Moisture = Percent where 1 <= it <= 99
+
+pub type Humidity = Percent where 0 <= it <= 100
+
+// A percentage of a fan's full speed.
+pub type FanSpeed = Int where 0 <= it <= 100
+
+pub type Celsius = Decimal(2)
+pub type Temperature = Celsius where -20 <= it <= 60
+
+// How far the heater raises the air's temperature.
+pub type Warming = Celsius where 0 <= it <= 80
+
+// Its `units` are watts.
+pub type Kilowatts = Decimal(3)
+pub type Heat = Kilowatts where 0 <= it <= 1_000_000
