@@ -1,0 +1,100 @@
+// Estimates how far a batch has withered, from its readings and what workers did to its leaf.
+//
+// A worker usually records a change after the scale has already shown it. So an estimate is always
+// worked out afresh from the whole history, in the order that things happened and not the order
+// that they were reported.
+import ./air { Air, Setting }
+import ./leaf { Leaf }
+import ./units { LeafWeight, Moisture, ScaleWeight }
+
+// What a controller measured, and the setting that it had been given.
+pub data Reading { at: Moment, weight: ScaleWeight, air: Air, setting: Setting }
+
+pub type Movement = added(weight: LeafWeight, moisture: Moisture?) | removed(LeafWeight)
+
+pub data LeafChange { movement: Movement, started_at: Moment, finished_at: Moment }
+  where started_at <= finished_at
+
+pub type Wither {
+  pub readonly leaf: Leaf,
+  // When the last reading that could be trusted was taken.
+  pub readonly weighed_at: Moment? = none,
+  // Whether the scale has since shown a weight that water can't explain.
+  pub readonly has_impossible_weight: Bool = false,
+  // Until this time workers were moving leaf, so the scale could show any part of their work.
+  handled_until: Moment? = none,
+}
+
+// Returns none if a change would have emptied the trough or overloaded its scale.
+pub fn replay(loaded: Leaf, changes: [LeafChange], readings: [Reading]) -> Wither? {
+  var wither = Wither { leaf: loaded }
+  for event in in_order(changes, readings) {
+    match event {
+      :change(change) => if not wither.apply_change(change) { return none }
+      :reading(reading) => wither.apply_reading(reading)
+    }
+  }
+
+  wither
+}
+
+type Event = change(LeafChange) | reading(Reading)
+
+// The sort is stable, so a change comes before a reading that was taken just as it started.
+fn in_order(changes: [LeafChange], readings: [Reading]) -> List<Event> {
+  var events = changes.map(each => Event.change(each)) + readings.map(each => Event.reading(each))
+  events.sort_by_int(event => match event {
+    :change(change) => change.started_at.micros()
+    :reading(reading) => reading.at.micros()
+  })
+
+  events
+}
+
+// Returns false if the change is impossible.
+fn Wither.apply_change(edit self, change: LeafChange) -> Bool {
+  // Only leaf that's said to have a moisture of its own can change the batch's.
+  claim change.movement is :added(_, some(_)) or @leaf.moisture() == (old @leaf).moisture()
+
+  // The weight that the scale should show moves by just what was recorded.
+  claim if result {
+    match change.movement {
+      :added(weight, _) => @leaf.weight == (old @leaf).weight + weight
+      :removed(weight) => @leaf.weight == (old @leaf).weight - weight
+    }
+  }
+
+  claim if result {
+    every at: Moment {
+      @is_handled(at) == (at <= change.finished_at or (old self).is_handled(at))
+    }
+  }
+
+  changed = match change.movement {
+    :added(weight, moisture) => @leaf.mixed_with(weight, moisture)
+    :removed(weight) => @leaf.without(weight)
+  }
+
+  @leaf = changed else return false
+  if not @is_handled(change.finished_at) { @handled_until = change.finished_at }
+  true
+}
+
+fn Wither.is_handled(self, at: Moment) -> Bool { @handled_until is some(until) and at <= until }
+
+fn Wither.apply_reading(edit self, reading: Reading) {
+  // Neither a weight from the middle of a change nor the weight that it left is taken for drying.
+  claim if (old self).is_handled(reading.at) or reading.weight == (old @leaf).weight {
+    @leaf == old @leaf
+  }
+
+  claim @leaf.dry_micrograms == (old @leaf).dry_micrograms
+  claim @handled_until == old @handled_until
+
+  if @is_handled(reading.at) { return }
+  weighed = @leaf.weighed(reading.weight)
+  @has_impossible_weight = weighed is none
+  leaf = weighed else return
+  @leaf = leaf
+  @weighed_at = reading.at
+}
