@@ -4,6 +4,7 @@
 // worked out afresh from the whole history, in the order that things happened and not the order
 // that they were reported.
 import ./air { Air, Setting }
+import ./drying { Curve }
 import ./leaf { Leaf }
 import ./units { LeafWeight, Moisture, ScaleWeight }
 
@@ -17,6 +18,8 @@ pub data LeafChange { movement: Movement, started_at: Moment, finished_at: Momen
 
 pub type Wither {
   pub readonly leaf: Leaf,
+  pub readonly curve: Curve = Curve(),
+  pub readonly latest: Reading? = none,
   // When the last reading that could be trusted was taken.
   pub readonly weighed_at: Moment? = none,
   // Whether the scale has since shown a weight that water can't explain.
@@ -91,10 +94,17 @@ fn Wither.apply_reading(edit self, reading: Reading) {
   claim @leaf.dry_micrograms == (old @leaf).dry_micrograms
   claim @handled_until == old @handled_until
 
+  // The air dries the leaf whether or not its weight can be trusted.
+  if @latest is some(previous) {
+    @curve.add_exposure(reading.air.drying_power(reading.setting), reading.at - previous.at)
+  }
+
+  @latest = reading
   if @is_handled(reading.at) { return }
   weighed = @leaf.weighed(reading.weight)
   @has_impossible_weight = weighed is none
   leaf = weighed else return
+  @curve.add_weighing(reading.at, @leaf, leaf)
   @leaf = leaf
   @weighed_at = reading.at
 }

@@ -57,6 +57,24 @@ test "more leaf can't be added than a scale can show" {
   expect replay(Leaf(880, 75), List.filled(250, change(1, 2, :added(397, none))), []) is none
 }
 
+test "no recorded change shows in the drying rate" {
+  (movement, weight) = each(
+    (Movement.removed(80), ScaleWeight(800)),
+    (Movement.added(120, none), ScaleWeight(1000)),
+    (Movement.added(120, 82), ScaleWeight(1000)),
+  )
+
+  wither = wither_of([change(10, 20, movement)], [reading(0, 880), reading(30, weight)])
+  expect wither.curve.percent_per_hour() == 0.0
+}
+
+test "leaf that dried as much with less air needs less air to finish" {
+  brisk = [reading(0, 1000), reading(60, 950)]
+  gentle = brisk.map(each => Reading { ..each, setting: Setting { fan: 50 } })
+  (slow, quick) = (wither_of([], brisk), wither_of([], gentle))
+  expect quick.curve.exposure_needed(quick.leaf, 58) < slow.curve.exposure_needed(slow.leaf, 58)
+}
+
 type Sack = Int where 1 <= it <= 400
 
 // Workers move a sack of leaf, while the scale shows anything at all.
