@@ -1,0 +1,56 @@
+const start = Moment.epoch()
+
+// At full fan this air has a drying power of 0.468, so the batch would take ten hours.
+const ten_hours = Demand {
+  exposure: 4.67,
+  air: Air { temperature: 20, humidity: 80 },
+  limit: 30,
+  airflow: 900,
+}
+
+const in_fog = Demand { ..ten_hours, air: Air { temperature: 20, humidity: 100 } }
+
+fn paced(demand: Demand, time: Duration, capacity: Heat) -> Pace {
+  var heater = Heater(capacity)
+  heater.pace(demand, start, start + time)
+}
+
+test "a batch with time to spare is held back, and gets no warm air" {
+  expect paced(ten_hours, 10h, 500).setting == Setting { fan: 100 }
+  expect paced(ten_hours, 20h, 500).setting == Setting { fan: 50 }
+  expect paced(ten_hours, 100h, 500).setting == gentlest
+}
+
+test "a batch that's behind gets just enough warm air" {
+  pace = paced(ten_hours, 5h, 500)
+  expect pace.setting.warming == 2.98
+  expect pace.ready_at is some(at) and start + 5h - 1m < at <= start + 5h
+}
+
+test "a batch that can't be on time gets all that it can take" {
+  expect paced(ten_hours, each(1h, 0s, -1h), 500).setting.warming == 10
+  expect paced(ten_hours, 1h, 90.45).setting.warming == 5
+}
+
+test "a batch that's ready is only kept cool" {
+  pace = paced(Demand { ..in_fog, exposure: 0.0 }, each(1h, 0s, -1h), 500)
+  expect pace == Pace { setting: gentlest, ready_at: start }
+}
+
+test "a batch that can't dry has no finishing time" { expect paced(in_fog, 5h, 0).ready_at is none }
+
+test "a forecast counts on the heat that earlier batches release" {
+  var heater = Heater(90.45)
+  first = heater.pace(in_fog, start, start)
+  second = heater.pace(in_fog, start, start)
+  alone = (first.ready_at else panic("it has warm air")) - start
+  expect second == Pace { setting: Setting { fan: 100 }, ready_at: start + alone * 2 }
+}
+
+test "released heat that one batch doesn't need goes to the next" {
+  var heater = Heater(180.9)
+  _ = heater.pace(in_fog, start, start)
+  for _ in 0..2 {
+    expect heater.pace(in_fog, start, start + 10h).ready_at is some(at) and at <= start + 10h
+  }
+}
