@@ -1,0 +1,92 @@
+// Orders the batches for the rollers, and paces each one to be ready when its roller is free.
+import ./pacing { Demand, Heater, horizon, Pace }
+import ./units { Heat }
+
+// A batch that's withering.
+pub data Candidate { batch: Text, demand: Demand, rolling_time: Duration } where rolling_time > 0s
+
+pub data Slot { roller: Text, starts_at: Moment, ends_at: Moment }
+
+// A batch has no slot if there are no rollers, or it has no finishing time.
+pub data Entry { candidate: Candidate, pace: Pace, slot: Slot? }
+
+pub fn Entry.heat(self) -> Heat { @pace.setting.heat(@candidate.demand.airflow) }
+
+// Whether the later entry waits for the earlier one, if they share a roller.
+spec fn takes_turns(earlier: Entry, later: Entry) -> Bool {
+  if earlier.slot is some(first) and later.slot is some(second) and first.roller == second.roller {
+    first.ends_at <= second.starts_at
+  } else {
+    true
+  }
+}
+
+// Returns the batches in the order that they get a roller and the heater. Those that could be ready
+// soonest go first, and ties keep their order. `rollers` says when each roller is next free.
+pub fn make(
+  candidates: [Candidate],
+  rollers: Map<Text, Moment>,
+  capacity: Heat,
+  now: Moment,
+) -> List<Entry> {
+  // Every batch is planned once.
+  claim is_permutation(result.map(entry => entry.candidate), candidates)
+
+  // No two batches are on the same roller at once, and none is on a roller that isn't yet free.
+  claim every j in 0..result.size {
+    every i in 0..j { takes_turns(result[i], result[j]) }
+  }
+
+  claim every entry in result {
+    if entry.slot is some(slot) {
+      rollers.get(slot.roller) is some(free) and free <= slot.starts_at
+    }
+  }
+
+  // No batch is rolled while it's still too wet.
+  claim every entry in result {
+    if entry.slot is some(slot) {
+      entry.pace.ready_at is some(ready) and ready <= slot.starts_at
+    }
+  }
+
+  // The heater isn't overdrawn, and no leaf is scorched or left in still air.
+  claim result.sum(entry => entry.heat().units) <= capacity.units
+  claim every entry in result { entry.candidate.demand.is_safe(entry.pace.setting) }
+
+  queue = candidates.sorted_by(candidate => fewest_hours(candidate.demand, capacity))
+  var entries = List<Entry>(), heater = Heater(capacity), free_at = copy rollers
+  for candidate in queue {
+    roller = first_free(free_at)
+
+    // With no roller to go to, a batch is held back.
+    deadline = roller?.1 else now + horizon
+    pace = heater.pace(candidate.demand, now, deadline)
+    var slot: Slot? = none
+    if roller is some((name, free)) and pace.ready_at is some(ready) {
+      starts_at = max(free, ready)
+      ends_at = starts_at + candidate.rolling_time
+      free_at[name] = ends_at
+      slot = Slot { roller: name, starts_at, ends_at }
+    }
+
+    entries.push(Entry { candidate, pace, slot })
+  }
+
+  entries
+}
+
+fn fewest_hours(demand: Demand, capacity: Heat) -> F64 {
+  demand.hours_at(demand.air.strongest(demand.limit, demand.airflow, capacity))
+}
+
+fn first_free(free_at: Map<Text, Moment>) -> (Text, Moment)? {
+  claim if result is some((name, at)) { free_at.get(name) == at }
+
+  var first: (Text, Moment)? = none
+  for name, at in free_at {
+    if not (first is some((_, earliest)) and earliest <= at) { first = (name, at) }
+  }
+
+  first
+}
