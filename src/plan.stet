@@ -57,6 +57,17 @@ pub fn make(
   queue = candidates.sorted_by(candidate => fewest_hours(candidate.demand, capacity))
   var entries = List<Entry>(), heater = Heater(capacity), free_at = copy rollers
   for candidate in queue {
+    invariant entries.sum(entry => entry.heat().units) + heater.spare.units == capacity.units
+    invariant every name: Text {
+      if free_at.get(name) is some(later) { rollers.get(name) is some(first) and first <= later }
+    }
+
+    invariant every entry in entries {
+      if entry.slot is some(booked) {
+        free_at.get(booked.roller) is some(next) and booked.ends_at <= next
+      }
+    }
+
     roller = first_free(free_at)
 
     // With no roller to go to, a batch is held back.
