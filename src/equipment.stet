@@ -1,12 +1,18 @@
 // The routes with which an officer describes the factory.
+import error
 import json { Json }
-import server/http { Request, Response, Staff }
+import server/http { Request, Response, SignedIn, Staff }
 import server/verbs { Verbs }
-import ./state { database, Trough }
-import ./units { Airflow, Name }
+import ./state { database, Roller, Trough }
+import ./units { Airflow, Heat, Name }
 
 pub fn add_routes(edit router: http.Router<Text>) {
+  router.read("GET /equipment", show_equipment)
+  router.write("PUT /heater", put_heater)
   router.write("PUT /troughs/:trough", put_trough)
+  router.write("DELETE /troughs/:trough", remove_trough)
+  router.write("PUT /rollers/:roller", put_roller)
+  router.write("DELETE /rollers/:roller", remove_roller)
 }
 
 data TroughForm is Json { airflow_m3_per_minute: Airflow }
@@ -21,5 +27,60 @@ fn put_trough(officer: Staff<Text>, request: Request, trough: Name, form: Trough
     row = Trough { airflow: form.airflow_m3_per_minute }
     state.troughs.put(trough, row)
     http.json_of(200, trough_view(trough, row))
+  })
+}
+
+fn remove_trough(officer: Staff<Text>, request: Request, trough: Name) -> Response {
+  database.write(request, officer, (state, _) => {
+    _ = error.found(state.troughs.get(trough))
+    state.troughs.remove(trough)
+    http.empty(204)
+  })
+}
+
+data RollerForm is Json { available_from: Moment? }
+data RollerView is Json { name: Text, free_at: Moment }
+
+fn roller_view(name: Str, roller: Roller, now: Moment) -> RollerView {
+  RollerView { name, free_at: roller.free_at(now) }
+}
+
+fn put_roller(officer: Staff<Text>, request: Request, roller: Name, form: RollerForm) -> Response {
+  database.write(request, officer, (state, tx) => {
+    row = Roller { available_from: form.available_from }
+    state.rollers.put(roller, row)
+    http.json_of(200, roller_view(roller, row, tx.now))
+  })
+}
+
+fn remove_roller(officer: Staff<Text>, request: Request, roller: Name) -> Response {
+  database.write(request, officer, (state, _) => {
+    _ = error.found(state.rollers.get(roller))
+    state.rollers.remove(roller)
+    http.empty(204)
+  })
+}
+
+data HeaterForm is Json { capacity_kw: Heat }
+
+fn put_heater(officer: Staff<Text>, request: Request, form: HeaterForm) -> Response {
+  database.write(request, officer, (state, _) => {
+    state.heater_capacity = form.capacity_kw
+    http.json_of(200, form)
+  })
+}
+
+data EquipmentView is Json {
+  heater: HeaterForm,
+  troughs: List<TroughView>,
+  rollers: List<RollerView>,
+}
+
+fn show_equipment(_: SignedIn<Text>, request: Request) -> EquipmentView {
+  now = Clock.now()
+  database.read(request, state => EquipmentView {
+    heater: HeaterForm { capacity_kw: state.heater_capacity },
+    troughs: state.troughs.all().to_list().map(((name, row)) => trough_view(name, row)),
+    rollers: state.rollers.all().to_list().map(((name, row)) => roller_view(name, row, now)),
   })
 }

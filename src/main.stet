@@ -34,7 +34,7 @@ pub fn main() {
   http_config = http.Config {
     max_body: 65_536,
     staff_role: Role.officer.rank,
-    logged_params: ["id", "trough"],
+    logged_params: ["id", "roller", "trough"],
   }
 
   // Check the settings first, since opening the data may upgrade it, and that can't be undone.
