@@ -32,7 +32,7 @@ fn put_trough(officer: Staff<Text>, request: Request, trough: Name, form: Trough
 
 fn remove_trough(officer: Staff<Text>, request: Request, trough: Name) -> Response {
   database.write(request, officer, (state, _) => {
-    _ = error.found(state.troughs.get(trough))
+    state.require_empty_trough(trough)
     state.troughs.remove(trough)
     http.empty(204)
   })

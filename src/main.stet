@@ -2,7 +2,8 @@
 // moisture when a roller is free.
 //
 // What must never happen, and what stops it:
-// - A worker changes the equipment. `State.rules` refuses that, whichever route tries.
+// - A trough holds two batches. The unique index in `BatchIndexes` refuses that.
+// - A worker changes the equipment or a recipe. `State.rules` refuses that, whichever route tries.
 
 import cores
 import settings
@@ -14,12 +15,14 @@ import server/members
 import server/saved_state
 import ./access { Role }
 import ./accounts
+import ./batches
 import ./equipment
 import ./state { database }
 
 fn add_routes(edit router: http.Router<Text>) {
   accounts.add_routes(edit router)
   equipment.add_routes(edit router)
+  batches.add_routes(edit router)
   router.health("/healthz", () => true)
 }
 

@@ -25,3 +25,34 @@ pub fn hire(officer: TestClient, name: Str, role: Str) -> TestClient {
   expect try_to_hire(officer, name, role).status() == 201
   logged_in(name)
 }
+
+// Runs `scene` with an officer and a worker, in a factory that has a 200 kW heater, the troughs t1
+// to t4 and the roller r1.
+pub fn with_factory(scene: fn(TestClient, TestClient)) {
+  with_server(() => {
+    officer = logged_in("manager")
+    expect officer.put("/heater", `{"capacity_kw":200}`).status() == 200
+    expect officer.put("/rollers/r1", `{}`).status() == 200
+    for n in 1..=4 {
+      expect officer.put("/troughs/t{n}", `{"airflow_m3_per_minute":900}`).status() == 200
+    }
+
+    scene(officer, hire(officer, "kamala", "worker"))
+  })
+}
+
+// 1,000 kg of leaf, to go from 78% to 58% in air of up to 30 degrees.
+pub fn load_form(trough: Str) -> Text {
+  json.object()
+    .put("trough", trough)
+    .put("weight_kg", 1000)
+    .put("moisture_percent", 78)
+    .put("target_moisture_percent", 58)
+    .put("max_celsius", 30)
+    .finish()
+}
+
+// Returns the batch's id.
+pub fn load(worker: TestClient, trough: Str) -> Text {
+  worker.post("/batches", load_form(trough)).text_at("id")
+}

@@ -1,7 +1,9 @@
 // The stored data, and the rules that every change to it has to pass.
+import error
 import server/saved_state { Tx }
 import server/store
 import ./access
+import ./batch { Batch, Stage }
 import ./units { Airflow, Heat }
 
 const max_troughs = 200
@@ -15,27 +17,71 @@ pub data Roller { available_from: Moment? = none }
 
 pub fn Roller.free_at(self, now: Moment) -> Moment { max(now, @available_from else now) }
 
+// Only a withering batch is found by its trough, and no two can share one.
+pub data BatchIndexes { trough: store.Index<Text> }
+
+pub BatchIndexes is store.Indexes<Text, Batch> {
+  fn add_keys(edit self, _id: Text, batch: Batch) {
+    if batch.stage is :withering { @trough.add_unique(batch.trough) }
+  }
+}
+
 pub type State {
   pub heater_capacity: Heat = 0,
   pub rollers: store.Table<Text, Roller> = store.Table(),  // by name
   pub troughs: store.Table<Text, Trough> = store.Table(),  // by name
+  pub batches: store.Table<Text, Batch, store.InMemory, BatchIndexes> = store.Table(),
 }
 
 pub State is store.Tables
 
 pub const database = saved_state.Database<State>.new()
 
+// The batch that's withering in this trough, and its id.
+pub fn State.batch_in(self, trough: Str) -> (Text, Batch)? {
+  @batches.find(it => it.trough, trough)
+}
+
+pub fn State.require_empty_trough(self, trough: Str) {
+  if not @troughs.has(trough) { fail error.not_found("There's no such trough.") }
+  if @batch_in(trough) is not none {
+    fail error.conflict("That trough holds a batch.", code: "trough_in_use")
+  }
+}
+
+pub fn State.withering_batch(self, id: Str) -> Batch {
+  batch = error.found(@batches.get(id))
+  if batch.stage is not :withering {
+    fail error.conflict("That batch has left its trough.", code: "batch_unloaded")
+  }
+
+  batch
+}
+
+// Takes a batch out of its trough.
+pub fn State.unload(edit self, id: Str, stage: Stage, now: Moment) -> Batch {
+  batch = Batch { ..@withering_batch(id), stage, unloaded_at: now }
+  @batches.put(id, batch)
+  batch
+}
+
 pub State is saved_state.Stored {
   keeps_members = true
 
   fn rules(before: State, after: State, edit tx: Tx) {
     // A new table won't compile until it's listed here.
-    State { heater_capacity, rollers, troughs } = after
+    State { heater_capacity, rollers, troughs, batches } = after
 
     same_equipment = heater_capacity == before.heater_capacity
       and troughs.all_changes(before.troughs, (_, was, now) => was == now)
       and rollers.all_changes(before.rollers, (_, was, now) => was == now)
     tx.guard_rule("only an officer changes the equipment", same_equipment or access.is_officer(tx))
+
+    same_recipes = batches.all_changes(
+      before.batches,
+      (_, was, now) => was is none or was?.recipe == now?.recipe,
+    )
+    tx.guard_rule("only an officer changes a recipe", same_recipes or access.is_officer(tx))
 
     tx.guard_rule(
       "the equipment is within its quota",

@@ -1,13 +1,20 @@
 // These tests break each rule in `State.rules` on purpose. The routes never do, so nothing else
 // would notice if a rule were weakened or removed.
 import ./access { Role }
+import ./batch { Recipe }
 
 const start = Moment.epoch()
+
+fn fresh_batch(trough: Str, max_celsius: units.Temperature = 30) -> Batch {
+  recipe = Recipe { target_moisture_percent: 58, max_celsius }
+  Batch { trough, loaded_at: start, loaded_weight: 1000, loaded_moisture: 78, recipe }
+}
 
 fn factory() -> State {
   var state = State { heater_capacity: 100 }
   for name in ["t1", "t2"] { state.troughs.put(name, Trough { airflow: 900 }) }
   state.rollers.put("r1", Roller {})
+  state.batches.put("b1", fresh_batch("t1"))
   state
 }
 
@@ -39,4 +46,10 @@ test "a factory has at most 200 troughs and 100 rollers" {
     :officer,
     state => for i in 1..=100 + extra { state.rollers.put("r{i}", Roller {}) },
   ) == (extra == 0)
+}
+
+test "a worker loads a batch, and only an officer changes its recipe" {
+  expect is_allowed(:worker, state => state.batches.put("b2", fresh_batch("t2")))
+  expect is_allowed(:officer, state => state.batches.put("b1", fresh_batch("t1", 35)))
+  expect not is_allowed(:worker, state => state.batches.put("b1", fresh_batch("t1", 35)))
 }

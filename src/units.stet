@@ -30,3 +30,6 @@ pub type Warming = Celsius where 0 <= it <= 80
 // Its `units` are watts.
 pub type Kilowatts = Decimal(3)
 pub type Heat = Kilowatts where 0 <= it <= 1_000_000
+
+// A span of up to a day.
+pub type Minutes = Int where 1 <= it <= 1_440
