@@ -1,11 +1,23 @@
 // Who may do what. A server belongs to one factory, and everyone who works there sees all of it.
+import error
+import server/api_keys
+import server/http { SignedIn }
 import server/saved_state { Tx }
+
+pub const officer_rank = 1
 
 // A manager is an officer who can also dismiss officers. The first account is a manager's.
 pub table Role | rank: Int {
   worker       | 0
-  officer      | 1
+  officer      | officer_rank
   manager      | 2
 }
 
-pub fn is_officer(tx: Tx) -> Bool { tx.role >= Role.officer.rank }
+pub fn is_officer(tx: Tx) -> Bool { tx.role >= officer_rank }
+
+// A controller signs in with an API key whose team is its trough.
+pub fn require_controller(tx: Tx, caller: SignedIn<Text>, trough: Str) {
+  if api_keys.team_of(tx.members, caller) != trough {
+    fail error.forbidden("That key is for another trough.", code: "wrong_trough")
+  }
+}

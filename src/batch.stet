@@ -1,6 +1,8 @@
 // A batch of leaf, from its loading until it leaves its trough.
 import json { Json }
-import ./units { LeafWeight, Minutes, Moisture, Temperature }
+import ./leaf { Leaf }
+import ./units { LeafWeight, Minutes, Moisture, Percent, Temperature }
+import ./wither { Reading, Wither }
 
 // How a batch is to be treated.
 pub data Recipe {
@@ -13,12 +15,57 @@ pub Recipe is Json
 
 pub type Stage = withering | rolled | discarded
 
+// What a batch's history came to when it last changed. It's saved so that a plan doesn't have to
+// replay every batch's readings.
+pub data Estimate {
+  weight: LeafWeight,
+  moisture: Moisture,
+  drying_per_hour: Percent?,
+  exposure_needed: F64,
+  latest: Reading?,
+  weighed_at: Moment?,
+  has_impossible_weight: Bool,
+}
+
+pub fn Estimate.new(progress: Wither, recipe: Recipe) -> Estimate {
+  Estimate {
+    weight: progress.leaf.weight,
+    moisture: progress.leaf.moisture(),
+    drying_per_hour: progress.curve.percent_per_hour().map(rate => {
+      Percent.from_float(rate, :half_even) else panic("a rate is at most 100% in five minutes")
+    }),
+    exposure_needed: progress.curve.exposure_needed(progress.leaf, recipe.target_moisture_percent),
+    latest: progress.latest,
+    weighed_at: progress.weighed_at,
+    has_impossible_weight: progress.has_impossible_weight,
+  }
+}
+
 pub data Batch {
   trough: Text,
   loaded_at: Moment,
   loaded_weight: LeafWeight,
   loaded_moisture: Moisture,
   recipe: Recipe,
+  estimate: Estimate,
   stage: Stage = :withering,
   unloaded_at: Moment? = none,
+}
+
+pub fn Batch.new(
+  trough: Str,
+  weight: LeafWeight,
+  moisture: Moisture,
+  recipe: Recipe,
+  now: Moment,
+) -> Batch {
+  estimate = Estimate(Wither(Leaf(weight, moisture)), recipe)
+  Batch {
+    trough,
+    loaded_at: now,
+    loaded_weight: weight,
+    loaded_moisture: moisture,
+    recipe,
+    estimate,
+  }
 }

@@ -6,7 +6,7 @@ import server/http { Request, Response, SignedIn, Staff }
 import server/verbs { Verbs }
 import ./batch { Batch, Recipe, Stage }
 import ./state { database }
-import ./units { LeafWeight, Moisture, Name }
+import ./units { LeafWeight, Moisture, Name, Percent }
 
 pub fn add_routes(edit router: http.Router<Text>) {
   router.write("POST /batches", load_batch)
@@ -24,6 +24,10 @@ data BatchView {
   unloaded_at: Moment?,
   loaded_weight_kg: LeafWeight,
   loaded_moisture_percent: Moisture,
+  weighed_at: Moment?,
+  weight_kg: LeafWeight,
+  moisture_percent: Moisture,
+  drying_percent_per_hour: Percent?,
   recipe: format.Flat<Recipe>,
 }
 
@@ -38,6 +42,10 @@ fn batch_view(id: Str, batch: Batch) -> BatchView {
     unloaded_at: batch.unloaded_at,
     loaded_weight_kg: batch.loaded_weight,
     loaded_moisture_percent: batch.loaded_moisture,
+    weighed_at: batch.estimate.weighed_at,
+    weight_kg: batch.estimate.weight,
+    moisture_percent: batch.estimate.moisture,
+    drying_percent_per_hour: batch.estimate.drying_per_hour,
     recipe: format.Flat(batch.recipe),
   }
 }
@@ -53,14 +61,7 @@ fn load_batch(caller: SignedIn<Text>, request: Request, form: LoadForm) -> Respo
   database.write(request, caller, (state, tx) => {
     state.require_empty_trough(form.trough)
     id = tx.new_id()
-    batch = Batch {
-      trough: form.trough,
-      loaded_at: tx.now,
-      loaded_weight: form.weight_kg,
-      loaded_moisture: form.moisture_percent,
-      recipe: form.recipe.value,
-    }
-
+    batch = Batch(form.trough, form.weight_kg, form.moisture_percent, form.recipe.value, tx.now)
     state.batches.insert(id, batch)
     http.json_of(201, batch_view(id, batch))
   })
@@ -95,7 +96,8 @@ fn change_recipe(
     var batch = state.withering_batch(id)
     batch.recipe = patch.applied_to(batch.recipe)
     state.batches.put(id, batch)
-    http.json_of(200, batch_view(id, batch))
+    state.reestimate(id)
+    http.json_of(200, batch_view(id, state.withering_batch(id)))
   })
 }
 

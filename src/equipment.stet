@@ -1,6 +1,7 @@
 // The routes with which an officer describes the factory.
 import error
 import json { Json }
+import server/api_keys
 import server/http { Request, Response, SignedIn, Staff }
 import server/verbs { Verbs }
 import ./state { database, Roller, Trough }
@@ -31,8 +32,9 @@ fn put_trough(officer: Staff<Text>, request: Request, trough: Name, form: Trough
 }
 
 fn remove_trough(officer: Staff<Text>, request: Request, trough: Name) -> Response {
-  database.write(request, officer, (state, _) => {
+  database.write(request, officer, (state, tx) => {
     state.require_empty_trough(trough)
+    api_keys.revoke_team_keys(edit tx, trough)
     state.troughs.remove(trough)
     http.empty(204)
   })

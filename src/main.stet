@@ -16,6 +16,7 @@ import server/saved_state
 import ./access { Role }
 import ./accounts
 import ./batches
+import ./controllers
 import ./equipment
 import ./state { database }
 
@@ -23,6 +24,7 @@ fn add_routes(edit router: http.Router<Text>) {
   accounts.add_routes(edit router)
   equipment.add_routes(edit router)
   batches.add_routes(edit router)
+  controllers.add_routes(edit router)
   router.health("/healthz", () => true)
 }
 
@@ -36,7 +38,7 @@ pub fn main() {
   port = settings.port("PORT") else 8080
   http_config = http.Config {
     max_body: 65_536,
-    staff_role: Role.officer.rank,
+    staff_role: access.officer_rank,
     logged_params: ["id", "roller", "trough"],
   }
 

@@ -2,6 +2,7 @@
 import json
 import server/scenarios { Reply, TestClient, anonymous, as_user }
 import ./main
+import ./units { Kilograms }
 
 pub fn with_server(scene: fn()) {
   scenarios.run(
@@ -55,4 +56,24 @@ pub fn load_form(trough: Str) -> Text {
 // Returns the batch's id.
 pub fn load(worker: TestClient, trough: Str) -> Text {
   worker.post("/batches", load_form(trough)).text_at("id")
+}
+
+pub data Controller { trough: Text, client: TestClient }
+
+pub fn connect(officer: TestClient, trough: Str) -> Controller {
+  key = officer.post("/troughs/{trough}/key", "").text_at("key")
+  Controller { trough, client: as_user(trough).with_header("authorization", "Bearer {key}") }
+}
+
+// A reading in air of 20 degrees and 80% humidity.
+pub fn reading_form(weight: Kilograms) -> json.Writer {
+  json.object().put("weight_kg", weight).put("air_celsius", 20).put("humidity_percent", 80)
+}
+
+pub fn Controller.reports(self, weight: Kilograms) -> Reply {
+  @client.post("/troughs/{@trough}/readings", reading_form(weight).finish())
+}
+
+pub fn Controller.reports_for(self, at: Moment, weight: Kilograms) -> Reply {
+  @client.post("/troughs/{@trough}/readings", reading_form(weight).put("measured_at", at).finish())
 }

@@ -3,11 +3,16 @@ import error
 import server/saved_state { Tx }
 import server/store
 import ./access
-import ./batch { Batch, Stage }
+import ./batch { Batch, Estimate, Stage }
+import ./leaf { Leaf }
 import ./units { Airflow, Heat }
+import ./wither { Reading }
 
 const max_troughs = 200
 const max_rollers = 100
+
+// A reading every five seconds for longer than a day.
+const max_readings_per_batch = 20_000
 
 // `airflow` is what its fan moves at full speed.
 pub data Trough { airflow: Airflow }
@@ -31,6 +36,7 @@ pub type State {
   pub rollers: store.Table<Text, Roller> = store.Table(),  // by name
   pub troughs: store.Table<Text, Trough> = store.Table(),  // by name
   pub batches: store.Table<Text, Batch, store.InMemory, BatchIndexes> = store.Table(),
+  pub readings: store.Table<(Text, Text), Reading> = store.Table(),  // by batch and id
 }
 
 pub State is store.Tables
@@ -58,10 +64,23 @@ pub fn State.withering_batch(self, id: Str) -> Batch {
   batch
 }
 
-// Takes a batch out of its trough.
+// Call this after any change to a batch's history or recipe.
+pub fn State.reestimate(edit self, id: Str) {
+  var batch = @withering_batch(id)
+  loaded = Leaf(batch.loaded_weight, batch.loaded_moisture)
+  progress = wither.replay(loaded, [], @readings.all().under(id).values()) else fail error.conflict(
+    "A leaf change would then empty or overload the trough.",
+    code: "impossible_change",
+  )
+  batch.estimate = Estimate(progress, batch.recipe)
+  @batches.put(id, batch)
+}
+
+// Takes a batch out of its trough. Its last estimate is kept in place of its readings.
 pub fn State.unload(edit self, id: Str, stage: Stage, now: Moment) -> Batch {
   batch = Batch { ..@withering_batch(id), stage, unloaded_at: now }
   @batches.put(id, batch)
+  _ = @readings.remove_range(:under(id))
   batch
 }
 
@@ -70,7 +89,7 @@ pub State is saved_state.Stored {
 
   fn rules(before: State, after: State, edit tx: Tx) {
     // A new table won't compile until it's listed here.
-    State { heater_capacity, rollers, troughs, batches } = after
+    State { heater_capacity, rollers, troughs, batches, readings } = after
 
     same_equipment = heater_capacity == before.heater_capacity
       and troughs.all_changes(before.troughs, (_, was, now) => was == now)
@@ -87,6 +106,15 @@ pub State is saved_state.Stored {
       "the equipment is within its quota",
       troughs.size() <= max_troughs and rollers.size() <= max_rollers,
       message: "There are too many troughs or rollers.",
+    )
+
+    tx.guard_rule(
+      "a batch's readings are within their quota",
+      readings.all_changes(
+        before.readings,
+        ((id, _), _, _) => readings.count_under(id) <= max_readings_per_batch,
+      ),
+      message: "That batch has too many readings.",
     )
   }
 }

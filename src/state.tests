@@ -1,13 +1,15 @@
 // These tests break each rule in `State.rules` on purpose. The routes never do, so nothing else
 // would notice if a rule were weakened or removed.
 import ./access { Role }
+import ./air { Air, gentlest }
 import ./batch { Recipe }
 
 const start = Moment.epoch()
+const night = Air { temperature: 20, humidity: 80 }
 
 fn fresh_batch(trough: Str, max_celsius: units.Temperature = 30) -> Batch {
   recipe = Recipe { target_moisture_percent: 58, max_celsius }
-  Batch { trough, loaded_at: start, loaded_weight: 1000, loaded_moisture: 78, recipe }
+  Batch(trough, 1000, 78, recipe, start)
 }
 
 fn factory() -> State {
@@ -52,4 +54,22 @@ test "a worker loads a batch, and only an officer changes its recipe" {
   expect is_allowed(:worker, state => state.batches.put("b2", fresh_batch("t2")))
   expect is_allowed(:officer, state => state.batches.put("b1", fresh_batch("t1", 35)))
   expect not is_allowed(:worker, state => state.batches.put("b1", fresh_batch("t1", 35)))
+}
+
+test "a batch has at most 20,000 readings" {
+  extra = each(0, 1)
+  reading = Reading { at: start, weight: 1000, air: night, setting: gentlest }
+  allowed = is_allowed(:worker, state => {
+    for i in 0..20_000 + extra { state.readings.put(("b1", "{i}"), reading) }
+  })
+
+  expect allowed == (extra == 0)
+}
+
+test "unloading a batch deletes its readings, and no other's" {
+  var state = factory()
+  reading = Reading { at: start, weight: 1000, air: night, setting: gentlest }
+  for id in ["b1", "b10"] { state.readings.put((id, "1"), reading) }
+  _ = state.unload("b1", :discarded, start)
+  expect state.readings.all().keys() == [("b10", "1")]
 }

@@ -28,9 +28,11 @@ pub type Wither {
   handled_until: Moment? = none,
 }
 
+pub fn Wither.new(loaded: Leaf) -> Wither { Wither { leaf: loaded } }
+
 // Returns none if a change would have emptied the trough or overloaded its scale.
 pub fn replay(loaded: Leaf, changes: [LeafChange], readings: [Reading]) -> Wither? {
-  var wither = Wither { leaf: loaded }
+  var wither = Wither(loaded)
   for event in in_order(changes, readings) {
     match event {
       :change(change) => if not wither.apply_change(change) { return none }

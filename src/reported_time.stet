@@ -1,0 +1,13 @@
+// The times at which controllers and workers say that something happened.
+import error
+
+// How far ahead of the server's clock a caller's may run.
+const max_skew = 1m
+
+// When something happened, which is now unless the caller gives an earlier time. A reading from the
+// future would outrank every true one until its time came.
+pub fn resolve(given: Moment?, now: Moment) -> Moment {
+  at = given else return now
+  error.check(at <= now + max_skew, "That time is in the future.", code: "future_time")
+  min(at, now)
+}
