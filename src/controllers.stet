@@ -29,7 +29,7 @@ fn issue_key(
   trough: Name,
 ) -> Response {
   old_key = api_keys.list(database.members(), :team(trough))
-    .first()
+    .first_where(key => not key.revoked)
     .map(key => auth.Replaces { id: key.id })
   password = account.password_if_sent(request)
   api_keys.create(

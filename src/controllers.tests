@@ -1,5 +1,5 @@
 import server/scenarios { wait }
-import ./scene { connect, load, reading_form, with_factory }
+import ./scene { connect, hire, load, reading_form, with_factory }
 
 test "readings give a batch its moisture and its drying rate" with scenarios {
   with_factory((officer, worker) => {
@@ -24,6 +24,14 @@ test "only a trough's latest key reports for it, and does nothing else" with sce
     expect officer.post("/troughs/t9/key", "").status() == 404
     expect officer.delete("/troughs/t1").status() == 204
     expect controller.reports(0).status() == 401
+  })
+}
+
+test "officers can take turns at replacing a key" with scenarios {
+  with_factory((manager, _) => {
+    officer = hire(manager, "nimal", "officer")
+    keys = [connect(manager, "t1"), connect(officer, "t1"), connect(manager, "t1")]
+    expect keys.map(key => key.reports(0).status() == 401) == [true, true, false]
   })
 }
 
