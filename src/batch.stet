@@ -1,5 +1,6 @@
 // A batch of leaf, from its loading until it leaves its trough.
 import json { Json }
+import ./command
 import ./leaf { Leaf }
 import ./units { LeafWeight, Minutes, Moisture, Percent, Temperature }
 import ./wither { Reading, Wither }
@@ -68,4 +69,9 @@ pub fn Batch.new(
     recipe,
     estimate,
   }
+}
+
+// Whether its controller has gone without reporting for as long as a command lasts.
+pub fn Batch.is_silent(self, now: Moment) -> Bool {
+  now - (@estimate.latest?.at else @loaded_at) >= command.lifetime
 }

@@ -6,12 +6,15 @@ import server/api_keys
 import server/auth
 import server/http { Request, Response, SignedIn }
 import server/members
+import server/rules
 import server/verbs { HasRole, Verbs }
 import ./access
 import ./air { Air, gentlest }
+import ./command { Command }
+import ./dispatch
 import ./reported_time
 import ./state { database }
-import ./units { Humidity, Name, ScaleWeight, Temperature }
+import ./units { Celsius, FanSpeed, Heat, Humidity, Name, ScaleWeight, Temperature }
 import ./wither { Reading }
 
 pub fn add_routes(edit router: http.Router<Text>) {
@@ -56,27 +59,49 @@ data ReadingForm is Json {
   measured_at: Moment?,
 }
 
+data CommandView {
+  fan_percent: FanSpeed,
+  warm_air_kw: Heat,
+  warm_to_celsius: Celsius?,
+  valid_until: Moment,
+}
+
+CommandView is Json { writes_null = true }
+
+fn command_view(command: Command) -> CommandView {
+  CommandView {
+    fan_percent: command.setting.fan,
+    warm_air_kw: command.heat,
+    warm_to_celsius: command.warmed_to,
+    valid_until: command.valid_until,
+  }
+}
+
 fn report(
   controller: SignedIn<Text>,
   request: Request,
   trough: Name,
   form: ReadingForm,
 ) -> Response {
-  database.write(request, controller, (state, tx) => {
+  // A stored reply could repeat a command whose heat has since gone to another trough.
+  database.write(request, rules.caller(controller).ignore_idempotency_key(), (state, tx) => {
     access.require_controller(tx, controller, trough)
+    at = reported_time.resolve(form.measured_at, tx.now)
     reading = Reading {
-      at: reported_time.resolve(form.measured_at, tx.now),
+      at,
       weight: form.weight_kg,
       air: Air { temperature: form.air_celsius, humidity: form.humidity_percent },
-      setting: gentlest,
+      setting: state.commands.get(trough)?.setting_at(at) else gentlest,
     }
 
     // A reading from before the loading is of an empty trough, or of the batch before.
-    if state.batch_in(trough) is some((id, batch)) and reading.at >= batch.loaded_at {
+    if state.batch_in(trough) is some((id, batch)) and at >= batch.loaded_at {
       state.readings.insert((id, tx.new_id()), reading)
       state.reestimate(id)
     }
 
-    http.empty(204)
+    command = dispatch.command_for(state, trough, tx.now)
+    state.assign(trough, command, tx.now)
+    http.json_of(200, command_view(command))
   })
 }

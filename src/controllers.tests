@@ -1,5 +1,5 @@
-import server/scenarios { wait }
-import ./scene { connect, hire, load, reading_form, with_factory }
+import server/scenarios { TestClient, power_loss, start, wait }
+import ./scene { connect, Controller, hire, load, reading_form, with_factory }
 
 test "readings give a batch its moisture and its drying rate" with scenarios {
   with_factory((officer, worker) => {
@@ -46,5 +46,82 @@ test "a reading counts for the time that it was taken" with scenarios {
     _ = controller.reports_for(Clock.now() - 30m, 940)
     expect controller.reports_for(Clock.now() + 1h, 500).text_at("error") == "future_time"
     expect worker.get("/batches/{id}").json_at("moisture_percent") == "75.00"
+  })
+}
+
+test "an empty trough is stopped, and a batch for an idle roller is warmed to its limit"
+    with scenarios {
+  with_factory((officer, worker) => {
+    controller = connect(officer, "t1")
+    expect controller.reports(0).int_at("fan_percent") == 0
+
+    id = load(worker, "t1")
+    reply = controller.reports(1000)
+    expect reply.int_at("fan_percent") == 100
+    expect reply.json_at("warm_air_kw") == "180.900" and reply.json_at("warm_to_celsius") == "30.00"
+
+    expect officer.patch("/batches/{id}", `{"max_celsius":19}`).status() == 200
+    expect controller.reports(1000).json_at("warm_to_celsius") == "null"
+  })
+}
+
+// Runs `scene` with two loaded troughs, of which the first has just been given 180.9 of the 200 kW.
+fn with_rivals(scene: fn(TestClient, Controller, Controller)) {
+  with_factory((officer, worker) => {
+    for trough in ["t1", "t2"] { _ = load(worker, trough) }
+    (first, second) = (connect(officer, "t1"), connect(officer, "t2"))
+    expect kilowatts(first, 1000) == "180.900"
+    scene(officer, first, second)
+  })
+}
+
+fn kilowatts(controller: Controller, weight: ScaleWeight) -> Text {
+  controller.reports(weight).json_at("warm_air_kw")
+}
+
+test "heat moves to a drier batch only once the other trough has given it up" with scenarios {
+  with_rivals((_, first, second) => {
+    power_loss()
+    start([])
+    expect kilowatts(second, 900) == "18.995"
+    expect kilowatts(first, 1000) == "18.995"
+    expect kilowatts(second, 900) == "180.900"
+  })
+}
+
+test "a silent controller keeps its heat until its command runs out" with scenarios {
+  with_rivals((_, _, second) => {
+    wait(9m)
+    expect kilowatts(second, 1000) == "18.995"
+    wait(1m)
+    expect kilowatts(second, 1000) == "180.900"
+  })
+}
+
+test "once the capacity is lowered, no heat is given until it fits" with scenarios {
+  with_rivals((officer, first, second) => {
+    expect officer.put("/heater", `{"capacity_kw":90.45}`).status() == 200
+    expect kilowatts(second, 900) == "0.000"
+    expect kilowatts(first, 1000) == "0.000"
+    expect kilowatts(second, 900) == "90.450"
+  })
+}
+
+test "a repeated report gets a fresh command" with scenarios {
+  with_rivals((_, first, second) => {
+    repeater = Controller { ..first, client: first.client.with_header("idempotency-key", "k") }
+    expect kilowatts(repeater, 1000) == "180.900"
+    _ = second.reports(900)
+    expect kilowatts(repeater, 1000) == "18.995"
+  })
+}
+
+test "an emptied trough isn't removed until it has given up its heat" with scenarios {
+  with_rivals((officer, first, _) => {
+    id = officer.get("/batches").text_at("batches.1.id")
+    expect officer.post("/batches/{id}/discard", "").text_at("trough") == "t1"
+    expect officer.delete("/troughs/t1").status() == 409
+    expect kilowatts(first, 0) == "0.000"
+    expect officer.delete("/troughs/t1").status() == 204
   })
 }

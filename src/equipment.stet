@@ -34,6 +34,11 @@ fn put_trough(officer: Staff<Text>, request: Request, trough: Name, form: Trough
 fn remove_trough(officer: Staff<Text>, request: Request, trough: Name) -> Response {
   database.write(request, officer, (state, tx) => {
     state.require_empty_trough(trough)
+    if state.commands.get(trough) is some(command) and command.watts_at(tx.now) > 0 {
+      fail error.conflict("That trough is still drawing warm air.", code: "trough_in_use")
+    }
+
+    state.commands.remove(trough)
     api_keys.revoke_team_keys(edit tx, trough)
     state.troughs.remove(trough)
     http.empty(204)

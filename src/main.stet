@@ -2,6 +2,9 @@
 // moisture when a roller is free.
 //
 // What must never happen, and what stops it:
+// - Two batches are planned on one roller at once. `plan.make` claims that they aren't.
+// - Warm air is assigned beyond the heater's capacity or a batch's temperature limit. `plan.make`
+//   rules that out for a plan, and `State.rules` for every command that any route saves.
 // - A trough holds two batches. The unique index in `BatchIndexes` refuses that.
 // - A worker changes the equipment or a recipe. `State.rules` refuses that, whichever route tries.
 

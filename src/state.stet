@@ -4,6 +4,7 @@ import server/saved_state { Tx }
 import server/store
 import ./access
 import ./batch { Batch, Estimate, Stage }
+import ./command { Command }
 import ./leaf { Leaf }
 import ./units { Airflow, Heat }
 import ./wither { Reading }
@@ -37,6 +38,7 @@ pub type State {
   pub troughs: store.Table<Text, Trough> = store.Table(),  // by name
   pub batches: store.Table<Text, Batch, store.InMemory, BatchIndexes> = store.Table(),
   pub readings: store.Table<(Text, Text), Reading> = store.Table(),  // by batch and id
+  pub commands: store.Table<Text, Command> = store.Table(),          // each trough's latest
 }
 
 pub State is store.Tables
@@ -53,6 +55,11 @@ pub fn State.require_empty_trough(self, trough: Str) {
   if @batch_in(trough) is not none {
     fail error.conflict("That trough holds a batch.", code: "trough_in_use")
   }
+}
+
+// The withering batches and their ids, in the order that they were loaded.
+pub fn State.withering_batches(self) -> List<(Text, Batch)> {
+  @batches.all_by(it => it.trough).to_list().sorted_by(((id, _)) => id)
 }
 
 pub fn State.withering_batch(self, id: Str) -> Batch {
@@ -84,12 +91,52 @@ pub fn State.unload(edit self, id: Str, stage: Stage, now: Moment) -> Batch {
   batch
 }
 
+// The heat of all the commands that are in force.
+pub fn State.watts_in_use(self, now: Moment) -> Int {
+  claim result == @commands.entries().sum(((_, command)) => command.watts_at(now))
+
+  @commands.all().to_list().sum(((_, command)) => command.watts_at(now))
+}
+
+pub fn State.watts_held_by_others(self, trough: Str, now: Moment) -> Int {
+  @watts_in_use(now) - (@commands.get(trough)?.watts_at(now) else 0)
+}
+
+// Gives a trough this command in place of its last.
+pub fn State.assign(edit self, trough: Str, command: Command, now: Moment) {
+  claim @watts_in_use(now) == (old self).watts_held_by_others(trough, now) + command.watts_at(now)
+
+  @commands.put(trough, command)
+}
+
+// Whether this command's warm air, if it has any, is safe for the batch in this trough.
+pub fn State.is_within_limit(self, trough: Str, command: Command) -> Bool {
+  temperature = command.warmed_to else return true
+  @batch_in(trough) is some((_, batch)) and temperature <= batch.recipe.max_celsius
+}
+
 pub State is saved_state.Stored {
   keeps_members = true
 
   fn rules(before: State, after: State, edit tx: Tx) {
     // A new table won't compile until it's listed here.
-    State { heater_capacity, rollers, troughs, batches, readings } = after
+    State { heater_capacity, rollers, troughs, batches, readings, commands } = after
+
+    assigns_no_heat = commands.all_changes(before.commands, (_, _, now) => (now?.heat else 0) == 0)
+    within_capacity = tx.keeps_rule(
+      "warm air is never assigned beyond the heater's capacity",
+      assigns_no_heat or after.watts_in_use(tx.now) <= heater_capacity.units,
+    )
+    proved require within_capacity
+
+    within_limit = tx.keeps_rule(
+      "warm air is never assigned beyond a batch's temperature limit",
+      commands.all_changes(
+        before.commands,
+        (trough, _, now) => after.is_within_limit(trough, now else return true),
+      ),
+    )
+    proved require within_limit
 
     same_equipment = heater_capacity == before.heater_capacity
       and troughs.all_changes(before.troughs, (_, was, now) => was == now)

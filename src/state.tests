@@ -1,7 +1,7 @@
 // These tests break each rule in `State.rules` on purpose. The routes never do, so nothing else
 // would notice if a rule were weakened or removed.
 import ./access { Role }
-import ./air { Air, gentlest }
+import ./air { Air, gentlest, Setting }
 import ./batch { Recipe }
 
 const start = Moment.epoch()
@@ -72,4 +72,26 @@ test "unloading a batch deletes its readings, and no other's" {
   for id in ["b1", "b10"] { state.readings.put((id, "1"), reading) }
   _ = state.unload("b1", :discarded, start)
   expect state.readings.all().keys() == [("b10", "1")]
+}
+
+fn warm(heat: Heat, warmed_to: units.Celsius, valid_until: Moment = start + 1m) -> Command {
+  Command { setting: Setting { fan: 100, warming: 1 }, heat, warmed_to, valid_until }
+}
+
+test "the commands in force fit the heater together" {
+  (second, fits) =
+    each((warm(40, 25), true), (warm(40.001, 25), false), (warm(90, 25, start), true))
+  allowed = is_allowed(:worker, state => {
+    state.batches.put("b2", fresh_batch("t2"))
+    state.commands.put("t1", warm(60, 25))
+    state.commands.put("t2", second)
+  })
+
+  expect allowed == fits
+}
+
+test "warm air goes only to a batch that can take it" {
+  expect is_allowed(:worker, state => state.commands.put("t1", warm(50, 30)))
+  expect not is_allowed(:worker, state => state.commands.put("t1", warm(50, 30.01)))
+  expect not is_allowed(:worker, state => state.commands.put("t2", warm(50, 25)))
 }
