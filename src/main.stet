@@ -5,6 +5,8 @@
 // - Two batches are planned on one roller at once. `plan.make` claims that they aren't.
 // - Warm air is assigned beyond the heater's capacity or a batch's temperature limit. `plan.make`
 //   rules that out for a plan, and `State.rules` for every command that any route saves.
+// - Recorded leaf is mistaken for moisture. The claims in leaf.stet and wither.stet rule that out
+//   for each step of an estimate.
 // - A trough holds two batches. The unique index in `BatchIndexes` refuses that.
 // - A worker changes the equipment or a recipe. `State.rules` refuses that, whichever route tries.
 
@@ -21,6 +23,7 @@ import ./accounts
 import ./batches
 import ./controllers
 import ./equipment
+import ./leaf_changes
 import ./state { database }
 
 fn add_routes(edit router: http.Router<Text>) {
@@ -28,6 +31,7 @@ fn add_routes(edit router: http.Router<Text>) {
   equipment.add_routes(edit router)
   batches.add_routes(edit router)
   controllers.add_routes(edit router)
+  leaf_changes.add_routes(edit router)
   router.health("/healthz", () => true)
 }
 
@@ -42,7 +46,7 @@ pub fn main() {
   http_config = http.Config {
     max_body: 65_536,
     staff_role: access.officer_rank,
-    logged_params: ["id", "roller", "trough"],
+    logged_params: ["change", "id", "roller", "trough"],
   }
 
   // Check the settings first, since opening the data may upgrade it, and that can't be undone.

@@ -1,8 +1,8 @@
 // The times at which controllers and workers say that something happened.
 import error
 
-// How far ahead of the server's clock a caller's may run.
-const max_skew = 1m
+// How far a caller's clock may differ from the server's.
+pub const max_skew = 1m
 
 // When something happened, which is now unless the caller gives an earlier time. A reading from the
 // future would outrank every true one until its time came.

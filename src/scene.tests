@@ -77,3 +77,7 @@ pub fn Controller.reports(self, weight: Kilograms) -> Reply {
 pub fn Controller.reports_for(self, at: Moment, weight: Kilograms) -> Reply {
   @client.post("/troughs/{@trough}/readings", reading_form(weight).put("measured_at", at).finish())
 }
+
+pub fn change_form(kind: Str, weight: Kilograms, started_at: Moment) -> json.Writer {
+  json.object().put("kind", kind).put("weight_kg", weight).put("started_at", started_at)
+}

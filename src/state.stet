@@ -7,13 +7,14 @@ import ./batch { Batch, Estimate, Stage }
 import ./command { Command }
 import ./leaf { Leaf }
 import ./units { Airflow, Heat }
-import ./wither { Reading }
+import ./wither { LeafChange, Reading }
 
 const max_troughs = 200
 const max_rollers = 100
 
 // A reading every five seconds for longer than a day.
 const max_readings_per_batch = 20_000
+const max_changes_per_batch = 1_000
 
 // `airflow` is what its fan moves at full speed.
 pub data Trough { airflow: Airflow }
@@ -37,8 +38,9 @@ pub type State {
   pub rollers: store.Table<Text, Roller> = store.Table(),  // by name
   pub troughs: store.Table<Text, Trough> = store.Table(),  // by name
   pub batches: store.Table<Text, Batch, store.InMemory, BatchIndexes> = store.Table(),
-  pub readings: store.Table<(Text, Text), Reading> = store.Table(),  // by batch and id
-  pub commands: store.Table<Text, Command> = store.Table(),          // each trough's latest
+  pub readings: store.Table<(Text, Text), Reading> = store.Table(),         // by batch and id
+  pub leaf_changes: store.Table<(Text, Text), LeafChange> = store.Table(),  // by batch and id
+  pub commands: store.Table<Text, Command> = store.Table(),                 // each trough's latest
 }
 
 pub State is store.Tables
@@ -75,10 +77,12 @@ pub fn State.withering_batch(self, id: Str) -> Batch {
 pub fn State.reestimate(edit self, id: Str) {
   var batch = @withering_batch(id)
   loaded = Leaf(batch.loaded_weight, batch.loaded_moisture)
-  progress = wither.replay(loaded, [], @readings.all().under(id).values()) else fail error.conflict(
-    "A leaf change would then empty or overload the trough.",
-    code: "impossible_change",
-  )
+  changes = @leaf_changes.all().under(id).values()
+  progress = wither.replay(loaded, changes, @readings.all().under(id).values())
+    else fail error.conflict(
+      "A leaf change would then empty or overload the trough.",
+      code: "impossible_change",
+    )
   batch.estimate = Estimate(progress, batch.recipe)
   @batches.put(id, batch)
 }
@@ -120,7 +124,7 @@ pub State is saved_state.Stored {
 
   fn rules(before: State, after: State, edit tx: Tx) {
     // A new table won't compile until it's listed here.
-    State { heater_capacity, rollers, troughs, batches, readings, commands } = after
+    State { heater_capacity, rollers, troughs, batches, readings, leaf_changes, commands } = after
 
     assigns_no_heat = commands.all_changes(before.commands, (_, _, now) => (now?.heat else 0) == 0)
     within_capacity = tx.keeps_rule(
@@ -162,6 +166,15 @@ pub State is saved_state.Stored {
         ((id, _), _, _) => readings.count_under(id) <= max_readings_per_batch,
       ),
       message: "That batch has too many readings.",
+    )
+
+    tx.guard_rule(
+      "a batch's leaf changes are within their quota",
+      leaf_changes.all_changes(
+        before.leaf_changes,
+        ((id, _), _, _) => leaf_changes.count_under(id) <= max_changes_per_batch,
+      ),
+      message: "That batch has too many leaf changes.",
     )
   }
 }

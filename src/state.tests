@@ -66,6 +66,16 @@ test "a batch has at most 20,000 readings" {
   expect allowed == (extra == 0)
 }
 
+test "a batch has at most 1,000 leaf changes" {
+  extra = each(0, 1)
+  change = LeafChange { movement: :added(1, none), started_at: start, finished_at: start }
+  allowed = is_allowed(:worker, state => {
+    for i in 0..1_000 + extra { state.leaf_changes.put(("b1", "{i}"), change) }
+  })
+
+  expect allowed == (extra == 0)
+}
+
 test "unloading a batch deletes its readings, and no other's" {
   var state = factory()
   reading = Reading { at: start, weight: 1000, air: night, setting: gentlest }

@@ -1,0 +1,92 @@
+// The routes with which workers record the leaf that they add or remove.
+import error
+import json { Json }
+import server/http { Request, Response, SignedIn }
+import server/verbs { Verbs }
+import ./reported_time
+import ./state { database }
+import ./units { LeafWeight, Moisture }
+import ./wither { LeafChange, Movement }
+
+pub fn add_routes(edit router: http.Router<Text>) {
+  router.write("POST /batches/:id/leaf-changes", record_change)
+  router.read("GET /batches/:id/leaf-changes", list_changes)
+  router.write("DELETE /batches/:id/leaf-changes/:change", withdraw_change)
+}
+
+type Kind = added | removed
+
+// `started_at` has no default, because it's what tells which readings already show the change.
+data ChangeForm is Json {
+  kind: Kind,
+  weight_kg: LeafWeight,
+  moisture_percent: Moisture?,
+  started_at: Moment,
+  finished_at: Moment?,
+}
+
+fn ChangeForm.to_change(self, loaded_at: Moment, now: Moment) -> LeafChange {
+  started_at = reported_time.resolve(@started_at, now)
+  finished_at = reported_time.resolve(@finished_at, now)
+  error.check(started_at <= finished_at, "A change can't finish before it starts.")
+  error.check(started_at >= loaded_at - reported_time.max_skew, "The batch wasn't loaded then.")
+  error.check(@kind is :added or @moisture_percent is none, "Only added leaf has its own moisture.")
+  movement: Movement = match @kind {
+    :added => :added(@weight_kg, @moisture_percent)
+    :removed => :removed(@weight_kg)
+  }
+
+  LeafChange { movement, started_at, finished_at }
+}
+
+data ChangeView {
+  id: Text,
+  kind: Kind,
+  weight_kg: LeafWeight,
+  moisture_percent: Moisture?,
+  started_at: Moment,
+  finished_at: Moment,
+}
+
+ChangeView is Json { writes_null = true }
+
+fn change_view(id: Str, change: LeafChange) -> ChangeView {
+  moisture_percent: Moisture? = if change.movement is :added(_, given) { given } else { none }
+  (kind, weight_kg) = match change.movement {
+    :added(weight, _) => (Kind.added, weight)
+    :removed(weight) => (Kind.removed, weight)
+  }
+
+  LeafChange { started_at, finished_at, .. } = change
+  ChangeView { id, kind, weight_kg, moisture_percent, started_at, finished_at }
+}
+
+fn record_change(caller: SignedIn<Text>, request: Request, id: Str, form: ChangeForm) -> Response {
+  database.write(request, caller, (state, tx) => {
+    change = form.to_change(state.withering_batch(id).loaded_at, tx.now)
+    change_id = tx.new_id()
+    state.leaf_changes.insert((id, change_id), change)
+    state.reestimate(id)
+    http.json_of(201, change_view(change_id, change))
+  })
+}
+
+data ChangeList is Json { leaf_changes: List<ChangeView> }
+
+fn list_changes(_: SignedIn<Text>, request: Request, id: Str) -> ChangeList {
+  database.read(request, state => {
+    _ = error.found(state.batches.get(id))
+    rows = state.leaf_changes.all().under(id).to_list()
+    ChangeList { leaf_changes: rows.map(((key, change)) => change_view(key.1, change)) }
+  })
+}
+
+// For a change that was recorded by mistake.
+fn withdraw_change(caller: SignedIn<Text>, request: Request, id: Str, change: Str) -> Response {
+  database.write(request, caller, (state, _) => {
+    _ = error.found(state.leaf_changes.get((id, change)))
+    state.leaf_changes.remove((id, change))
+    state.reestimate(id)
+    http.empty(204)
+  })
+}

@@ -1,0 +1,62 @@
+import server/scenarios { wait }
+import ./scene { change_form, connect, load, with_factory }
+
+test "recording a removal late corrects the estimate, and withdrawing it undoes that"
+    with scenarios {
+  with_factory((officer, worker) => {
+    (controller, batch) = (connect(officer, "t1"), "/batches/{load(worker, "t1")}")
+    _ = controller.reports(880)
+    wait(1m)
+    removal = change_form("removed", 440, Clock.now()).finish()
+    for weight in [700, 440, 440] {
+      wait(5m)
+      _ = controller.reports(units.Kilograms(weight))
+    }
+
+    expect worker.get(batch).json_at("moisture_percent") == "50.00"
+    change = worker.post("{batch}/leaf-changes", removal).text_at("id")
+    expect worker.get(batch).json_at("moisture_percent") == "75.00"
+
+    wait(1m)
+    expect controller.reports(440).int_at("fan_percent") == 100
+    expect worker.get(batch).json_at("moisture_percent") == "75.00"
+    expect worker.get(batch).json_at("drying_percent_per_hour") == "0.00"
+
+    expect worker.get("{batch}/leaf-changes").text_at("leaf_changes.0.id") == change
+    expect worker.delete("{batch}/leaf-changes/{change}").status() == 204
+    expect worker.get(batch).json_at("moisture_percent") == "50.00"
+  })
+}
+
+test "added leaf is mixed in at the moisture that's given for it" with scenarios {
+  with_factory((_, worker) => {
+    batch = "/batches/{load(worker, "t1")}"
+    addition = change_form("added", 1000, Clock.now()).put("moisture_percent", 80)
+    expect worker.post("{batch}/leaf-changes", addition.finish()).status() == 201
+    expect worker.get(batch).json_at("moisture_percent") == "79.00"
+    expect worker.get(batch).json_at("weight_kg") == "2000.000"
+  })
+}
+
+test "a change that can't have happened is refused, and leaves no trace" with scenarios {
+  with_factory((officer, worker) => {
+    batch = "/batches/{load(worker, "t1")}"
+    path = "{batch}/leaf-changes"
+    wait(1h)
+    now = Clock.now()
+    expect worker.post(path, change_form("removed", 1000, now).finish()).status() == 409
+    for form in [
+      change_form("removed", 0, now).finish(),
+      change_form("removed", 10, now - 2h).finish(),
+      change_form("removed", 10, now + 1h).finish(),
+      change_form("removed", 10, now).put("finished_at", now - 1m).finish(),
+      change_form("removed", 10, now).put("moisture_percent", 70).finish(),
+    ] {
+      expect worker.post(path, form).status() == 400
+    }
+
+    expect officer.post("{batch}/discard", "").status() == 200
+    expect worker.post(path, change_form("added", 10, now).finish()).status() == 409
+    expect worker.get(path).int_at("leaf_changes.size") == 0
+  })
+}
