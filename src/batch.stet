@@ -60,7 +60,7 @@ pub fn Batch.new(
   recipe: Recipe,
   now: Moment,
 ) -> Batch {
-  estimate = Estimate(Wither(Leaf(weight, moisture)), recipe)
+  estimate = Estimate(Wither(Leaf(weight, moisture), now), recipe)
   Batch {
     trough,
     loaded_at: now,

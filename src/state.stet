@@ -78,7 +78,7 @@ pub fn State.reestimate(edit self, id: Str) {
   var batch = @withering_batch(id)
   loaded = Leaf(batch.loaded_weight, batch.loaded_moisture)
   changes = @leaf_changes.all().under(id).values()
-  progress = wither.replay(loaded, changes, @readings.all().under(id).values())
+  progress = wither.replay(loaded, batch.loaded_at, changes, @readings.all().under(id).values())
     else fail error.conflict(
       "A leaf change would then empty or overload the trough.",
       code: "impossible_change",

@@ -6,12 +6,26 @@
 import ./air { Air, Setting }
 import ./drying { Curve }
 import ./leaf { Leaf }
-import ./units { LeafWeight, Moisture, ScaleWeight }
+import ./units { Kilograms, LeafWeight, Moisture, ScaleWeight }
 
 // What a controller measured, and the setting that it had been given.
 pub data Reading { at: Moment, weight: ScaleWeight, air: Air, setting: Setting }
 
 pub type Movement = added(weight: LeafWeight, moisture: Moisture?) | removed(LeafWeight)
+
+fn Movement.applied_to(self, leaf: Leaf) -> Leaf? {
+  match self {
+    :added(weight, moisture) => leaf.mixed_with(weight, moisture)
+    :removed(weight) => leaf.without(weight)
+  }
+}
+
+fn Movement.gain(self) -> Kilograms {
+  match self {
+    :added(weight, _) => weight
+    :removed(weight) => -weight
+  }
+}
 
 pub data LeafChange { movement: Movement, started_at: Moment, finished_at: Moment }
   where started_at <= finished_at
@@ -26,13 +40,21 @@ pub type Wither {
   pub readonly has_impossible_weight: Bool = false,
   // Until this time workers were moving leaf, so the scale could show any part of their work.
   handled_until: Moment? = none,
+  gap: Gap,
 }
 
-pub fn Wither.new(loaded: Leaf) -> Wither { Wither { leaf: loaded } }
+pub fn Wither.new(loaded: Leaf, loaded_at: Moment) -> Wither {
+  Wither { leaf: loaded, gap: Gap { from: loaded_at, leaf: loaded } }
+}
 
 // Returns none if a change would have emptied the trough or overloaded its scale.
-pub fn replay(loaded: Leaf, changes: [LeafChange], readings: [Reading]) -> Wither? {
-  var wither = Wither(loaded)
+pub fn replay(
+  loaded: Leaf,
+  loaded_at: Moment,
+  changes: [LeafChange],
+  readings: [Reading],
+) -> Wither? {
+  var wither = Wither(loaded, loaded_at)
   for event in in_order(changes, readings) {
     match event {
       :change(change) => if not wither.apply_change(change) { return none }
@@ -75,12 +97,8 @@ fn Wither.apply_change(edit self, change: LeafChange) -> Bool {
     }
   }
 
-  changed = match change.movement {
-    :added(weight, moisture) => @leaf.mixed_with(weight, moisture)
-    :removed(weight) => @leaf.without(weight)
-  }
-
-  @leaf = changed else return false
+  @leaf = change.movement.applied_to(@leaf) else return false
+  @gap.changes.push(change)
   if not @is_handled(change.finished_at) { @handled_until = change.finished_at }
   true
 }
@@ -93,7 +111,7 @@ fn Wither.apply_reading(edit self, reading: Reading) {
     @leaf == old @leaf
   }
 
-  claim @leaf.dry_micrograms == (old @leaf).dry_micrograms
+  claim if (old @gap).changes.is_empty() { @leaf.dry_micrograms == (old @leaf).dry_micrograms }
   claim @handled_until == old @handled_until
 
   // The air dries the leaf whether or not its weight can be trusted.
@@ -105,8 +123,43 @@ fn Wither.apply_reading(edit self, reading: Reading) {
   if @is_handled(reading.at) { return }
   weighed = @leaf.weighed(reading.weight)
   @has_impossible_weight = weighed is none
-  leaf = weighed else return
+  var leaf = weighed else return
+
+  // If the loss can't be spread over the gap, it all counts as having come after the changes.
+  if reading.weight != @leaf.weight and not @gap.changes.is_empty() {
+    if @gap.closed_by(reading, @leaf.weight - reading.weight) is some(spread) { leaf = spread }
+  }
+
   @curve.add_weighing(reading.at, @leaf, leaf)
   @leaf = leaf
   @weighed_at = reading.at
+  @gap = Gap { from: reading.at, leaf }
+}
+
+// The time since the leaf's weight was last known, the leaf as it was then, and the changes since.
+data Gap { from: Moment, leaf: Leaf, changes: List<LeafChange> = [] }
+
+// The leaf at `reading`, given that it has `lost` this much water over the gap. Some of that went
+// before each change, so the leaf that was moved was drier than when it was last weighed. That
+// matters if the controller was off for hours.
+fn Gap.closed_by(self, reading: Reading, lost: Kilograms) -> Leaf? {
+  // Each part of the gap loses water in proportion to its length and the leaf that lay there.
+  var gram_seconds = List<Int>(), weight: Kilograms = @leaf.weight, from = @from
+  for change in @changes {
+    until = max(change.started_at, from)  // A worker's clock can put a change before the loading.
+    gram_seconds.push(weight.units * (until - from).seconds())
+    weight += change.movement.gain()
+    from = until
+  }
+
+  gram_seconds.push(weight.units * (reading.at - from).seconds())
+  losses = try lost.split_by_weights(gram_seconds)
+
+  var leaf = @leaf
+  for index, change in @changes {
+    drier = try leaf.weighed(try ScaleWeight.of(leaf.weight - losses[index]))
+    leaf = try change.movement.applied_to(drier)
+  }
+
+  leaf.weighed(reading.weight)
 }

@@ -14,7 +14,7 @@ fn change(from: Int, to: Int, movement: Movement) -> LeafChange {
 }
 
 fn wither_of(changes: [LeafChange], readings: [Reading]) -> Wither {
-  replay(Leaf(1000, 78), changes, readings) else panic("these changes are possible")
+  replay(Leaf(1000, 78), minute(0), changes, readings) else panic("these changes are possible")
 }
 
 test "the newest reading gives the moisture, whatever order they came in" {
@@ -39,7 +39,18 @@ test "a short change doesn't end a longer one that's still going on" {
 }
 
 test "water that's lost during a change is counted at the next reading" {
-  expect wither_of([change(10, 70, :removed(500))], [reading(71, 440)]).leaf.moisture() == 75
+  // Of the 60 kg, 14.8 went in the first ten minutes. So 108.3 kg of dry matter is left.
+  expect wither_of([change(10, 70, :removed(500))], [reading(71, 440)]).leaf.moisture() == 75.38
+}
+
+test "leaf that's moved at the end of an outage had dried by then" {
+  // The trough had dried to 880 kg and 75% while its controller was off.
+  (movement, weight) =
+    each((Movement.removed(440), ScaleWeight(440)), (Movement.added(440, none), ScaleWeight(1320)))
+
+  just_after = Reading { ..reading(180, weight), at: minute(180) + 1s }
+  wither = wither_of([change(180, 180, movement)], [reading(0, 1000), just_after])
+  expect wither.leaf.moisture() == 75
 }
 
 test "an impossible weight is flagged, and leaves the moisture alone" {
@@ -50,11 +61,13 @@ test "an impossible weight is flagged, and leaves the moisture alone" {
 }
 
 test "more leaf can't be removed than there was at the time" {
-  expect replay(Leaf(1000, 78), [change(61, 62, :removed(900))], [reading(60, 880)]) is none
+  expect replay(Leaf(1000, 78), minute(0), [change(61, 62, :removed(900))], [reading(60, 880)])
+    is none
 }
 
 test "more leaf can't be added than a scale can show" {
-  expect replay(Leaf(880, 75), List.filled(250, change(1, 2, :added(397, none))), []) is none
+  expect replay(Leaf(880, 75), minute(0), List.filled(250, change(1, 2, :added(397, none))), [])
+    is none
 }
 
 test "no recorded change shows in the drying rate" {
