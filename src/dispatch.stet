@@ -2,7 +2,7 @@
 import ./air { gentlest, Setting }
 import ./batch { Batch }
 import ./command { Command, lifetime }
-import ./pacing { Demand }
+import ./pacing { Demand, horizon }
 import ./plan { Candidate, Entry }
 import ./state { State }
 import ./units { Heat, Kilowatts }
@@ -10,7 +10,9 @@ import ./units { Heat, Kilowatts }
 pub fn current_plan(state: State, now: Moment) -> List<Entry> {
   candidates =
     state.withering_batches().filter_map(((id, batch)) => candidate(state, id, batch, now))
-  rollers = Map.of(state.rollers.all().to_list(), ((name, roller)) => (name, roller.free_at(now)))
+  var rollers =
+    Map.of(state.rollers.all().to_list(), ((name, roller)) => (name, roller.free_at(now)))
+  rollers.retain((_, free_at) => free_at <= now + horizon)
   plan.make(candidates, rollers, state.heater_capacity, now)
 }
 

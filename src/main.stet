@@ -24,6 +24,7 @@ import ./batches
 import ./controllers
 import ./equipment
 import ./leaf_changes
+import ./overview
 import ./state { database }
 
 fn add_routes(edit router: http.Router<Text>) {
@@ -32,6 +33,7 @@ fn add_routes(edit router: http.Router<Text>) {
   batches.add_routes(edit router)
   controllers.add_routes(edit router)
   leaf_changes.add_routes(edit router)
+  overview.add_routes(edit router)
   router.health("/healthz", () => true)
 }
 

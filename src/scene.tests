@@ -81,3 +81,8 @@ pub fn Controller.reports_for(self, at: Moment, weight: Kilograms) -> Reply {
 pub fn change_form(kind: Str, weight: Kilograms, started_at: Moment) -> json.Writer {
   json.object().put("kind", kind).put("weight_kg", weight).put("started_at", started_at)
 }
+
+pub fn start_shift(officer: TestClient, roller: Str, at: Moment) {
+  form = json.object().put("available_from", at).finish()
+  expect officer.put("/rollers/{roller}", form).status() == 200
+}

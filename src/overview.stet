@@ -1,0 +1,84 @@
+// The route that shows the officer the plan.
+import json { Json }
+import server/http { Request, SignedIn }
+import server/verbs { Verbs }
+import ./batch { Batch }
+import ./dispatch
+import ./plan { Entry, Slot }
+import ./state { database }
+import ./units { FanSpeed, Heat, Kilowatts, Moisture, Percent }
+
+pub fn add_routes(edit router: http.Router<Text>) { router.read("GET /plan", show_plan) }
+
+type Status = awaiting_reading | hurrying | holding_back | ready
+
+fn status_of(batch: Batch, entry: Entry?) -> Status {
+  setting = entry?.pace.setting else return :awaiting_reading
+  if batch.estimate.moisture <= batch.recipe.target_moisture_percent { return :ready }
+  if setting.fan == 100 { :hurrying } else { :holding_back }
+}
+
+// A reason not to trust a batch's forecast.
+type Warning = controller_silent | impossible_weight
+
+fn warnings_for(batch: Batch, now: Moment) -> List<Warning> {
+  var warnings = List<Warning>()
+  if batch.is_silent(now) { warnings.push(:controller_silent) }
+  if batch.estimate.has_impossible_weight { warnings.push(:impossible_weight) }
+  warnings
+}
+
+data Line {
+  id: Text,
+  trough: Text,
+  status: Status,
+  moisture_percent: Moisture,
+  target_moisture_percent: Moisture,
+  drying_percent_per_hour: Percent?,
+  fan_percent: FanSpeed?,
+  warm_air_kw: Heat?,
+  ready_at: Moment?,
+  rolling: Slot?,
+  warnings: List<Warning>,
+}
+
+Line is Json { writes_null = true }
+
+fn line(id: Str, batch: Batch, entry: Entry?, now: Moment) -> Line {
+  Line {
+    id,
+    trough: batch.trough,
+    status: status_of(batch, entry),
+    moisture_percent: batch.estimate.moisture,
+    target_moisture_percent: batch.recipe.target_moisture_percent,
+    drying_percent_per_hour: batch.estimate.drying_per_hour,
+    fan_percent: entry?.pace.setting.fan,
+    warm_air_kw: entry?.heat(),
+    ready_at: entry?.pace.ready_at,
+    rolling: entry?.slot,
+    warnings: warnings_for(batch, now),
+  }
+}
+
+data PlanView is Json { heater_capacity_kw: Heat, warm_air_kw: Kilowatts, batches: List<Line> }
+
+fn show_plan(_: SignedIn<Text>, request: Request) -> PlanView {
+  now = Clock.now()
+  database.read(request, state => {
+    entries = dispatch.current_plan(state, now)
+    var lines = entries.map(entry => {
+      id = entry.candidate.batch
+      line(id, state.batches.get(id) else panic("a planned batch is stored"), entry, now)
+    })
+
+    for (id, batch) in state.withering_batches() {
+      if batch.estimate.latest is none { lines.push(line(id, batch, none, now)) }
+    }
+
+    PlanView {
+      heater_capacity_kw: state.heater_capacity,
+      warm_air_kw: entries.sum(entry => entry.heat()),
+      batches: lines,
+    }
+  })
+}
