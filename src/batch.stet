@@ -14,6 +14,8 @@ pub data Recipe {
 
 pub Recipe is Json
 
+pub fn Recipe.rolling_time(self) -> Duration { @rolling_minutes * 1m }
+
 pub type Stage = withering | rolled | discarded
 
 // What a batch's history came to when it last changed. It's saved so that a plan doesn't have to

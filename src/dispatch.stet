@@ -31,7 +31,7 @@ fn candidate(state: State, id: Str, batch: Batch, now: Moment) -> Candidate? {
       limit,
       airflow: trough.airflow,
     },
-    rolling_time: batch.recipe.rolling_minutes * 1m,
+    rolling_time: batch.recipe.rolling_time(),
   }
 }
 

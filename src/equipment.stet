@@ -54,15 +54,19 @@ fn roller_view(name: Str, roller: Roller, now: Moment) -> RollerView {
 
 fn put_roller(officer: Staff<Text>, request: Request, roller: Name, form: RollerForm) -> Response {
   database.write(request, officer, (state, tx) => {
-    row = Roller { available_from: form.available_from }
+    var row = state.rollers.get(roller) else Roller {}
+    row.available_from = form.available_from
     state.rollers.put(roller, row)
     http.json_of(200, roller_view(roller, row, tx.now))
   })
 }
 
 fn remove_roller(officer: Staff<Text>, request: Request, roller: Name) -> Response {
-  database.write(request, officer, (state, _) => {
-    _ = error.found(state.rollers.get(roller))
+  database.write(request, officer, (state, tx) => {
+    if error.found(state.rollers.get(roller)).rolling_until is some(until) and until > tx.now {
+      fail error.conflict("That roller is rolling a batch.", code: "roller_busy")
+    }
+
     state.rollers.remove(roller)
     http.empty(204)
   })

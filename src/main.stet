@@ -25,6 +25,7 @@ import ./controllers
 import ./equipment
 import ./leaf_changes
 import ./overview
+import ./rolling
 import ./state { database }
 
 fn add_routes(edit router: http.Router<Text>) {
@@ -34,6 +35,7 @@ fn add_routes(edit router: http.Router<Text>) {
   controllers.add_routes(edit router)
   leaf_changes.add_routes(edit router)
   overview.add_routes(edit router)
+  rolling.add_routes(edit router)
   router.health("/healthz", () => true)
 }
 

@@ -20,9 +20,11 @@ const max_changes_per_batch = 1_000
 pub data Trough { airflow: Airflow }
 
 // `available_from` is when its shift begins or its repair ends.
-pub data Roller { available_from: Moment? = none }
+pub data Roller { available_from: Moment? = none, rolling_until: Moment? = none }
 
-pub fn Roller.free_at(self, now: Moment) -> Moment { max(now, @available_from else now) }
+pub fn Roller.free_at(self, now: Moment) -> Moment {
+  max(now, max(@available_from else now, @rolling_until else now))
+}
 
 // Only a withering batch is found by its trough, and no two can share one.
 pub data BatchIndexes { trough: store.Index<Text> }
@@ -144,7 +146,12 @@ pub State is saved_state.Stored {
 
     same_equipment = heater_capacity == before.heater_capacity
       and troughs.all_changes(before.troughs, (_, was, now) => was == now)
-      and rollers.all_changes(before.rollers, (_, was, now) => was == now)
+      and rollers.all_changes(before.rollers, (_, was, now) => {
+        was is some(earlier)
+          and now is some(later)
+          and earlier.available_from == later.available_from
+      })
+
     tx.guard_rule("only an officer changes the equipment", same_equipment or access.is_officer(tx))
 
     same_recipes = batches.all_changes(
