@@ -10,6 +10,7 @@ pub data Recipe {
   target_moisture_percent: Moisture,
   max_celsius: Temperature,
   rolling_minutes: Minutes = 30,
+  turn_every_minutes: Minutes = 180,
 }
 
 pub Recipe is Json
@@ -51,6 +52,7 @@ pub data Batch {
   loaded_moisture: Moisture,
   recipe: Recipe,
   estimate: Estimate,
+  turned_at: Moment? = none,
   stage: Stage = :withering,
   unloaded_at: Moment? = none,
 }
@@ -76,4 +78,9 @@ pub fn Batch.new(
 // Whether its controller has gone without reporting for as long as a command lasts.
 pub fn Batch.is_silent(self, now: Moment) -> Bool {
   now - (@estimate.latest?.at else @loaded_at) >= command.lifetime
+}
+
+pub fn Batch.next_turn_at(self) -> Moment? {
+  if @stage is not :withering { return none }
+  (@turned_at else @loaded_at) + @recipe.turn_every_minutes * 1m
 }

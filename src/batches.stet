@@ -28,6 +28,7 @@ data BatchView {
   weight_kg: LeafWeight,
   moisture_percent: Moisture,
   drying_percent_per_hour: Percent?,
+  next_turn_at: Moment?,
   recipe: format.Flat<Recipe>,
 }
 
@@ -46,6 +47,7 @@ fn batch_view(id: Str, batch: Batch) -> BatchView {
     weight_kg: batch.estimate.weight,
     moisture_percent: batch.estimate.moisture,
     drying_percent_per_hour: batch.estimate.drying_per_hour,
+    next_turn_at: batch.next_turn_at(),
     recipe: format.Flat(batch.recipe),
   }
 }

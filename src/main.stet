@@ -27,6 +27,7 @@ import ./leaf_changes
 import ./overview
 import ./rolling
 import ./state { database }
+import ./turning
 
 fn add_routes(edit router: http.Router<Text>) {
   accounts.add_routes(edit router)
@@ -36,6 +37,7 @@ fn add_routes(edit router: http.Router<Text>) {
   leaf_changes.add_routes(edit router)
   overview.add_routes(edit router)
   rolling.add_routes(edit router)
+  turning.add_routes(edit router)
   router.health("/healthz", () => true)
 }
 
