@@ -6,6 +6,10 @@ import ./units { Airflow, Celsius, Heat, Temperature, Warming }
 // No finishing time is forecast further ahead than this, since leaf doesn't keep for a week.
 pub const horizon = 168h
 
+// Warm air isn't used to finish sooner than this. Otherwise a batch that's seconds behind would
+// take the whole heater, and overshoot its target before its next reading.
+const shortest_warming = 5m
+
 // The drying that a batch still needs, and what its trough has to do it with.
 pub data Demand { exposure: F64, air: Air, limit: Temperature, airflow: Airflow }
 
@@ -27,10 +31,13 @@ fn Demand.setting_for(self, time: Duration, heat: Heat) -> Setting {
     if @is_met(Setting { fan }, time) { return Setting { fan } }
   }
 
+  warming_time = max(time, shortest_warming)
+  if @is_met(Setting { fan: 100 }, warming_time) { return Setting { fan: 100 } }
+
   var too_little: Warming = 0, enough: Warming = @air.strongest(@limit, @airflow, heat).warming
   while enough.units - too_little.units > 1 {
     warming = Celsius.units((too_little.units + enough.units) / 2)
-    if @is_met(Setting { fan: 100, warming }, time) {
+    if @is_met(Setting { fan: 100, warming }, warming_time) {
       enough = warming
     } else {
       too_little = warming

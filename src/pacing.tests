@@ -32,6 +32,10 @@ test "a batch that can't be on time gets all that it can take" {
   expect paced(ten_hours, 1h, 90.45).setting.warming == 5
 }
 
+test "a batch that's a minute short of its target gets no burst of heat" {
+  expect paced(Demand { ..ten_hours, exposure: 0.008 }, 0s, 500).setting == Setting { fan: 100 }
+}
+
 test "a batch that's ready is only kept cool" {
   pace = paced(Demand { ..in_fog, exposure: 0.0 }, each(1h, 0s, -1h), 500)
   expect pace == Pace { setting: gentlest, ready_at: start }
