@@ -49,6 +49,9 @@ fn set_up_shift(name: Str) -> Customer {
   manager = logged_in("manager")
   (officer, worker) = (hire(manager, "{name}-officer", "officer"), hire(manager, name, "worker"))
   _ = try_to_hire(officer, "{name}-spare", "worker")
+  _ = try_to_hire(manager, "{name}-manager", "manager")
+  _ = officer.put("/troughs/{name}-old", `{"airflow_m3_per_minute":900}`)
+  _ = officer.delete("/troughs/{name}-old")
   _ = officer.put("/heater", `{"capacity_kw":200}`)
   _ = officer.put("/rollers/{name}", `{}`)
   _ = officer.put("/troughs/{name}", `{"airflow_m3_per_minute":900}`)
