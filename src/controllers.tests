@@ -125,3 +125,25 @@ test "an emptied trough isn't removed until it has given up its heat" with scena
     expect officer.delete("/troughs/t1").status() == 204
   })
 }
+
+data Report { is_first: Bool, weight: ScaleWeight, air: Air, minutes_later: u8 }
+
+// The search in main.tests can't sign in as a controller, so this stands in for it.
+test "any readings get a command, and a plan" (reports: [Report; 6]) with scenarios {
+  set_time_limit(120s)
+  with_rivals((officer, first, second) => {
+    for each in reports {
+      wait(Int(each.minutes_later) * 1m)
+      Controller { trough, client } = if each.is_first { first } else { second }
+      form = ReadingForm {
+        weight_kg: each.weight,
+        air_celsius: each.air.temperature,
+        humidity_percent: each.air.humidity,
+        measured_at: none,
+      }
+
+      expect client.post("/troughs/{trough}/readings", json.encode(form)).status() == 200
+      expect officer.get("/plan").int_at("batches.size") == 2
+    }
+  })
+}
