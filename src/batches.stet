@@ -8,12 +8,15 @@ import ./batch { Batch, Recipe, Stage }
 import ./state { database }
 import ./units { LeafWeight, Moisture, Name, Percent }
 
+// Deleting a full quota of readings takes about 150 ms, which is too near the usual limit.
+pub const unloading = http.Options { cpu: 1s }
+
 pub fn add_routes(edit router: http.Router<Text>) {
   router.write("POST /batches", load_batch)
   router.read("GET /batches", list_batches)
   router.read("GET /batches/:id", show_batch)
   router.write("PATCH /batches/:id", change_recipe)
-  router.write("POST /batches/:id/discard", discard_batch)
+  router.with(unloading, group => group.write("POST /batches/:id/discard", discard_batch))
 }
 
 data BatchView {

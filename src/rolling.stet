@@ -3,11 +3,12 @@ import error
 import json { Json }
 import server/http { Request, Response, SignedIn }
 import server/verbs { Verbs }
+import ./batches { unloading }
 import ./state { database }
 import ./units { Name }
 
 pub fn add_routes(edit router: http.Router<Text>) {
-  router.write("POST /batches/:id/roll", roll_batch)
+  router.with(unloading, group => group.write("POST /batches/:id/roll", roll_batch))
   router.write("POST /rollers/:roller/finish", finish_rolling)
 }
 
