@@ -50,6 +50,14 @@ pub fn make(
     }
   }
 
+  // A batch that has a finishing time gets a roller, if there is one, for its whole rolling time.
+  claim every entry in result {
+    match entry.slot {
+      some(slot) => slot.ends_at == slot.starts_at + entry.candidate.rolling_time
+      none => rollers.is_empty() or entry.pace.ready_at is none
+    }
+  }
+
   // The heater isn't overdrawn, and no leaf is scorched or left in still air.
   claim result.sum(entry => entry.heat().units) <= capacity.units
   claim every entry in result { entry.candidate.demand.is_safe(entry.pace.setting) }
@@ -58,6 +66,7 @@ pub fn make(
   var entries = List<Entry>(), heater = Heater(capacity), free_at = copy rollers
   for candidate in queue {
     invariant entries.sum(entry => entry.heat().units) + heater.spare.units == capacity.units
+    invariant free_at.size == rollers.size
     invariant every name: Text {
       if free_at.get(name) is some(later) { rollers.get(name) is some(first) and first <= later }
     }
@@ -92,6 +101,7 @@ fn fewest_hours(demand: Demand, capacity: Heat) -> F64 {
 }
 
 fn first_free(free_at: Map<Text, Moment>) -> (Text, Moment)? {
+  claim (result is none) == free_at.is_empty()
   claim if result is some((name, at)) { free_at.get(name) == at }
 
   var first: (Text, Moment)? = none
