@@ -16,3 +16,28 @@
 5. A trough holds one batch at a time.
 6. Only an officer changes the equipment or a batch's limits, and only a trough's own controller
    reports for it.
+
+## Other rules
+- The batch that could be ready soonest gets a roller and the heater first. Ties go by loading order.
+- Warm air is used only at full fan. A loaded trough's fan never runs below 20%, so a batch that
+  waits long for a roller goes on drying past its target. An empty trough's fan is stopped.
+- A command lasts ten minutes. Its heat goes to no other trough until it's replaced or runs out, so
+  a controller may briefly get less warm air than the plan shows.
+- A lowered capacity or temperature limit reaches a controller at its next report. Until the
+  commands in force fit the new capacity, no warm air is assigned.
+- A trough whose newest reading is ten minutes old is planned with no warm air. Its finishing time
+  counts from now at its last known moisture, and the plan warns of it.
+- A batch is planned once it has a reading. It has no finishing time or roller if it would need over
+  a week of air. A roller that won't be free within a week is left out, and with no rollers every
+  batch is held back.
+- A weight that would mean a moisture outside 1% to 99% is ignored, and the plan warns of it.
+- A reading from before its batch was loaded is ignored. A time over a minute in the future is
+  refused, and so is a leaf change that starts over a minute before the loading.
+- Any request is refused if a leaf change would then empty its trough, or take it past 100,000 kg.
+- Any batch may be rolled on any free roller, whatever the plan says. The roller comes free by
+  itself after the batch's rolling time.
+- A batch that leaves its trough can't be changed. Its last estimate and its leaf changes are kept,
+  and its readings are deleted.
+- A trough can't be removed while it holds a batch or draws warm air, nor a roller while it rolls.
+- A person can be added with a role up to the caller's own, and removed only by a higher role.
+- The quotas are 200 troughs, 100 rollers, and 20,000 readings and 1,000 leaf changes for a batch.
