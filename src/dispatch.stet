@@ -3,17 +3,88 @@ import ./air { gentlest, Setting }
 import ./batch { Batch }
 import ./command { Command, lifetime }
 import ./pacing { Demand, horizon }
-import ./plan { Candidate, Entry }
+import ./plan { Candidate, Entry, Slot }
 import ./state { State }
 import ./units { Heat, Kilowatts }
 
+// Whether the slot's roller exists, and by its start has begun its shift and finished its batch.
+pub spec fn is_open(state: State, slot: Slot, now: Moment) -> Bool {
+  state.rollers.row(slot.roller) is some(roller)
+    and now <= slot.starts_at
+    and (roller.available_from else now) <= slot.starts_at
+    and (roller.rolling_until else now) <= slot.starts_at
+}
+
+// Whether the planner was told the truth about this batch, its recipe and its trough.
+pub spec fn is_as_stored(state: State, given: Candidate, now: Moment) -> Bool {
+  state.batches.row(given.batch) is some(batch)
+    and batch.stage is :withering
+    and given.rolling_time == batch.recipe.rolling_minutes * 1m
+    and identical(given.demand.exposure, batch.estimate.exposure_needed)
+    and state.troughs.row(batch.trough)?.airflow == given.demand.airflow
+    and batch.estimate.latest is some(reading)
+    and given.demand.air == reading.air
+    and given.demand.limit
+      == if now - reading.at < 10m { batch.recipe.max_celsius } else { reading.air.temperature }
+}
+
+spec fn can_be_planned(state: State, id: Text) -> Bool {
+  state.batches.row(id) is some(batch)
+    and batch.stage is :withering
+    and batch.estimate.latest is not none
+}
+
 pub fn current_plan(state: State, now: Moment) -> List<Entry> {
-  candidates =
-    state.withering_batches().filter_map(((id, batch)) => candidate(state, id, batch, now))
+  // The plan has just the withering batches that have a reading.
+  claim every entry in result { is_as_stored(state, entry.candidate, now) }
+  claim every id: Text {
+    if can_be_planned(state, id) {
+      any entry in result { entry.candidate.batch == id }
+    }
+  }
+
+  // It keeps off a roller that's rolling, or whose shift hasn't begun.
+  claim every entry in result {
+    if entry.slot is some(slot) { is_open(state, slot, now) }
+  }
+
+  // A batch that has a finishing time goes without a roller only if none is free within a week.
+  claim every entry in result {
+    if entry.slot is none and entry.pace.ready_at is not none {
+      every name: Text {
+        if state.rollers.row(name) is some(roller) { roller.free_at(now) > now + 168h }
+      }
+    }
+  }
+
+  plan.make(candidates(state, now), free_times(state, now), state.heater_capacity, now)
+}
+
+fn free_times(state: State, now: Moment) -> Map<Text, Moment> {
+  claim every name: Text {
+    result.get(name)
+      == if state.rollers.row(name) is some(roller) and roller.free_at(now) <= now + 168h {
+        some(roller.free_at(now))
+      } else {
+        none
+      }
+  }
+
   var rollers =
     Map.of(state.rollers.all().to_list(), ((name, roller)) => (name, roller.free_at(now)))
   rollers.retain((_, free_at) => free_at <= now + horizon)
-  plan.make(candidates, rollers, state.heater_capacity, now)
+  rollers
+}
+
+fn candidates(state: State, now: Moment) -> List<Candidate> {
+  claim every given in result { is_as_stored(state, given, now) }
+  claim every id: Text {
+    if can_be_planned(state, id) {
+      any given in result { given.batch == id }
+    }
+  }
+
+  state.withering_batches().filter_map(((id, batch)) => candidate(state, id, batch, now))
 }
 
 // A batch can't be planned until its controller has said what the air is like.

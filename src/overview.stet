@@ -5,7 +5,7 @@ import server/verbs { Verbs }
 import ./batch { Batch }
 import ./dispatch
 import ./plan { Entry, Slot }
-import ./state { database }
+import ./state { database, State }
 import ./units { FanSpeed, Heat, Kilowatts, Moisture, Percent }
 
 pub fn add_routes(edit router: http.Router<Text>) { router.read("GET /plan", show_plan) }
@@ -64,21 +64,48 @@ data PlanView is Json { heater_capacity_kw: Heat, warm_air_kw: Kilowatts, batche
 
 fn show_plan(_: SignedIn<Text>, request: Request) -> PlanView {
   now = Clock.now()
-  database.read(request, state => {
-    entries = dispatch.current_plan(state, now)
-    var lines = entries.map(entry => {
-      id = entry.candidate.batch
-      line(id, state.batches.get(id) else panic("a planned batch is stored"), entry, now)
-    })
+  database.read(request, state => plan_view(state, now))
+}
 
-    for (id, batch) in state.withering_batches() {
-      if batch.estimate.latest is none { lines.push(line(id, batch, none, now)) }
-    }
+spec fn clash(one: Line, other: Line) -> Bool {
+  one.rolling is some(first)
+    and other.rolling is some(second)
+    and first.roller == second.roller
+    and first.starts_at < second.ends_at
+    and second.starts_at < first.ends_at
+}
 
-    PlanView {
-      heater_capacity_kw: state.heater_capacity,
-      warm_air_kw: entries.sum(entry => entry.heat()),
-      batches: lines,
+fn plan_view(state: State, now: Moment) -> PlanView {
+  // The officer never sees two batches on one roller at once.
+  claim every j in 0..result.batches.size {
+    every i in 0..j { not clash(result.batches[i], result.batches[j]) }
+  }
+
+  // Nor is one on a roller that's rolling or off its shift, or there before it's ready, or for
+  // anything but its recipe's time.
+  claim every shown in result.batches {
+    if shown.rolling is some(slot) {
+      dispatch.is_open(state, slot, now)
+        and shown.ready_at is some(ready)
+        and ready <= slot.starts_at
+        and state.batches.row(shown.id) is some(batch)
+        and slot.ends_at == slot.starts_at + batch.recipe.rolling_minutes * 1m
     }
+  }
+
+  entries = dispatch.current_plan(state, now)
+  var lines = entries.map(entry => {
+    id = entry.candidate.batch
+    line(id, state.batches.get(id) else panic("a planned batch is stored"), entry, now)
   })
+
+  for (id, batch) in state.withering_batches() {
+    if batch.estimate.latest is none { lines.push(line(id, batch, none, now)) }
+  }
+
+  PlanView {
+    heater_capacity_kw: state.heater_capacity,
+    warm_air_kw: entries.sum(entry => entry.heat()),
+    batches: lines,
+  }
 }

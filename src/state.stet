@@ -63,6 +63,12 @@ pub fn State.require_empty_trough(self, trough: Str) {
 
 // The withering batches and their ids, in the order that they were loaded.
 pub fn State.withering_batches(self) -> List<(Text, Batch)> {
+  claim every id: Text {
+    if @batches.row(id) is some(batch) and batch.stage is :withering {
+      any found in result { found.0 == id and identical(found.1, batch) }
+    }
+  }
+
   @batches.all_by(it => it.trough).to_list().sorted_by(((id, _)) => id)
 }
 
