@@ -25,6 +25,11 @@ pub fn Setting.heat(self, airflow: Airflow) -> Heat {
 pub fn Air.strongest(self, limit: Temperature, airflow: Airflow, heat: Heat) -> Setting {
   claim result.fan == 100 and result.heat(airflow) <= heat
   claim result.warming == 0 or @temperature + result.warming <= limit
+  claim every more: Warming {
+    if more > result.warming {
+      @temperature + more > limit or Setting { fan: 100, warming: more }.heat(airflow) > heat
+    }
+  }
 
   if @temperature >= limit { return Setting { fan: 100 } }
   affordable = Celsius.units(heat.units * 1_000_000 / (airflow * 100 * microwatts_per_step))

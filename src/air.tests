@@ -23,3 +23,10 @@ test "saturated air dries nothing until it's warmed" (temperature: Temperature) 
   expect fog.drying_power(Setting { fan: 100 }) == 0.0
   expect fog.drying_power(Setting { fan: 100, warming: 0.01 }) > 0.0
 }
+
+// The search for the least warming that's on time relies on this, and its proof doesn't cover it.
+test "warmer air holds more vapor, at every temperature" {
+  for step in -2_000..14_000 {
+    expect saturation_kpa(Celsius.units(step)) < saturation_kpa(Celsius.units(step + 1))
+  }
+}

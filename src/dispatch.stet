@@ -57,6 +57,8 @@ pub fn current_plan(state: State, now: Moment) -> List<Entry> {
     }
   }
 
+  claim plan.is_well_paced(result, free_times(state, now), state.heater_capacity, now)
+
   plan.make(candidates(state, now), free_times(state, now), state.heater_capacity, now)
 }
 
@@ -106,12 +108,34 @@ fn candidate(state: State, id: Str, batch: Batch, now: Moment) -> Candidate? {
   }
 }
 
+spec fn follows(setting: Setting, entry: Entry, watts_free: Int) -> Bool {
+  setting == entry.pace.setting
+    or (setting.warming < entry.pace.setting.warming
+      and entry.candidate.demand.is_flat_out(setting, watts_free))
+}
+
 // Controllers hear of a new plan one at a time. So a trough gets the warm air that's planned for it
 // only as far as the others have been told to give it up.
 pub fn command_for(state: State, trough: Str, now: Moment) -> Command {
   claim result.heat == 0
     or result.heat.units + state.watts_held_by_others(trough, now) <= state.heater_capacity.units
   claim state.is_within_limit(trough, result)
+  claim result.valid_until == now + 10m
+
+  // An empty trough is stopped, and a loaded one never is.
+  claim if state.batch_in(trough) is none {
+    result.setting.fan == 0
+  } else {
+    result.setting.fan >= 20
+  }
+
+  // A batch gets the setting that's planned for it, or else all the heat that's free.
+  claim if state.batch_in(trough) is some((id, _)) and can_be_planned(state, id) {
+    watts_free = state.heater_capacity.units - state.watts_held_by_others(trough, now)
+    any entry in current_plan(state, now) {
+      entry.candidate.batch == id and follows(result.setting, entry, watts_free)
+    }
+  }
 
   (id, batch) = state.batch_in(trough) else return Command.unheated(0, now)
   entries = current_plan(state, now)

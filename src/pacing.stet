@@ -17,6 +17,44 @@ pub spec fn Demand.is_safe(self, setting: Setting) -> Bool {
   setting.fan >= 20 and (setting.warming == 0 or @air.temperature + setting.warming <= @limit)
 }
 
+// Whether a batch that has `time` left is on time at this setting.
+spec fn Demand.finishes_within(self, setting: Setting, time: Duration) -> Bool {
+  @exposure <= 0.0 or @exposure / @air.drying_power(setting) <= time.float_seconds() / 3_600.0
+}
+
+// Whether the batch would be late with any slower fan, and with 0.01 degrees less warming.
+spec fn Demand.needs_all_of(self, setting: Setting, time: Duration) -> Bool {
+  every fan in 20..setting.fan { not @finishes_within(Setting { fan }, time) }
+    and if setting.warming > 0 {
+      setting.fan == 100
+        and not @finishes_within(Setting { fan: 100 }, max(time, 5m))
+        and not @finishes_within(
+          Setting { fan: 100, warming: setting.warming - 0.01 },
+          max(time, 5m),
+        )
+    }
+}
+
+// Whether the fan is at full speed, and more warming would pass the limit or take over `watts`.
+pub spec fn Demand.is_flat_out(self, setting: Setting, watts: Int) -> Bool {
+  setting.fan == 100 and every more: Warming {
+    if more > setting.warming {
+      @air.temperature + more > @limit
+        or Setting { fan: 100, warming: more }.heat(@airflow).units > watts
+    }
+  }
+}
+
+// Whether this is the gentlest setting that's on time, or else all the air that the batch may have.
+// At full fan, a batch that's within five minutes of its target counts as on time.
+pub spec fn Demand.is_well_paced(self, setting: Setting, time: Duration, watts: Int) -> Bool {
+  opaque
+
+  allowed = if setting.fan == 100 { max(time, 5m) } else { time }
+  @needs_all_of(setting, time)
+    and (@finishes_within(setting, allowed) or @is_flat_out(setting, watts))
+}
+
 // This is infinite if the setting dries nothing.
 pub fn Demand.hours_at(self, setting: Setting) -> F64 {
   if @exposure <= 0.0 { 0.0 } else { @exposure / @air.drying_power(setting) }
@@ -26,6 +64,7 @@ pub fn Demand.hours_at(self, setting: Setting) -> F64 {
 // air costs fuel and quality, so it's used only once the fan is at full speed.
 fn Demand.setting_for(self, time: Duration, heat: Heat) -> Setting {
   claim @is_safe(result) and result.heat(@airflow) <= heat
+  claim @is_well_paced(result, time, heat.units)
 
   for fan in gentlest.fan..=100 {
     if @is_met(Setting { fan }, time) { return Setting { fan } }
@@ -36,6 +75,11 @@ fn Demand.setting_for(self, time: Duration, heat: Heat) -> Setting {
 
   var too_little: Warming = 0, enough: Warming = @air.strongest(@limit, @airflow, heat).warming
   while enough.units - too_little.units > 1 {
+    invariant not @finishes_within(Setting { fan: 100, warming: too_little }, warming_time)
+    invariant enough == 0 or too_little < enough
+    invariant @finishes_within(Setting { fan: 100, warming: enough }, warming_time)
+      or @is_flat_out(Setting { fan: 100, warming: enough }, heat.units)
+
     warming = Celsius.units((too_little.units + enough.units) / 2)
     if @is_met(Setting { fan: 100, warming }, warming_time) {
       enough = warming
@@ -65,6 +109,7 @@ pub fn Heater.new(capacity: Heat) -> Heater { Heater { spare: capacity } }
 // Paces a batch to be ready at `deadline`, and sets aside the heat that this takes.
 pub fn Heater.pace(edit self, demand: Demand, now: Moment, deadline: Moment) -> Pace {
   claim demand.is_safe(result.setting)
+  claim demand.is_well_paced(result.setting, deadline - now, (old @spare).units)
   claim @spare == old @spare - result.setting.heat(demand.airflow)
 
   setting = demand.setting_for(deadline - now, @spare)

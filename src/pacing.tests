@@ -58,3 +58,35 @@ test "released heat that one batch doesn't need goes to the next" {
     expect heater.pace(in_fog, start, start + 10h).ready_at is some(at) and at <= start + 10h
   }
 }
+
+// Tries every setting, from the gentlest up.
+fn first_on_time(demand: Demand, minutes: Int, capacity: Heat) -> Setting {
+  var setting = Setting { fan: 20 }
+  loop {
+    allowed = if setting.fan == 100 { max(minutes, 5) } else { minutes }
+    if demand.exposure / demand.air.drying_power(setting) <= F64(allowed) / 60.0 { return setting }
+    if setting.fan < 100 {
+      setting.fan += 1
+      continue
+    }
+
+    if demand.air.temperature + setting.warming >= demand.limit { return setting }
+    warmer = Setting { fan: 100, warming: setting.warming + 0.01 }
+    if warmer.heat(demand.airflow) > capacity { return setting }
+    setting = warmer
+  }
+}
+
+type Hundredths = Int where 1 <= it <= 1_000
+
+test "the setting is the first that a search of them all finds" (
+  exposure: Hundredths,
+  air: Air,
+  limit: Temperature,
+  minutes: units.Minutes,
+  kilowatts: u8,
+) {
+  demand = Demand { exposure: F64(exposure) / 100.0, air, limit, airflow: 900 }
+  capacity = Heat(Int(kilowatts))
+  expect paced(demand, minutes * 1m, capacity).setting == first_on_time(demand, minutes, capacity)
+}

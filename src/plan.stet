@@ -7,8 +7,9 @@ pub data Candidate { batch: Text, demand: Demand, rolling_time: Duration } where
 
 pub data Slot { roller: Text, starts_at: Moment, ends_at: Moment }
 
-// A batch has no slot if there are no rollers, or it has no finishing time.
-pub data Entry { candidate: Candidate, pace: Pace, slot: Slot? }
+// A batch has no slot if there are no rollers, or it has no finishing time. `deadline` is the time
+// that it's paced for.
+pub data Entry { candidate: Candidate, pace: Pace, slot: Slot?, deadline: ProofOnly<Moment> }
 
 pub fn Entry.heat(self) -> Heat { @pace.setting.heat(@candidate.demand.airflow) }
 
@@ -18,6 +19,46 @@ spec fn takes_turns(earlier: Entry, later: Entry) -> Bool {
     first.ends_at <= second.starts_at
   } else {
     true
+  }
+}
+
+// When this roller is free again, once the `earlier` entries have had their turns.
+spec fn free_after(earlier: [Entry], rollers: Map<Text, Moment>, name: Text) -> Moment? {
+  last = earlier.last() else return rollers.get(name)
+  if last.slot is some(slot) and slot.roller == name { return slot.ends_at }
+  free_after(earlier[..earlier.size - 1], rollers, name)
+}
+
+// Whether the entry's deadline is the first time that the `earlier` ones leave a roller free, and
+// it's rolled then or as soon afterward as it's ready.
+spec fn has_first_opening(entry: Entry, earlier: [Entry], rollers: Map<Text, Moment>) -> Bool {
+  opaque
+
+  (any name: Text { free_after(earlier, rollers, name) == entry.deadline })
+    and (every name: Text {
+      entry.deadline <= (free_after(earlier, rollers, name) else entry.deadline)
+    })
+    and if entry.slot is some(slot) and entry.pace.ready_at is some(ready) {
+      slot.starts_at == max(entry.deadline, ready)
+    }
+}
+
+// Whether each batch is paced for the first roller to come free, with all the heat that those
+// before it have left. With no rollers, it's paced to take a week.
+pub spec fn is_well_paced(
+  entries: [Entry],
+  rollers: Map<Text, Moment>,
+  capacity: Heat,
+  now: Moment,
+) -> Bool {
+  every i, entry in entries {
+    watts_left = capacity.units - entries[..i].sum(each => each.heat().units)
+    entry.candidate.demand.is_well_paced(entry.pace.setting, entry.deadline - now, watts_left)
+      and if rollers.is_empty() {
+        entry.deadline == now + 168h
+      } else {
+        has_first_opening(entry, entries[..i], rollers)
+      }
   }
 }
 
@@ -62,10 +103,16 @@ pub fn make(
   claim result.sum(entry => entry.heat().units) <= capacity.units
   claim every entry in result { entry.candidate.demand.is_safe(entry.pace.setting) }
 
+  // No batch is hurried more than it needs, or late while there's air that it could have.
+  claim is_well_paced(result, rollers, capacity, now)
+
   queue = candidates.sorted_by(candidate => fewest_hours(candidate.demand, capacity))
   var entries = List<Entry>(), heater = Heater(capacity), free_at = copy rollers
-  for candidate in queue {
+  for done, candidate in queue {
+    invariant identical(entries.map(entry => entry.candidate), queue[..done])
     invariant entries.sum(entry => entry.heat().units) + heater.spare.units == capacity.units
+    invariant is_well_paced(entries, rollers, capacity, now)
+    invariant every name: Text { free_at.get(name) == free_after(entries, rollers, name) }
     invariant free_at.size == rollers.size
     invariant every name: Text {
       if free_at.get(name) is some(later) { rollers.get(name) is some(first) and first <= later }
@@ -90,7 +137,7 @@ pub fn make(
       slot = Slot { roller: name, starts_at, ends_at }
     }
 
-    entries.push(Entry { candidate, pace, slot })
+    entries.push(Entry { candidate, pace, slot, deadline: proof_only(deadline) })
   }
 
   entries
@@ -103,6 +150,9 @@ fn fewest_hours(demand: Demand, capacity: Heat) -> F64 {
 fn first_free(free_at: Map<Text, Moment>) -> (Text, Moment)? {
   claim (result is none) == free_at.is_empty()
   claim if result is some((name, at)) { free_at.get(name) == at }
+  claim if result is some((_, at)) {
+    every name: Text { at <= (free_at.get(name) else at) }
+  }
 
   var first: (Text, Moment)? = none
   for name, at in free_at {
