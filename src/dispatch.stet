@@ -119,7 +119,9 @@ spec fn follows(setting: Setting, entry: Entry, watts_free: Int) -> Bool {
 pub fn command_for(state: State, trough: Str, now: Moment) -> Command {
   claim result.heat == 0
     or result.heat.units + state.watts_held_by_others(trough, now) <= state.heater_capacity.units
-  claim state.is_within_limit(trough, result)
+  claim state.is_within_limit(trough, result, now)
+  claim state.is_booked_truly(trough, result)
+  claim result.heat == 0 or result.setting.fan == 100
   claim result.valid_until == now + 10m
 
   // An empty trough is stopped, and a loaded one never is.
@@ -142,6 +144,10 @@ pub fn command_for(state: State, trough: Str, now: Moment) -> Command {
   entry = entries.first_where(each => each.candidate.batch == id)
     else return Command.unheated(gentlest.fan, now)
   (demand, planned) = (entry.candidate.demand, entry.pace.setting)
+
+  // The plan was made from this batch's row, and so has this trough's airflow.
+  prove state.batches.row(id) is some(row) and identical(row, batch) and batch.trough == trough
+  prove state.troughs.row(trough)?.airflow == demand.airflow
 
   // The others can hold more than there is, just after an officer has lowered the capacity.
   free: Heat =

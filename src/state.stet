@@ -121,10 +121,22 @@ pub fn State.assign(edit self, trough: Str, command: Command, now: Moment) {
   @commands.put(trough, command)
 }
 
-// Whether this command's warm air, if it has any, is safe for the batch in this trough.
-pub fn State.is_within_limit(self, trough: Str, command: Command) -> Bool {
-  temperature = command.warmed_to else return true
-  @batch_in(trough) is some((_, batch)) and temperature <= batch.recipe.max_celsius
+// Whether this command's warm air, if it has any, is safe for the batch in this trough. That takes
+// a recent reading of the air that's to be warmed.
+pub fn State.is_within_limit(self, trough: Str, command: Command, now: Moment) -> Bool {
+  if command.setting.warming == 0 { return command.heat == 0 }
+  @batch_in(trough) is some((_, batch))
+    and batch.estimate.latest is some(intake)
+    and now - intake.at < 10m
+    and command.warmed_to is some(stated)
+    and stated == intake.air.temperature + command.setting.warming
+    and stated <= batch.recipe.max_celsius
+}
+
+// More kilowatts than the warming draws would scorch the leaf, and fewer would overdraw the heater.
+pub fn State.is_booked_truly(self, trough: Str, command: Command) -> Bool {
+  if command.setting.warming == 0 { return command.heat == 0 }
+  @troughs.get(trough) is some(row) and command.books_what_it_draws(row.airflow)
 }
 
 pub State is saved_state.Stored {
@@ -145,10 +157,19 @@ pub State is saved_state.Stored {
       "warm air is never assigned beyond a batch's temperature limit",
       commands.all_changes(
         before.commands,
-        (trough, _, now) => after.is_within_limit(trough, now else return true),
+        (trough, _, now) => after.is_within_limit(trough, now else return true, tx.now),
       ),
     )
     proved require within_limit
+
+    booked_truly = tx.keeps_rule(
+      "a command's kilowatts are what its warming draws",
+      commands.all_changes(
+        before.commands,
+        (trough, _, now) => after.is_booked_truly(trough, now else return true),
+      ),
+    )
+    proved require booked_truly
 
     same_equipment = heater_capacity == before.heater_capacity
       and troughs.all_changes(before.troughs, (_, was, now) => was == now)

@@ -84,24 +84,81 @@ test "unloading a batch deletes its readings, and no other's" {
   expect state.readings.all().keys() == [("b10", "1")]
 }
 
-fn warm(heat: Heat, warmed_to: units.Celsius, valid_until: Moment = start + 1m) -> Command {
-  Command { setting: Setting { fan: 100, warming: 1 }, heat, warmed_to, valid_until }
+// Gives the batch a reading of air at 20 degrees.
+fn State.add_reading(edit self, id: Str, at: Moment = start) {
+  @readings.put((id, "1"), Reading { at, weight: 1000, air: night, setting: gentlest })
+  @reestimate(id)
 }
 
+// At full fan, these troughs draw 18.09 kW a degree.
+fn warm(warming: units.Warming, heat: Heat, valid_until: Moment = start + 1m) -> Command {
+  Command { setting: Setting { fan: 100, warming }, heat, warmed_to: 20 + warming, valid_until }
+}
+
+// The rule that's broken by giving t1 this command, in a factory that `prepare` has changed.
+fn rule_broken_by(command: Command, prepare: fn(edit State) fails error.Error) -> Text? {
+  var before = factory(), tx = saved_state.fake_tx("someone", start)
+  before.heater_capacity = 500
+  before.add_reading("b1")
+  prepare(edit before)
+  var after = copy before
+  after.commands.put("t1", command)
+  saved_state.run_rules(before, after, edit tx)
+  tx.broken_rule.map(rule => "{rule.text()}")
+}
+
+const over_capacity = "warm air is never assigned beyond the heater's capacity"
+const over_limit = "warm air is never assigned beyond a batch's temperature limit"
+const misbooked = "a command's kilowatts are what its warming draws"
+
 test "the commands in force fit the heater together" {
-  (second, fits) =
-    each((warm(40, 25), true), (warm(40.001, 25), false), (warm(90, 25, start), true))
-  allowed = is_allowed(:worker, state => {
-    state.batches.put("b2", fresh_batch("t2"))
-    state.commands.put("t1", warm(60, 25))
-    state.commands.put("t2", second)
+  (capacity, other_ends, fits) = each(
+    (Heat(90.45), start + 1m, true),
+    (Heat(90.449), start + 1m, false),
+    (Heat(36.18), start, true),
+  )
+  broken = rule_broken_by(warm(2, 36.18), state => {
+    state.heater_capacity = capacity
+    state.commands.put("t2", warm(3, 54.27, other_ends))
   })
 
-  expect allowed == fits
+  expect if fits { broken is none } else { broken == over_capacity }
 }
 
 test "warm air goes only to a batch that can take it" {
-  expect is_allowed(:worker, state => state.commands.put("t1", warm(50, 30)))
-  expect not is_allowed(:worker, state => state.commands.put("t1", warm(50, 30.01)))
-  expect not is_allowed(:worker, state => state.commands.put("t2", warm(50, 25)))
+  expect rule_broken_by(warm(10, 180.9), _ => {}) is none
+  expect rule_broken_by(warm(10.01, 181.081), _ => {}) == over_limit
+  expect rule_broken_by(warm(5, 90.45), state => state.batches.remove("b1")) == over_limit
+}
+
+test "a command states the temperature that it warms the intake air to" {
+  expect rule_broken_by(Command { ..warm(20, 361.8), warmed_to: 30 }, _ => {}) == over_limit
+  expect rule_broken_by(Command { ..warm(5, 90.45), warmed_to: 30 }, _ => {}) == over_limit
+}
+
+test "warm air needs a reading that's under ten minutes old" {
+  command = warm(5, 90.45)
+  expect rule_broken_by(command, state => state.add_reading("b1", start - 10m + 1ms)) is none
+  expect rule_broken_by(command, state => state.add_reading("b1", start - 10m)) == over_limit
+  expect rule_broken_by(command, state => state.batches.put("b1", fresh_batch("t1"))) == over_limit
+}
+
+test "a command's kilowatts follow from its warming, its fan and the trough's airflow" {
+  expect rule_broken_by(warm(10, each(180.899, 180.901)), _ => {}) == misbooked
+
+  half_fan = Command { ..warm(10, 180.9), setting: Setting { fan: 50, warming: 10 } }
+  expect rule_broken_by(half_fan, _ => {}) == misbooked
+  expect rule_broken_by(Command { ..half_fan, heat: 90.45 }, _ => {}) is none
+
+  narrow = Trough { airflow: 450 }
+  expect rule_broken_by(warm(10, 180.9), state => state.troughs.put("t1", narrow)) == misbooked
+  expect rule_broken_by(warm(10, 90.45), state => state.troughs.put("t1", narrow)) is none
+}
+
+test "a command has both kilowatts and warming, or neither" {
+  unheated = Command.unheated(100, start)
+  expect rule_broken_by(unheated, _ => {}) is none
+  expect rule_broken_by(warm(0, 50), _ => {}) == over_limit
+  expect rule_broken_by(Command { ..unheated, setting: warm(5, 90.45).setting }, _ => {})
+    == over_limit
 }
