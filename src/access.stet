@@ -1,7 +1,6 @@
 // Who may do what. A server belongs to one factory, and everyone who works there sees all of it.
 import error
 import server/api_keys
-import server/http { SignedIn }
 import server/saved_state { Tx }
 
 pub const officer_rank = 1
@@ -16,8 +15,13 @@ pub table Role | rank: Int {
 pub fn is_officer(tx: Tx) -> Bool { tx.role >= officer_rank }
 
 // A controller signs in with an API key whose team is its trough.
-pub fn require_controller(tx: Tx, caller: SignedIn<Text>, trough: Str) {
-  if api_keys.team_of(tx.members, caller) != trough {
+pub fn is_controller(tx: Tx, trough: Str) -> Bool {
+  api_keys.list(tx.members, :team(trough))
+    .any(key => not key.revoked and tx.caller_id == "key:{key.id}")
+}
+
+pub fn require_controller(tx: Tx, trough: Str) {
+  if not is_controller(tx, trough) {
     fail error.forbidden("That key is for another trough.", code: "wrong_trough")
   }
 }

@@ -85,7 +85,7 @@ fn report(
 ) -> Response {
   // A stored reply could repeat a command whose heat has since gone to another trough.
   database.write(request, rules.caller(controller).ignore_idempotency_key(), (state, tx) => {
-    access.require_controller(tx, controller, trough)
+    access.require_controller(tx, trough)
     at = reported_time.resolve(form.measured_at, tx.now)
     reading = Reading {
       at,

@@ -171,6 +171,24 @@ pub State is saved_state.Stored {
     )
     proved require booked_truly
 
+    own_readings = tx.keeps_rule(
+      "only a trough's own controller reports for it",
+      readings.all_changes(before.readings, ((id, _), _, now) => {
+        now is none or (batches.get(id) is some(batch) and access.is_controller(tx, batch.trough))
+      }),
+    )
+    proved require own_readings
+
+    // A controller hears of a command only in the reply to its report. If anyone else replaced or
+    // removed one, its heat would count as free while the trough was still drawing it.
+    own_commands = tx.keeps_rule(
+      "only a trough's own controller takes a command, or gives up its heat",
+      commands.all_changes(before.commands, (trough, was, now) => {
+        (now is none and (was?.watts_at(tx.now) else 0) == 0) or access.is_controller(tx, trough)
+      }),
+    )
+    proved require own_commands
+
     same_equipment = heater_capacity == before.heater_capacity
       and troughs.all_changes(before.troughs, (_, was, now) => was == now)
       and rollers.all_changes(before.rollers, (_, was, now) => {
@@ -179,13 +197,19 @@ pub State is saved_state.Stored {
           and earlier.available_from == later.available_from
       })
 
-    tx.guard_rule("only an officer changes the equipment", same_equipment or access.is_officer(tx))
+    officers_equipment = tx.keeps_rule(
+      "only an officer changes the equipment",
+      same_equipment or access.is_officer(tx),
+    )
+    proved require officers_equipment
 
     same_recipes = batches.all_changes(
       before.batches,
       (_, was, now) => was is none or was?.recipe == now?.recipe,
     )
-    tx.guard_rule("only an officer changes a recipe", same_recipes or access.is_officer(tx))
+    officers_recipes =
+      tx.keeps_rule("only an officer changes a recipe", same_recipes or access.is_officer(tx))
+    proved require officers_recipes
 
     tx.guard_rule(
       "the equipment is within its quota",

@@ -1,8 +1,14 @@
 // These tests break each rule in `State.rules` on purpose. The routes never do, so nothing else
 // would notice if a rule were weakened or removed.
+import server/api_keys
+import server/members { Members }
+import server/scenarios
 import ./access { Role }
 import ./air { Air, gentlest, Setting }
 import ./batch { Recipe }
+import ./scene { connect, with_factory }
+
+with scenarios
 
 const start = Moment.epoch()
 const night = Air { temperature: 20, humidity: 80 }
@@ -20,12 +26,46 @@ fn factory() -> State {
   state
 }
 
-fn is_allowed(role: Role, make_edit: fn(edit State)) -> Bool {
-  before = factory()
-  var after = copy before, tx = saved_state.fake_tx("someone", start, role.rank)
+data Caller { id: Text, role: Role = :worker, members: Frozen<Members>? = none }
+
+fn person(role: Role) -> Caller { Caller { id: "someone", role } }
+
+// The controller of t1. Only a running server can issue its key.
+fn controller() -> Caller {
+  var found: Caller? = none
+  with_factory((officer, _) => {
+    _ = connect(officer, "t1")
+    scenarios.kill()
+    members = scenarios.main_host().run_function(() => {
+      with saved_state.Store = database.open() { database.members() }
+    })
+
+    found = Caller { id: "key:{api_keys.list(members, :team("t1"))[0].id}", members }
+  })
+
+  found else panic("the scene has run")
+}
+
+fn Caller.tx(self) -> Tx {
+  var tx = saved_state.fake_tx(@id, start, @role.rank)
+  if @members is some(members) { tx.members = copy members.value }
+  tx
+}
+
+// The first rule that this change breaks.
+fn broken_rule(
+  caller: Caller,
+  before: State,
+  make_edit: fn(edit State) fails error.Error,
+) -> Text? {
+  var after = copy before, tx = caller.tx()
   make_edit(edit after)
   saved_state.run_rules(before, after, edit tx)
-  tx.broken_rule is none
+  tx.broken_rule.map(rule => "{rule.text()}")
+}
+
+fn is_allowed(role: Role, make_edit: fn(edit State) fails error.Error) -> Bool {
+  broken_rule(person(role), factory(), make_edit) is none
 }
 
 test "only an officer changes the equipment" {
@@ -59,11 +99,11 @@ test "a worker loads a batch, and only an officer changes its recipe" {
 test "a batch has at most 20,000 readings" {
   extra = each(0, 1)
   reading = Reading { at: start, weight: 1000, air: night, setting: gentlest }
-  allowed = is_allowed(:worker, state => {
+  broken = broken_rule(controller(), factory(), state => {
     for i in 0..20_000 + extra { state.readings.put(("b1", "{i}"), reading) }
   })
 
-  expect allowed == (extra == 0)
+  expect (broken is none) == (extra == 0)
 }
 
 test "a batch has at most 1,000 leaf changes" {
@@ -97,14 +137,11 @@ fn warm(warming: units.Warming, heat: Heat, valid_until: Moment = start + 1m) ->
 
 // The rule that's broken by giving t1 this command, in a factory that `prepare` has changed.
 fn rule_broken_by(command: Command, prepare: fn(edit State) fails error.Error) -> Text? {
-  var before = factory(), tx = saved_state.fake_tx("someone", start)
+  var before = factory()
   before.heater_capacity = 500
   before.add_reading("b1")
   prepare(edit before)
-  var after = copy before
-  after.commands.put("t1", command)
-  saved_state.run_rules(before, after, edit tx)
-  tx.broken_rule.map(rule => "{rule.text()}")
+  broken_rule(controller(), before, state => state.commands.put("t1", command))
 }
 
 const over_capacity = "warm air is never assigned beyond the heater's capacity"
@@ -161,4 +198,42 @@ test "a command has both kilowatts and warming, or neither" {
   expect rule_broken_by(warm(0, 50), _ => {}) == over_limit
   expect rule_broken_by(Command { ..unheated, setting: warm(5, 90.45).setting }, _ => {})
     == over_limit
+}
+
+const foreign_reading = "only a trough's own controller reports for it"
+const foreign_command = "only a trough's own controller takes a command, or gives up its heat"
+
+test "only a trough's own controller adds or changes its readings" {
+  var before = factory()
+  before.batches.put("b2", fresh_batch("t2"))
+  if each(false, true) {
+    for id in ["b1", "b2"] { before.add_reading(id, start - 1m) }
+  }
+
+  t1 = controller()
+  expect broken_rule(t1, before, state => state.add_reading("b1")) is none
+  expect broken_rule(t1, before, state => state.add_reading("b2")) == foreign_reading
+  expect broken_rule(person(:manager), before, state => state.add_reading("b1")) == foreign_reading
+}
+
+test "neither another key nor a revoked one counts as the controller's" {
+  t1 = controller()
+  expect not access.is_controller(Caller { ..t1, id: "key:other" }.tx(), "t1")
+
+  var tx = t1.tx()
+  expect access.is_controller(tx, "t1")
+  api_keys.revoke(edit tx, :team("t1"), t1.id.trim_prefix("key:"), keep_listed: true)
+  expect not access.is_controller(tx, "t1")
+}
+
+test "nobody else replaces a trough's command, or removes one that holds heat" {
+  other = if each(false, true) { controller() } else { person(:manager) }
+  var before = factory()
+  before.commands.put("t2", warm(5, 90.45))
+  expect broken_rule(other, before, state => state.commands.put("t2", Command.unheated(0, start)))
+    == foreign_command
+  expect broken_rule(other, before, state => state.commands.remove("t2")) == foreign_command
+
+  before.commands.put("t2", warm(5, 90.45, valid_until: start))
+  expect broken_rule(other, before, state => state.commands.remove("t2")) is none
 }
