@@ -3,7 +3,7 @@ import json { Json }
 import ./command
 import ./leaf { Leaf }
 import ./units { LeafWeight, Minutes, Moisture, Percent, Temperature }
-import ./wither { Reading, Wither }
+import ./wither { LeafChange, Reading, Wither }
 
 // How a batch is to be treated.
 pub data Recipe {
@@ -31,7 +31,7 @@ pub data Estimate {
   has_impossible_weight: Bool,
 }
 
-pub fn Estimate.new(progress: Wither, recipe: Recipe) -> Estimate {
+fn Estimate.new(progress: Wither, recipe: Recipe) -> Estimate {
   Estimate {
     weight: progress.leaf.weight,
     moisture: progress.leaf.moisture(),
@@ -64,7 +64,8 @@ pub fn Batch.new(
   recipe: Recipe,
   now: Moment,
 ) -> Batch {
-  estimate = Estimate(Wither(Leaf(weight, moisture), now), recipe)
+  estimate = estimate_from(weight, moisture, now, recipe, [], [])
+    else panic("only a leaf change can be impossible")
   Batch {
     trough,
     loaded_at: now,
@@ -73,6 +74,18 @@ pub fn Batch.new(
     recipe,
     estimate,
   }
+}
+
+// The estimate that a batch's history gives, or none if a change in it is impossible.
+pub fn estimate_from(
+  weight: LeafWeight,
+  moisture: Moisture,
+  loaded_at: Moment,
+  recipe: Recipe,
+  changes: [LeafChange],
+  readings: [Reading],
+) -> Estimate? {
+  Estimate(try wither.replay(Leaf(weight, moisture), loaded_at, changes, readings), recipe)
 }
 
 // Whether its controller has gone without reporting for as long as a command lasts.

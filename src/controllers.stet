@@ -96,8 +96,7 @@ fn report(
 
     // A reading from before the loading is of an empty trough, or of the batch before.
     if state.batch_in(trough) is some((id, batch)) and at >= batch.loaded_at {
-      state.readings.insert((id, tx.new_id()), reading)
-      state.reestimate(id)
+      state.record_reading(id, tx.new_id(), reading)
     }
 
     command = dispatch.command_for(state, trough, tx.now)

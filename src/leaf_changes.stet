@@ -85,8 +85,7 @@ fn list_changes(_: SignedIn<Text>, request: Request, id: Str) -> ChangeList {
 fn withdraw_change(caller: SignedIn<Text>, request: Request, id: Str, change: Str) -> Response {
   database.write(request, caller, (state, _) => {
     _ = error.found(state.leaf_changes.get((id, change)))
-    state.leaf_changes.remove((id, change))
-    state.reestimate(id)
+    state.withdraw_change(id, change)
     http.empty(204)
   })
 }

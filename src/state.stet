@@ -1,11 +1,12 @@
 // The stored data, and the rules that every change to it has to pass.
+part history
+
 import error
 import server/saved_state { Tx }
 import server/store
 import ./access
-import ./batch { Batch, Estimate, Stage }
+import ./batch { Batch, estimate_from, Stage }
 import ./command { Command }
-import ./leaf { Leaf }
 import ./units { Airflow, Heat }
 import ./wither { LeafChange, Reading }
 
@@ -51,6 +52,12 @@ pub const database = saved_state.Database<State>.new()
 
 // The batch that's withering in this trough, and its id.
 pub fn State.batch_in(self, trough: Str) -> (Text, Batch)? {
+  claim if result is some((id, batch)) {
+    identical(@batches.row(id), some(batch))
+      and batch.trough == trough
+      and batch.stage is :withering
+  }
+
   @batches.find(it => it.trough, trough)
 }
 
@@ -81,25 +88,69 @@ pub fn State.withering_batch(self, id: Str) -> Batch {
   batch
 }
 
-// Call this after any change to a batch's history or recipe.
+// Call this after any change to a batch's history or recipe, or `State.rules` won't be proved.
 pub fn State.reestimate(edit self, id: Str) {
   var batch = @withering_batch(id)
-  loaded = Leaf(batch.loaded_weight, batch.loaded_moisture)
-  changes = @leaf_changes.all().under(id).values()
-  progress = wither.replay(loaded, batch.loaded_at, changes, @readings.all().under(id).values())
+  batch.estimate = estimate_from(
+    batch.loaded_weight,
+    batch.loaded_moisture,
+    batch.loaded_at,
+    batch.recipe,
+    history(@leaf_changes, id),
+    history(@readings, id),
+  )
     else fail error.conflict(
       "A leaf change would then empty or overload the trough.",
       code: "impossible_change",
     )
-  batch.estimate = Estimate(progress, batch.recipe)
   @batches.put(id, batch)
+}
+
+pub fn State.record_reading(edit self, id: Str, reading_id: Str, reading: Reading) {
+  claim if succeeds { @readings.row((id, reading_id)) == reading }
+  claim if succeeds { @readings.differs_only_at(old @readings, (id, reading_id)) }
+  claim if succeeds { @batches.row(id)?.trough == (old @batches).row(id)?.trough }
+  claim if succeeds and (old self).is_up_to_date() { @is_up_to_date() }
+
+  @readings.insert((id, reading_id), reading)
+  @reestimate(id)
+}
+
+pub fn State.withdraw_change(edit self, id: Str, change_id: Str) {
+  claim if succeeds { @leaf_changes.row((id, change_id)) is none }
+  claim if succeeds and (old self).is_up_to_date() { @is_up_to_date() }
+
+  @leaf_changes.remove((id, change_id))
+  prove every other: Text {
+    if other != id {
+      identical(
+        rows_of(@leaf_changes.entries(), other),
+        rows_of((old @leaf_changes).entries(), other),
+      )
+    }
+  } by {
+    same_rows_same_history(@leaf_changes, old @leaf_changes, other)
+  }
+
+  @reestimate(id)
 }
 
 // Takes a batch out of its trough. Its last estimate is kept in place of its readings.
 pub fn State.unload(edit self, id: Str, stage: Stage, now: Moment) -> Batch {
+  require stage is not :withering
+  claim if succeeds and (old self).is_up_to_date() { @is_up_to_date() }
+
   batch = Batch { ..@withering_batch(id), stage, unloaded_at: now }
   @batches.put(id, batch)
   _ = @readings.remove_range(:under(id))
+  prove every other: Text {
+    if other != id {
+      identical(rows_of(@readings.entries(), other), rows_of((old @readings).entries(), other))
+    }
+  } by {
+    same_rows_same_history(@readings, old @readings, other)
+  }
+
   batch
 }
 
@@ -117,6 +168,7 @@ pub fn State.watts_held_by_others(self, trough: Str, now: Moment) -> Int {
 // Gives a trough this command in place of its last.
 pub fn State.assign(edit self, trough: Str, command: Command, now: Moment) {
   claim @watts_in_use(now) == (old self).watts_held_by_others(trough, now) + command.watts_at(now)
+  claim if (old self).is_up_to_date() { @is_up_to_date() }
 
   @commands.put(trough, command)
 }
@@ -145,6 +197,12 @@ pub State is saved_state.Stored {
   fn rules(before: State, after: State, edit tx: Tx) {
     // A new table won't compile until it's listed here.
     State { heater_capacity, rollers, troughs, batches, readings, leaf_changes, commands } = after
+
+    // No estimate is left stale. This is only proved, since checking it too would replay a batch's
+    // history twice for each report.
+    if not tx.skips_proof {
+      proved require if before.is_up_to_date() { after.is_up_to_date() }
+    }
 
     assigns_no_heat = commands.all_changes(before.commands, (_, _, now) => (now?.heat else 0) == 0)
     within_capacity = tx.keeps_rule(
