@@ -33,6 +33,8 @@ pub fn Leaf.weighed(self, shown: ScaleWeight) -> Leaf? {
     leaf.weight == shown and leaf.dry_micrograms == @dry_micrograms
   }
 
+  claim if result is some(leaf) and shown <= @weight { leaf.dry_share() >= @dry_share() }
+
   weight = try LeafWeight.of(shown)
   if is_possible(weight, @dry_micrograms) { Leaf { ..self, weight } } else { none }
 }

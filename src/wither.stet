@@ -3,6 +3,8 @@
 // A worker usually records a change after the scale has already shown it. So an estimate is always
 // worked out afresh from the whole history, in the order that things happened and not the order
 // that they were reported.
+part gap_proofs
+
 import ./air { Air, Setting }
 import ./drying { Curve }
 import ./leaf { Leaf }
@@ -14,6 +16,14 @@ pub data Reading { at: Moment, weight: ScaleWeight, air: Air, setting: Setting }
 pub type Movement = added(weight: LeafWeight, moisture: Moisture?) | removed(LeafWeight)
 
 fn Movement.applied_to(self, leaf: Leaf) -> Leaf? {
+  claim if result is some(moved) {
+    moved.weight == leaf.weight + @gain() and match self {
+      :added(weight, some(given)) =>
+        moved.dry_micrograms == leaf.dry_micrograms + weight.units * (1_000_000 - given.units * 100)
+      else => moved.dry_share() == leaf.dry_share()
+    }
+  }
+
   match self {
     :added(weight, moisture) => leaf.mixed_with(weight, moisture)
     :removed(weight) => leaf.without(weight)
@@ -30,6 +40,27 @@ fn Movement.gain(self) -> Kilograms {
 pub data LeafChange { movement: Movement, started_at: Moment, finished_at: Moment }
   where started_at <= finished_at
 
+// What these changes would leave of the leaf, if it lost no water meanwhile.
+spec fn as_recorded(leaf: Leaf, changes: [LeafChange]) -> Leaf? {
+  last = changes.last() else return leaf
+  last.movement.applied_to(try as_recorded(leaf, changes[..changes.size - 1]))
+}
+
+// The least that it would weigh along the way, in grams.
+spec fn lightest(leaf: Leaf, changes: [LeafChange]) -> Int {
+  if changes.size == 0 { return leaf.weight.units }
+  min(lightest(leaf, changes[..changes.size - 1]), as_recorded(leaf, changes)?.weight.units else 0)
+}
+
+// Whether the two differ in moisture by no more than they differ in weight, as a share of `grams`,
+// give or take `rounding` parts per million. So 1 kg in 500 can account for 0.2 percentage points.
+spec fn is_explained_by_water(one: Leaf, other: Leaf, grams: Int, rounding: Int) -> Bool {
+  opaque
+
+  ((one.dry_share() - other.dry_share()).abs() - rounding) * grams
+    <= 1_000_000 * (one.weight.units - other.weight.units).abs()
+}
+
 pub type Wither {
   pub readonly leaf: Leaf,
   pub readonly curve: Curve = Curve(),
@@ -42,6 +73,7 @@ pub type Wither {
   handled_until: Moment? = none,
   gap: Gap,
 }
+  claim as_recorded(@gap.leaf, @gap.changes) == @leaf
 
 pub fn Wither.new(loaded: Leaf, loaded_at: Moment) -> Wither {
   Wither { leaf: loaded, gap: Gap { from: loaded_at, leaf: loaded } }
@@ -113,6 +145,7 @@ fn Wither.apply_reading(edit self, reading: Reading) {
 
   claim if (old @gap).changes.is_empty() { @leaf.dry_micrograms == (old @leaf).dry_micrograms }
   claim @handled_until == old @handled_until
+  claim (old @gap).may_close_as(@leaf, old @leaf)
 
   // The air dries the leaf whether or not its weight can be trusted.
   if @latest is some(previous) {
@@ -124,6 +157,12 @@ fn Wither.apply_reading(edit self, reading: Reading) {
   weighed = @leaf.weighed(reading.weight)
   @has_impossible_weight = weighed is none
   var leaf = weighed else return
+  spec least = lightest(@gap.leaf, @gap.changes) - (@leaf.weight.units - leaf.weight.units).abs()
+  prove if least > 0 {
+    is_explained_by_water(leaf, @leaf, least, 3 * @gap.changes.size + 1)
+  } by {
+    drying_is_explained(@leaf, leaf, @leaf, least, 3 * @gap.changes.size)
+  }
 
   // If the loss can't be spread over the gap, it all counts as having come after the changes.
   if reading.weight != @leaf.weight and not @gap.changes.is_empty() {
@@ -139,10 +178,54 @@ fn Wither.apply_reading(edit self, reading: Reading) {
 // The time since the leaf's weight was last known, the leaf as it was then, and the changes since.
 data Gap { from: Moment, leaf: Leaf, changes: List<LeafChange> = [] }
 
+// What a weighing may make of the leaf, when the gap's changes alone would leave `recorded`. Only
+// the weight that they don't account for can move the moisture, however much leaf they moved.
+spec fn Gap.may_close_as(self, leaf: Leaf, recorded: Leaf) -> Bool {
+  least = lightest(@leaf, @changes) - (recorded.weight.units - leaf.weight.units).abs()
+  (if least > 0 {
+    is_explained_by_water(leaf, recorded, least, 3 * @changes.size + 1)
+  })
+    // Lost weight never makes it wetter, unless leaf was added with a moisture of its own.
+    and (if leaf.weight <= recorded.weight
+        and (every change in @changes { change.movement is not :added(_, some(_)) }) {
+          leaf.dry_share() >= recorded.dry_share()
+        })
+    // If all of it was, the dry matter is known exactly.
+    and (if (every change in @changes { change.movement is :added(_, some(_)) }) {
+      leaf.dry_micrograms == recorded.dry_micrograms
+    })
+}
+
 // The leaf at `reading`, given that it has `lost` this much water over the gap. Some of that went
 // before each change, so the leaf that was moved was drier than when it was last weighed. That
 // matters if the controller was off for hours.
 fn Gap.closed_by(self, reading: Reading, lost: Kilograms) -> Leaf? {
+  claim if result is some(leaf) { leaf.weight == reading.weight }
+  claim if result is some(leaf)
+      and as_recorded(@leaf, @changes) is some(recorded)
+      and lost == recorded.weight - reading.weight {
+    @may_close_as(leaf, recorded)
+  }
+
+  losses = try @spread(lost, reading.at)
+  var leaf = @leaf
+  for index, change in @changes {
+    invariant @is_on_track(lost, losses, index, leaf)
+
+    drier = try leaf.weighed(try ScaleWeight.of(leaf.weight - losses[index]))
+    proof stays_on_track(self, lost, losses, index, leaf, drier)
+    leaf = try change.movement.applied_to(drier)
+  }
+
+  closed = try leaf.weighed(reading.weight)
+  proof ends_on_track(self, lost, losses, leaf, closed)
+  closed
+}
+
+// The water that was lost before each change, and after the last.
+fn Gap.spread(self, lost: Kilograms, end: Moment) -> List<Kilograms>? {
+  claim if result is some(losses) { losses.size == @changes.size + 1 and is_split(lost, losses) }
+
   // Each part of the gap loses water in proportion to its length and the leaf that lay there.
   var gram_seconds = List<Int>(), weight: Kilograms = @leaf.weight, from = @from
   for change in @changes {
@@ -152,14 +235,6 @@ fn Gap.closed_by(self, reading: Reading, lost: Kilograms) -> Leaf? {
     from = until
   }
 
-  gram_seconds.push(weight.units * (reading.at - from).seconds())
-  losses = try lost.split_by_weights(gram_seconds)
-
-  var leaf = @leaf
-  for index, change in @changes {
-    drier = try leaf.weighed(try ScaleWeight.of(leaf.weight - losses[index]))
-    leaf = try change.movement.applied_to(drier)
-  }
-
-  leaf.weighed(reading.weight)
+  gram_seconds.push(weight.units * (end - from).seconds())
+  lost.split_by_weights(gram_seconds)
 }
