@@ -85,6 +85,14 @@ pub fn estimate_from(
   changes: [LeafChange],
   readings: [Reading],
 ) -> Estimate? {
+  claim match wither.replay(Leaf(weight, moisture), loaded_at, changes, readings) {
+    some(progress) => result is some(estimate)
+      and estimate.moisture == progress.leaf.moisture()
+      and estimate.weight == progress.leaf.weight
+      and estimate.latest == progress.latest
+    none => result is none
+  }
+
   Estimate(try wither.replay(Leaf(weight, moisture), loaded_at, changes, readings), recipe)
 }
 

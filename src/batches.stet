@@ -38,6 +38,9 @@ data BatchView {
 BatchView is Json { writes_null = true }
 
 fn batch_view(id: Str, batch: Batch) -> BatchView {
+  claim result.moisture_percent == batch.estimate.moisture
+    and result.weight_kg == batch.estimate.weight
+
   BatchView {
     id,
     trough: batch.trough,

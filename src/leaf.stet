@@ -24,7 +24,13 @@ pub fn Leaf.new(weight: LeafWeight, moisture: Moisture) -> Leaf {
 // The dry matter in each gram of leaf, in micrograms.
 pub fn Leaf.dry_share(self) -> Int { @dry_micrograms / @weight.units }
 
-pub fn Leaf.moisture(self) -> Moisture { Percent.units((1_000_000 - @dry_share() + 50) / 100) }
+pub fn Leaf.moisture(self) -> Moisture {
+  // It's the water's share of the weight, to within 0.0051 percentage points.
+  spec water_micrograms = @weight.units * 1_000_000 - @dry_micrograms
+  claim (result.units * 100 * @weight.units - water_micrograms).abs() <= 51 * @weight.units
+
+  Percent.units((1_000_000 - @dry_share() + 50) / 100)
+}
 
 // The same leaf at the weight that a scale shows, or none if water alone can't explain that weight.
 pub fn Leaf.weighed(self, shown: ScaleWeight) -> Leaf? {

@@ -93,6 +93,10 @@ fn plan_view(state: State, now: Moment) -> PlanView {
     }
   }
 
+  claim every shown in result.batches {
+    state.batches.row(shown.id)?.estimate.moisture == shown.moisture_percent
+  }
+
   entries = dispatch.current_plan(state, now)
   var lines = entries.map(entry => {
     id = entry.candidate.batch

@@ -3,7 +3,7 @@
 // A worker usually records a change after the scale has already shown it. So an estimate is always
 // worked out afresh from the whole history, in the order that things happened and not the order
 // that they were reported.
-part gap_proofs
+part gap_proofs, replay_proofs
 
 import ./air { Air, Setting }
 import ./drying { Curve }
@@ -86,28 +86,155 @@ pub fn replay(
   changes: [LeafChange],
   readings: [Reading],
 ) -> Wither? {
-  var wither = Wither(loaded, loaded_at)
-  for event in in_order(changes, readings) {
-    match event {
-      :change(change) => if not wither.apply_change(change) { return none }
-      :reading(reading) => wither.apply_reading(reading)
+  claim identical(result, played(Wither(loaded, loaded_at), in_order(changes, readings)))
+
+  // The air that a batch is paced by is the newest that was reported.
+  claim if result is some(wither) {
+    match wither.latest {
+      some(latest) => readings.has(latest) and every reading in readings { reading.at <= latest.at }
+      none => readings.is_empty()
     }
   }
 
+  events = in_order(changes, readings)
+  var wither = Wither(loaded, loaded_at)
+  for index, event in events {
+    invariant identical(played(Wither(loaded, loaded_at), events[..index]), some(wither))
+
+    proof stays_impossible(Wither(loaded, loaded_at), events, index + 1)
+    wither = try wither.after(event)
+  }
+
+  proof remembers(Wither(loaded, loaded_at), events)
+  proof has_same_history(changes, readings, events)
   wither
+}
+
+// If all that the scale has shown since some time is the work that was recorded, then the moisture
+// is what it was at that time, or between that and the moistures given for added leaf. That holds
+// whatever came before, however the changes overlap, and in whatever order they were reported.
+pub proof fn recorded_leaf_is_not_moisture(
+  loaded: Leaf,
+  loaded_at: Moment,
+  changes: [LeafChange],
+  readings: [Reading],
+  since: Moment,
+  driest: Moisture,
+  wettest: Moisture,
+) {
+  claim if replay(loaded, loaded_at, changes, readings) is some(now)
+      and played(
+        Wither(loaded, loaded_at),
+        in_order(changes, readings).filter(event => event.at() < since),
+      ) is some(then)
+      and (every reading in readings {
+        reading.at < since or shows_only_work(reading, then.leaf, since, changes)
+      })
+      and driest <= then.leaf.moisture() <= wettest
+      and (every change in changes {
+        change.started_at < since or change.movement.is_between(driest, wettest)
+      }) {
+    driest <= now.leaf.moisture() <= wettest
+  }
+
+  if replay(loaded, loaded_at, changes, readings) is not none {
+    (start, events) = (Wither(loaded, loaded_at), in_order(changes, readings))
+    if played(start, events.filter(event => event.at() < since)) is some(then) {
+      only_work_in_order(changes, readings, events, then.leaf, since, driest, wettest)
+      work_keeps_moisture(start, events, since, driest, wettest)
+    }
+  }
+}
+
+// Whether the reading was taken during a change, or shows what the changes since then left.
+spec fn shows_only_work(
+  reading: Reading,
+  then: Leaf,
+  since: Moment,
+  changes: [LeafChange],
+) -> Bool {
+  (any change in changes { change.started_at <= reading.at <= change.finished_at })
+    or reading.weight.units
+      == then.weight.units + changes.sum(change => change.grams_within(since, reading.at))
+}
+
+// What this adds to the trough, if it starts within these times.
+spec fn LeafChange.grams_within(self, from: Moment, to: Moment) -> Int {
+  if not from <= @started_at <= to { return 0 }
+  match @movement {
+    :added(weight, _) => weight.units
+    :removed(weight) => -weight.units
+  }
+}
+
+spec fn Movement.is_between(self, driest: Moisture, wettest: Moisture) -> Bool {
+  if self is :added(_, some(given)) { driest <= given <= wettest }
 }
 
 type Event = change(LeafChange) | reading(Reading)
 
-// The sort is stable, so a change comes before a reading that was taken just as it started.
-fn in_order(changes: [LeafChange], readings: [Reading]) -> List<Event> {
-  var events = changes.map(each => Event.change(each)) + readings.map(each => Event.reading(each))
-  events.sort_by_int(event => match event {
-    :change(change) => change.started_at.micros()
-    :reading(reading) => reading.at.micros()
-  })
+fn Event.at(self) -> Moment {
+  match self {
+    :change(change) => change.started_at
+    :reading(reading) => reading.at
+  }
+}
 
+// A change comes before a reading that was taken just as it started.
+spec fn is_in_order(events: [Event]) -> Bool {
+  every j in 0..events.size {
+    every i in 0..j {
+      if events[i] is :reading(_) and events[j] is :change(_) {
+        events[i].at() < events[j].at()
+      } else {
+        events[i].at() <= events[j].at()
+      }
+    }
+  }
+}
+
+spec fn is_made_of(events: [Event], changes: [LeafChange], readings: [Reading]) -> Bool {
+  is_permutation(
+    events,
+    changes.map(each => Event.change(each)) + readings.map(each => Event.reading(each)),
+  )
+}
+
+fn in_order(changes: [LeafChange], readings: [Reading]) -> List<Event> {
+  claim is_made_of(result, changes, readings)
+  claim is_in_order(result)
+
+  var events = changes.map(each => Event.change(each)) + readings.map(each => Event.reading(each))
+  events.sort_by_int(event => event.at().micros())
   events
+}
+
+spec fn played(start: Wither, events: [Event]) -> Wither? {
+  last = events.last() else return start
+  (try played(start, events[..events.size - 1])).after(last)
+}
+
+fn Wither.after(take self, event: Event) -> Wither? {
+  claim if result is some(next) {
+    match event {
+      :change(change) => next.latest == old @latest
+        and next.is_handled(change.finished_at)
+        and change.movement.applied_to(old @leaf) == next.leaf
+      :reading(reading) => next.latest == reading
+        and if (old self).is_handled(reading.at) or reading.weight == (old @leaf).weight {
+          next.leaf == old @leaf
+        }
+    }
+  }
+
+  claim if result is some(next) and old @handled_until is some(until) { next.is_handled(until) }
+
+  match event {
+    :change(change) => if not @apply_change(change) { return none }
+    :reading(reading) => @apply_reading(reading)
+  }
+
+  self
 }
 
 // Returns false if the change is impossible.
@@ -146,6 +273,12 @@ fn Wither.apply_reading(edit self, reading: Reading) {
   claim if (old @gap).changes.is_empty() { @leaf.dry_micrograms == (old @leaf).dry_micrograms }
   claim @handled_until == old @handled_until
   claim (old @gap).may_close_as(@leaf, old @leaf)
+
+  // Any other weight counts, unless water can't explain it.
+  claim if not (old self).is_handled(reading.at)
+      and (old @leaf).weighed(reading.weight) is not none {
+    @leaf.weight == reading.weight and @gap.changes.is_empty()
+  }
 
   // The air dries the leaf whether or not its weight can be trusted.
   if @latest is some(previous) {
