@@ -19,8 +19,24 @@ const learning_exposure = 2.0
 // Totals since the first weighing. `log_water_lost` is the fall in the logarithm of the water.
 data Point { at: Moment, exposure: F64 = 0.0, log_water_lost: F64 = 0.0, percent_lost: F64 = 0.0 }
 
-// A batch's drying over time. It adds up only what happens from one weighing to the next, so leaf
-// that's mixed in doesn't show as a step.
+// How far leaf has dried. It adds up only the spells between leaf changes, so leaf that's mixed in
+// neither shows as a step nor dilutes the drying that came before it.
+pub type Dried { log_water: F64 = 0.0, percent: F64 = 0.0 }
+
+pub fn Dried.new() -> Dried { Dried {} }
+
+// Adds a spell in which water alone turned the leaf from `before` into `after`.
+pub fn Dried.plus(self, before: Leaf, after: Leaf) -> Dried {
+  proved require before.dry_micrograms == after.dry_micrograms
+
+  (was, is_now) = (percent_water(before), percent_water(after))
+  Dried {
+    log_water: @log_water + (log_water(was) - log_water(is_now)),
+    percent: @percent + (was - is_now),
+  }
+}
+
+// A batch's drying over time.
 pub type Curve { points: List<Point> = [], exposure_since_weighing: F64 = 0.0 }
 
 pub fn Curve.new() -> Curve { Curve {} }
@@ -29,18 +45,17 @@ pub fn Curve.add_exposure(edit self, power: F64, time: Duration) {
   @exposure_since_weighing += power * hours(time)
 }
 
-// Notes that a weighing turned the leaf from `before` into `after`.
-pub fn Curve.add_weighing(edit self, at: Moment, before: Leaf, after: Leaf) {
+// Notes a weighing, and how far the leaf has dried since the one before.
+pub fn Curve.add_weighing(edit self, at: Moment, dried: Dried) {
   exposure = replace(edit @exposure_since_weighing, 0.0)
 
   // The first one only starts the curve, since the load may have been weighed on another scale.
   last = @points.last() else return @points.push(Point { at })
-  (was, is_now) = (percent_water(before), percent_water(after))
   @points.push(Point {
     at,
     exposure: last.exposure + exposure,
-    log_water_lost: last.log_water_lost + (log_water(was) - log_water(is_now)),
-    percent_lost: last.percent_lost + (was - is_now),
+    log_water_lost: last.log_water_lost + dried.log_water,
+    percent_lost: last.percent_lost + dried.percent,
   })
 }
 

@@ -3,13 +3,13 @@ import ./units { Kilograms }
 // Dries 1,000 kg of leaf in air of power 1, at one of `responses` in each hour.
 fn dried(responses: [F64]) -> (Curve, Leaf) {
   var curve = Curve(), leaf = Leaf(1000, 78), water = 780.0
-  curve.add_weighing(Moment.epoch(), leaf, leaf)
+  curve.add_weighing(Moment.epoch(), Dried())
   for hour, response in responses {
     water *= (-response).exp()
     shown = Kilograms.from_float(220.0 + water, :half_even) else panic("that's a number")
     lighter = leaf.weighed(shown) else panic("only water was lost")
     curve.add_exposure(1.0, 1h)
-    curve.add_weighing(Moment.epoch() + (hour + 1) * 1h, leaf, lighter)
+    curve.add_weighing(Moment.epoch() + (hour + 1) * 1h, Dried().plus(leaf, lighter))
     leaf = lighter
   }
 

@@ -113,6 +113,14 @@ pub fn State.record_reading(edit self, id: Str, reading_id: Str, reading: Readin
   claim if succeeds and (old self).is_up_to_date() { @is_up_to_date() }
 
   @readings.insert((id, reading_id), reading)
+  prove every other: Text {
+    if other != id {
+      identical(rows_of(@readings.entries(), other), rows_of((old @readings).entries(), other))
+    }
+  } by {
+    same_rows_same_history(@readings, old @readings, other)
+  }
+
   @reestimate(id)
 }
 

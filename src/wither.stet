@@ -6,7 +6,7 @@
 part gap_proofs, replay_proofs
 
 import ./air { Air, Setting }
-import ./drying { Curve }
+import ./drying { Curve, Dried }
 import ./leaf { Leaf }
 import ./units { Kilograms, LeafWeight, Moisture, ScaleWeight }
 
@@ -298,11 +298,14 @@ fn Wither.apply_reading(edit self, reading: Reading) {
   }
 
   // If the loss can't be spread over the gap, it all counts as having come after the changes.
+  var dried = Dried().plus(@leaf, leaf)
   if reading.weight != @leaf.weight and not @gap.changes.is_empty() {
-    if @gap.closed_by(reading, @leaf.weight - reading.weight) is some(spread) { leaf = spread }
+    if @gap.closed_by(reading, @leaf.weight - reading.weight) is some(spread) {
+      (leaf, dried) = spread
+    }
   }
 
-  @curve.add_weighing(reading.at, @leaf, leaf)
+  @curve.add_weighing(reading.at, dried)
   @leaf = leaf
   @weighed_at = reading.at
   @gap = Gap { from: reading.at, leaf }
@@ -329,30 +332,31 @@ spec fn Gap.may_close_as(self, leaf: Leaf, recorded: Leaf) -> Bool {
     })
 }
 
-// The leaf at `reading`, given that it has `lost` this much water over the gap. Some of that went
-// before each change, so the leaf that was moved was drier than when it was last weighed. That
-// matters if the controller was off for hours.
-fn Gap.closed_by(self, reading: Reading, lost: Kilograms) -> Leaf? {
-  claim if result is some(leaf) { leaf.weight == reading.weight }
-  claim if result is some(leaf)
+// The leaf at `reading` and how far it has dried, given that it has `lost` this much water over the
+// gap. Some of that went before each change, so the leaf that was moved was drier than when it was
+// last weighed. That matters if the controller was off for hours.
+fn Gap.closed_by(self, reading: Reading, lost: Kilograms) -> (Leaf, Dried)? {
+  claim if result is some((leaf, _)) { leaf.weight == reading.weight }
+  claim if result is some((leaf, _))
       and as_recorded(@leaf, @changes) is some(recorded)
       and lost == recorded.weight - reading.weight {
     @may_close_as(leaf, recorded)
   }
 
   losses = try @spread(lost, reading.at)
-  var leaf = @leaf
+  var leaf = @leaf, dried = Dried()
   for index, change in @changes {
     invariant @is_on_track(lost, losses, index, leaf)
 
     drier = try leaf.weighed(try ScaleWeight.of(leaf.weight - losses[index]))
     proof stays_on_track(self, lost, losses, index, leaf, drier)
+    dried = dried.plus(leaf, drier)
     leaf = try change.movement.applied_to(drier)
   }
 
   closed = try leaf.weighed(reading.weight)
   proof ends_on_track(self, lost, losses, leaf, closed)
-  closed
+  (closed, dried.plus(leaf, closed))
 }
 
 // The water that was lost before each change, and after the last.

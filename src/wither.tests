@@ -81,6 +81,19 @@ test "no recorded change shows in the drying rate" {
   expect wither.curve.percent_per_hour() == 0.0
 }
 
+test "leaf that's mixed in doesn't change how fast the rest had dried" {
+  // The trough dries from 78% to 75% in an hour, and is only weighed once the work is done.
+  (removed, moisture) = (each(LeafWeight(1), LeafWeight(780)), each(Moisture(50), Moisture(90)))
+  changes = [change(60, 60, :removed(removed)), change(60, 60, :added(200, moisture))]
+  just_after = Reading { ..reading(60, 1080 - removed), at: minute(60) + 1ms }
+  wither = wither_of(changes, [reading(0, 1000), just_after])
+  expect wither.curve.percent_per_hour()?.to_fixed(2) == "3.00"
+
+  untouched = wither_of([], [reading(0, 1000), reading(60, 880)])
+  expect wither.curve.exposure_needed(wither.leaf, 50).to_fixed(2)
+    == untouched.curve.exposure_needed(wither.leaf, 50).to_fixed(2)
+}
+
 test "leaf that dried as much with less air needs less air to finish" {
   brisk = [reading(0, 1000), reading(60, 950)]
   gentle = brisk.map(each => Reading { ..each, setting: Setting { fan: 50 } })
@@ -109,4 +122,90 @@ test "leaf that doesn't dry keeps its moisture, whatever workers move" (visits: 
 
   wither = wither_of(changes.reversed(), readings.reversed())
   expect wither.leaf.moisture() == 75 and wither.leaf.weight == LeafWeight(kilograms)
+}
+
+type Pause = Int where 1 <= it <= 12
+type Dampness = Int where 50 <= it <= 85
+
+// A change starts `after` the one before it, so it overlaps any that lasts longer than that.
+data Job { after: Pause, lasts: Pause, adds: Bool, kilograms: Sack, moisture: Dampness? }
+
+// Leaf that really dries, kept in plain kilograms.
+data Pile { dry: F64 = 220.0, water: F64 = 780.0 }
+
+fn Pile.weight(self) -> F64 { @dry + @water }
+fn Pile.moisture(self) -> F64 { 100.0 * @water / @weight() }
+
+// Workers add leaf in place of leaving under 100 kg, so that the scale's rounding stays small.
+fn Pile.work(edit self, job: Job) -> Movement {
+  adds = job.adds or @weight() - F64(job.kilograms) < 100.0
+  gain = F64(if adds { job.kilograms } else { -job.kilograms })
+  percent = if adds and job.moisture is some(own) { F64(own) } else { @moisture() }
+  @water += gain * percent / 100.0
+  @dry += gain * (100.0 - percent) / 100.0
+  sack = LeafWeight(job.kilograms)
+  if adds { :added(sack, job.moisture.map(own => Moisture(own))) } else { :removed(sack) }
+}
+
+// The percentage of its weight that the leaf loses in an hour.
+type HourlyLoss = Int where 0 <= it <= 6
+
+fn follow_pile(jobs: [Job], loss: HourlyLoss, reports_every: Pause, shown_meanwhile: ScaleWeight) {
+  var pile = Pile {}, changes = List<LeafChange>(), readings: List<Reading> = [reading(0, 1000)]
+
+  // The percentage points that had dried away at each weighing, by its minute.
+  var dried = 0.0, weighings: List<(Int, F64)> = [(0, 0.0)]
+
+  // An estimate shares out a loss by the weights on record, which are too high by the water that's
+  // `unseen` since the last weighing. `doubt` is how many points that can misplace.
+  var unseen = 0.0, doubt = 0.0
+  for now in 1..=90 {
+    (was, lost) = (pile.moisture(), pile.weight() * F64(loss) / 6_000.0)
+    pile.water -= lost
+    dried += was - pile.moisture()
+    unseen += lost
+    doubt += (was - pile.moisture()) * unseen / pile.weight()
+    if changes.size < jobs.size and now == jobs[..changes.size + 1].sum(job => Int(job.after)) {
+      job = jobs[changes.size]
+      changes.push(change(now, now + job.lasts, pile.work(job)))
+    }
+
+    if now % reports_every != 0 { continue }
+    if changes.any(each => each.finished_at >= minute(now)) {
+      readings.push(reading(now, shown_meanwhile))
+      continue
+    }
+
+    shown = Kilograms.from_float(pile.weight(), :half_even) else panic("that's a number")
+    readings.push(reading(now, shown))
+    weighings.push((now, dried))
+    wither = wither_of(changes.reversed(), readings.reversed())
+    expect (F64(wither.leaf.moisture().units) / 100.0 - pile.moisture()).abs() < 0.01 + doubt
+
+    rate = wither.curve.percent_per_hour() else continue
+    (then, dried_then) = weighings.last_where(((at, _)) => now - at >= 60) else (0, 0.0)
+    expect (rate * F64(now - then) / 60.0 - (dried - dried_then)).abs() < 0.002 + doubt
+  }
+}
+
+test "the moisture and the rate follow leaf that dries, through changes that overlap" (
+  jobs: [Job; 5],
+  loss: HourlyLoss,
+  reports_every: Pause,
+  shown_meanwhile: ScaleWeight,
+) {
+  follow_pile(jobs, loss, reports_every, shown_meanwhile)
+}
+
+test "dry leaf that's added after most was removed doesn't count as drying" {
+  removal = Job { after: 2, lasts: 1, adds: false, kilograms: 1, moisture: none }
+  addition = Job { after: 1, lasts: 1, adds: true, kilograms: 1, moisture: 50 }
+  jobs = [
+    removal,
+    Job { ..removal, kilograms: 339 },
+    Job { ..removal, kilograms: 400 },
+    Job { ..addition, kilograms: 5 },
+    addition,
+  ]
+  follow_pile(jobs, 1, 2, 0)
 }
