@@ -27,6 +27,13 @@ pub fn Roller.free_at(self, now: Moment) -> Moment {
   max(now, max(@available_from else now, @rolling_until else now))
 }
 
+fn Roller.may_become(self, next: Roller?, now: Moment) -> Bool {
+  is_idle = (@rolling_until else now) <= now
+  roller = next else return is_idle
+  takes_batch = roller.rolling_until is not none and roller.rolling_until != @rolling_until
+  not takes_batch or (is_idle and (roller.available_from else now) <= now)
+}
+
 // Only a withering batch is found by its trough, and no two can share one.
 pub data BatchIndexes { trough: store.Index<Text> }
 
@@ -86,6 +93,10 @@ pub fn State.withering_batch(self, id: Str) -> Batch {
   }
 
   batch
+}
+
+fn State.is_unloaded(self, id: Str) -> Bool {
+  @batches.get(id) is some(batch) and batch.stage is not :withering
 }
 
 // Call this after any change to a batch's history or recipe, or `State.rules` won't be proved.
@@ -254,6 +265,47 @@ pub State is saved_state.Stored {
       }),
     )
     proved require own_commands
+
+    stays_unloaded = tx.keeps_rule(
+      "a batch that has left its trough never changes",
+      batches.all_old_rows(before.batches, batch => batch.stage is :withering)
+        and leaf_changes.all_changes(
+          before.leaf_changes,
+          ((id, _), _, _) => not before.is_unloaded(id),
+        ),
+    )
+    proved require stays_unloaded
+
+    keeps_readings = tx.keeps_rule(
+      "a batch keeps its readings until it leaves its trough",
+      readings.all_changes(
+        before.readings,
+        ((id, _), _, now) => (now is none) == after.is_unloaded(id),
+      ),
+    )
+    proved require keeps_readings
+
+    has_trough = tx.keeps_rule(
+      "a withering batch's trough exists",
+      batches.all_changes(before.batches, (_, was, now) => {
+        batch = now else return true
+        was?.trough == batch.trough or troughs.has(batch.trough)
+      })
+        and troughs.all_changes(
+          before.troughs,
+          (name, _, now) => now is not none or after.batch_in(name) is none,
+        ),
+    )
+    proved require has_trough
+
+    one_at_a_time = tx.keeps_rule(
+      "a roller takes a batch only when it's free, and isn't removed while it rolls",
+      rollers.all_changes(
+        before.rollers,
+        (_, was, now) => (was else return true).may_become(now, tx.now),
+      ),
+    )
+    proved require one_at_a_time
 
     same_equipment = heater_capacity == before.heater_capacity
       and troughs.all_changes(before.troughs, (_, was, now) => was == now)

@@ -237,3 +237,45 @@ test "nobody else replaces a trough's command, or removes one that holds heat" {
   before.commands.put("t2", warm(5, 90.45, valid_until: start))
   expect broken_rule(other, before, state => state.commands.remove("t2")) is none
 }
+
+test "a batch that has left its trough is fixed, and so are its leaf changes" {
+  rule = "a batch that has left its trough never changes"
+  var before = factory()
+  before.leaf_changes.put(("b1", "1"), LeafChange {
+    movement: :removed(1),
+    started_at: start,
+    finished_at: start,
+  })
+
+  _ = before.unload("b1", each(Stage.rolled, Stage.discarded), start)
+  manager = person(:manager)
+  expect broken_rule(manager, before, state => state.batches.put("b1", fresh_batch("t1"))) == rule
+  expect broken_rule(manager, before, state => state.batches.remove("b1")) == rule
+  expect broken_rule(manager, before, state => state.leaf_changes.remove(("b1", "1"))) == rule
+}
+
+test "readings are deleted only when their batch is unloaded" {
+  var before = factory()
+  before.add_reading("b1")
+  expect broken_rule(person(:manager), before, state => state.readings.remove(("b1", "1")))
+    == "a batch keeps its readings until it leaves its trough"
+  expect broken_rule(person(:worker), before, state => { _ = state.unload("b1", :rolled, start) })
+    is none
+}
+
+test "a batch needs its trough" {
+  expect not is_allowed(:manager, state => state.batches.put("b2", fresh_batch("t9")))
+  expect not is_allowed(:manager, state => state.troughs.remove("t1"))
+}
+
+test "a roller takes a batch only once its shift has begun and its last batch is done" {
+  (shift, busy) = (each(0s, 1ms), each(0s, 1ms))
+  roller = Roller { available_from: start + shift, rolling_until: start + busy }
+  var before = factory()
+  before.rollers.put("r1", roller)
+  rolling = Roller { ..roller, rolling_until: start + 30m }
+  broken = broken_rule(person(:worker), before, state => state.rollers.put("r1", rolling))
+  expect (broken is none) == (shift == 0s and busy == 0s)
+  expect (broken_rule(person(:officer), before, state => state.rollers.remove("r1")) is none)
+    == (busy == 0s)
+}
