@@ -69,6 +69,9 @@ data CommandView {
 CommandView is Json { writes_null = true }
 
 fn command_view(command: Command) -> CommandView {
+  claim result.fan_percent == command.setting.fan and result.warm_air_kw == command.heat
+  claim result.warm_to_celsius == command.warmed_to and result.valid_until == command.valid_until
+
   CommandView {
     fan_percent: command.setting.fan,
     warm_air_kw: command.heat,

@@ -1,5 +1,6 @@
 import server/scenarios { TestClient, power_loss, start, wait }
 import ./scene { connect, Controller, hire, load, reading_form, with_factory }
+import ./units { Airflow }
 
 test "readings give a batch its moisture and its drying rate" with scenarios {
   with_factory((officer, worker) => {
@@ -144,6 +145,104 @@ test "any readings get a command, and a plan" (reports: [Report; 6]) with scenar
 
       expect client.post("/troughs/{trough}/readings", json.encode(form)).status() == 200
       expect officer.get("/plan").int_at("batches.size") == 2
+    }
+  })
+}
+
+test "a batch that's loaded under the last one's warm air gets its own limit at the next report"
+    with scenarios {
+  with_rivals((officer, first, _) => {
+    _ = officer.post("/batches/{batch_id(officer, "t1")}/discard", "")
+    form = scene.load_form("t1").replace(`"max_celsius":30`, `"max_celsius":22`)
+    expect officer.post("/batches", form).status() == 201
+    expect first.reports(1000).json_at("warm_to_celsius") == "22.00"
+  })
+}
+
+data PlanLine { id: Text, trough: Text }
+data SeenPlan is Json { batches: List<PlanLine> }
+
+fn batch_id(officer: TestClient, trough: Str) -> Text {
+  seen = json.decode<SeenPlan>(officer.get("/plan").body)
+  seen.batches.first_where(line => line.trough == trough)?.id else panic("that trough is loaded")
+}
+
+type Which = Int where 0 <= it <= 1
+type Degrees = Int where 15 <= it <= 35
+type Pause = Int where 1 <= it <= 11
+
+type Step =
+  | report(Which, Degrees)
+  | set_limit(Which, Degrees)
+  | set_airflow(Which, Airflow)
+  | set_capacity(u8)
+  | reload(Which)
+  | pause(Pause)
+  | power_cut
+
+// A trough as the people in the loft know it, without asking the server.
+data Real { controller: Controller, limit: Int = 30, airflow: Int = 900, told: CommandView }
+
+fn Real.watts(self) -> Int {
+  if Clock.now() < @told.valid_until { @told.warm_air_kw.units } else { 0 }
+}
+
+fn Real.report(edit self, intake: Degrees, watts_free: Int) {
+  form = json.object().put("weight_kg", 1000).put("air_celsius", intake).put("humidity_percent", 95)
+  reply = @controller.client.post("/troughs/{@controller.trough}/readings", form.finish())
+  @told = json.decode<CommandView>(reply.body)
+  expect @told.fan_percent >= 20
+  if @watts() == 0 { return }
+
+  watts_per_degree = F64(@airflow * @told.fan_percent) / 6_000.0 * 1.2 * 1_005.0
+  stated = F64((@told.warm_to_celsius else panic("warm air has a temperature")).units) / 100.0
+  expect @watts() <= watts_free and stated <= F64(@limit)
+  expect -0.001 < F64(@watts()) - (stated - F64(intake)) * watts_per_degree < 1.0
+}
+
+test "controllers that do as they're told never overdraw the heater or scorch the leaf" (
+  steps: [Step; 8],
+) with scenarios {
+  set_time_limit(120s)
+  with_rivals((officer, first, second) => {
+    var capacity = 200
+    var troughs = [first, second].map(controller => {
+      Real { controller, told: json.decode<CommandView>(controller.reports(1000).body) }
+    })
+
+    for step in steps {
+      match step {
+        :report(n, intake) => troughs[n].report(intake, capacity * 1_000 - troughs[1 - n].watts())
+        :set_limit(n, limit) => {
+          form = json.object().put("max_celsius", limit).finish()
+          expect officer.patch("/batches/{batch_id(officer, "t{n + 1}")}", form).status() == 200
+          troughs[n].limit = limit
+        }
+        :set_airflow(n, airflow) => {
+          form = json.object().put("airflow_m3_per_minute", airflow).finish()
+          expect officer.put("/troughs/t{n + 1}", form).status() == 200
+          troughs[n].airflow = airflow
+        }
+        :set_capacity(given) => {
+          expect officer.put("/heater", json.object().put("capacity_kw", given).finish()).status()
+            == 200
+          capacity = given
+        }
+        :reload(n) => {
+          _ = officer.post("/batches/{batch_id(officer, "t{n + 1}")}/discard", "")
+          _ = load(officer, "t{n + 1}")
+          troughs[n].limit = 30
+        }
+        :pause(minutes) => wait(minutes * 1m)
+        :power_cut => {
+          power_loss()
+          start([])
+        }
+      }
+    }
+
+    for n in reverse 0..2 {
+      troughs[n].report(20, capacity * 1_000 - troughs[1 - n].watts())
     }
   })
 }

@@ -57,6 +57,7 @@ pub fn current_plan(state: State, now: Moment) -> List<Entry> {
     }
   }
 
+  claim result.sum(entry => entry.heat().units) <= state.heater_capacity.units
   claim plan.is_well_paced(result, free_times(state, now), state.heater_capacity, now)
 
   plan.make(candidates(state, now), free_times(state, now), state.heater_capacity, now)

@@ -97,6 +97,8 @@ fn plan_view(state: State, now: Moment) -> PlanView {
     state.batches.row(shown.id)?.estimate.moisture == shown.moisture_percent
   }
 
+  claim result.warm_air_kw <= state.heater_capacity
+
   entries = dispatch.current_plan(state, now)
   var lines = entries.map(entry => {
     id = entry.candidate.batch
