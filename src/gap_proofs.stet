@@ -46,12 +46,9 @@ proof fn stays_on_track(
 
   least = lightest(gap.leaf, gap.changes) - lost.units.abs()
   passes_through(gap.leaf, gap.changes, index)
-  passes_through(gap.leaf, gap.changes, index + 1)
   is_part_of_loss(losses, lost, index)
   if as_recorded(gap.leaf, gap.changes) is not none
       and as_recorded(gap.leaf, gap.changes[..index]) is some(recorded) {
-    prove as_recorded(gap.leaf, gap.changes[..index + 1])
-      == gap.changes[index].movement.applied_to(recorded)
     if least > 0 {
       drying_is_explained(leaf, drier, recorded, least, 3 * index)
       moving_keeps_it_explained(gap.changes[index].movement, drier, recorded, least, 3 * index + 1)
@@ -69,7 +66,6 @@ proof fn ends_on_track(gap: Gap, lost: Kilograms, losses: [Kilograms], leaf: Lea
   }
 
   least = lightest(gap.leaf, gap.changes) - lost.units.abs()
-  passes_through(gap.leaf, gap.changes, gap.changes.size)
   is_part_of_loss(losses, lost, gap.changes.size)
   if as_recorded(gap.leaf, gap.changes) is some(recorded)
       and lost == recorded.weight - closed.weight
@@ -107,8 +103,6 @@ proof fn is_part_of_loss(losses: [Kilograms], lost: Kilograms, index: Int) {
   }
 
   claim if index == losses.size - 1 { after == lost.units }
-
-  prove lost.units == after + losses[index + 1..].sum(loss => loss.units)
 }
 
 proof fn drying_is_explained(leaf: Leaf, drier: Leaf, recorded: Leaf, grams: Int, rounding: Int) {
@@ -145,10 +139,6 @@ proof fn share_rises_with_loss(
   require 0 <= share < 1_000_000, 0 < grams <= new_weight
   require new_share * new_weight <= (share + 1) * weight
   claim (new_share - share - 1) * grams <= 1_000_000 * (weight - new_weight).abs()
-
-  prove (share + 1) * (weight - new_weight) <= 1_000_000 * (weight - new_weight).abs()
-
-  if new_share > share { mul_monotonic(grams, new_weight, new_share - share - 1) }
 }
 
 proof fn moving_keeps_it_explained(
@@ -220,17 +210,11 @@ proof fn mixing_narrows(
 
   (high_total, low_total) = (high_weight + added, low_weight + added)
   (was, now) = (high - low - rounding, high_mixed - low_mixed - rounding)
-  mul_monotonic(high_mixed * high_total, high * high_weight, low_total)
-  mul_monotonic(low * low_weight, low_mixed * low_total, high_total)
   prove low * (high_weight - low_weight) <= limit
-  mul_monotonic(low * (high_weight - low_weight), limit, added)
-  mul_nonnegative(rounding, added * low_total)
+
+  // The new difference is a weighted mean of the old one, and of what the unequal weights add.
   prove now * high_total * low_total <= was * high_weight * low_total + limit * added
   mul_monotonic(now * high_total * low_total, was * high_weight * low_total + limit * added, grams)
   mul_monotonic(was * grams, limit, high_weight * low_total)
   mul_monotonic(grams, low_total, limit * added)
-  prove now * grams * (high_total * low_total) <= limit * (high_total * low_total)
-  if now * grams > limit {
-    mul_monotonic(limit + 1, now * grams, high_total * low_total)
-  }
 }

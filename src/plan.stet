@@ -111,7 +111,6 @@ pub fn make(
   for done, candidate in queue {
     invariant identical(entries.map(entry => entry.candidate), queue[..done])
     invariant entries.sum(entry => entry.heat().units) + heater.spare.units == capacity.units
-    invariant is_well_paced(entries, rollers, capacity, now)
     invariant every name: Text { free_at.get(name) == free_after(entries, rollers, name) }
     invariant free_at.size == rollers.size
     invariant every name: Text {

@@ -1,13 +1,6 @@
 // The lemmas that carry the claims on each step of an estimate over to a whole history.
 part of wither
 
-proof fn stays_impossible(start: Wither, events: [Event], count: Int) {
-  require 0 <= count <= events.size
-  claim if played(start, events[..count]) is none { played(start, events) is none }
-
-  if count < events.size { stays_impossible(start, events[..events.size - 1], count) }
-}
-
 proof fn has_same_history(changes: [LeafChange], readings: [Reading], events: [Event]) {
   require is_made_of(events, changes, readings)
   claim every change in changes { events.has(:change(change)) }
@@ -114,9 +107,6 @@ proof fn earlier_changes_add_up(
     prove total == changes.sum(change => change.grams_within(since, reading.at))
     prove every event in events[index..] { event.grams_within(since, reading.at) == 0 }
     prove total == events[..index].sum(event => event.grams_within(since, reading.at))
-    prove every event in events[..index] {
-      event.grams_within(since, reading.at) == event.grams_since(since)
-    }
   }
 }
 

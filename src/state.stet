@@ -128,8 +128,6 @@ pub fn State.record_reading(edit self, id: Str, reading_id: Str, reading: Readin
     if other != id {
       identical(rows_of(@readings.entries(), other), rows_of((old @readings).entries(), other))
     }
-  } by {
-    same_rows_same_history(@readings, old @readings, other)
   }
 
   @reestimate(id)
@@ -147,8 +145,6 @@ pub fn State.withdraw_change(edit self, id: Str, change_id: Str) {
         rows_of((old @leaf_changes).entries(), other),
       )
     }
-  } by {
-    same_rows_same_history(@leaf_changes, old @leaf_changes, other)
   }
 
   @reestimate(id)

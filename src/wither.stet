@@ -101,7 +101,6 @@ pub fn replay(
   for index, event in events {
     invariant identical(played(Wither(loaded, loaded_at), events[..index]), some(wither))
 
-    proof stays_impossible(Wither(loaded, loaded_at), events, index + 1)
     wither = try wither.after(event)
   }
 
