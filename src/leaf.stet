@@ -34,6 +34,7 @@ pub fn Leaf.moisture(self) -> Moisture {
 
 // The same leaf at the weight that a scale shows, or none if water alone can't explain that weight.
 pub fn Leaf.weighed(self, shown: ScaleWeight) -> Leaf? {
+  claim (result is not none) == (shown.units * 10_000 <= @dry_micrograms <= shown.units * 990_000)
   claim if shown == @weight { result == self }
   claim if result is some(leaf) {
     leaf.weight == shown and leaf.dry_micrograms == @dry_micrograms

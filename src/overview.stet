@@ -99,6 +99,16 @@ fn plan_view(state: State, now: Moment) -> PlanView {
 
   claim result.warm_air_kw <= state.heater_capacity
 
+  // Nothing that's planned is left out or shown differently.
+  claim every i, entry in dispatch.current_plan(state, now) {
+    result.batches.get(i) is some(shown)
+      and shown.id == entry.candidate.batch
+      and shown.rolling == entry.slot
+      and shown.ready_at == entry.pace.ready_at
+      and shown.fan_percent == entry.pace.setting.fan
+      and shown.warm_air_kw == entry.heat()
+  }
+
   entries = dispatch.current_plan(state, now)
   var lines = entries.map(entry => {
     id = entry.candidate.batch

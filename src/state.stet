@@ -24,6 +24,8 @@ pub data Trough { airflow: Airflow }
 pub data Roller { available_from: Moment? = none, rolling_until: Moment? = none }
 
 pub fn Roller.free_at(self, now: Moment) -> Moment {
+  claim result == now or @available_from == result or @rolling_until == result
+
   max(now, max(@available_from else now, @rolling_until else now))
 }
 
