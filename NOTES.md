@@ -7,6 +7,9 @@
   the loft asks for the reminders that are due. Nothing is pushed.
 - **Is there a shortest wither?** The spec gives none, so a batch is hurried whenever a roller would
   stand idle. To prevent that, the officer says when each roller's shift begins.
+- **May a trough be loaded while the last batch's warm air is still on?** It may, since refusing the
+  record wouldn't stop the air. The new batch's limit applies from the controller's next report, so
+  until then, for ten minutes at most, it can lie in air that was warmed for the old one.
 
 ## Rules that must always hold
 1. No two batches are planned on the same roller at once.
@@ -23,8 +26,10 @@
   waits long for a roller goes on drying past its target. An empty trough's fan is stopped.
 - A command lasts ten minutes. Its heat goes to no other trough until it's replaced or runs out, so
   a controller may briefly get less warm air than the plan shows.
-- A lowered capacity or temperature limit reaches a controller at its next report. Until the
-  commands in force fit the new capacity, no warm air is assigned.
+- A changed capacity, temperature limit or airflow reaches a controller at its next report. Until
+  the commands in force fit the new capacity, no warm air is assigned.
+- Water that's lost between two weighings is shared out around the leaf changes, by time and by the
+  weight on record. The drying rate counts only the spells between the changes.
 - A trough whose newest reading is ten minutes old is planned with no warm air. Its finishing time
   counts from now at its last known moisture, and the plan warns of it.
 - A batch is planned once it has a reading. It has no finishing time or roller if it would need over

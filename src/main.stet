@@ -2,13 +2,16 @@
 // moisture when a roller is free.
 //
 // What must never happen, and what stops it:
-// - Two batches are planned on one roller at once. `plan.make` claims that they aren't.
+// - Two batches are planned on one roller at once. `overview.plan_view` claims that they aren't,
+//   and `State.rules` that a busy roller takes no other batch.
 // - Warm air is assigned beyond the heater's capacity or a batch's temperature limit. `plan.make`
 //   rules that out for a plan, and `State.rules` for every command that any route saves.
-// - Recorded leaf is mistaken for moisture. The claims in leaf.stet and wither.stet rule that out
-//   for each step of an estimate.
+// - Recorded leaf is mistaken for moisture. `wither.recorded_leaf_is_not_moisture` and
+//   `Gap.may_close_as` rule that out for an estimate, and `State.rules` that a saved one is stale.
+// - A batch is late while there's air that it could have. `plan.is_well_paced` rules that out.
 // - A trough holds two batches. The unique index in `BatchIndexes` refuses that.
-// - A worker changes the equipment or a recipe. `State.rules` refuses that, whichever route tries.
+// - A worker changes the equipment or a recipe, or anyone but a trough's controller reports for it.
+//   `State.rules` refuses those, whichever route tries.
 
 import cores
 import settings
