@@ -149,11 +149,14 @@ test "any readings get a command, and a plan" (reports: [Report; 6]) with scenar
   })
 }
 
-test "a batch that's loaded under the last one's warm air gets its own limit at the next report"
-    with scenarios {
+test "a batch isn't loaded while the last one's warm air is too hot for it" with scenarios {
   with_rivals((officer, first, _) => {
     _ = officer.post("/batches/{batch_id(officer, "t1")}/discard", "")
-    form = scene.load_form("t1").replace(`"max_celsius":30`, `"max_celsius":22`)
+    form = scene.load_form("t1", max_celsius: 22)
+    refusal = officer.post("/batches", form)
+    expect refusal.status() == 409 and refusal.text_at("error") == "trough_too_warm"
+
+    expect kilowatts(first, 0) == "0.000"
     expect officer.post("/batches", form).status() == 201
     expect first.reports(1000).json_at("warm_to_celsius") == "22.00"
   })

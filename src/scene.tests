@@ -42,14 +42,14 @@ pub fn with_factory(scene: fn(TestClient, TestClient)) {
   })
 }
 
-// 1,000 kg of leaf, to go from 78% to 58% in air of up to 30 degrees.
-pub fn load_form(trough: Str) -> Text {
+// 1,000 kg of leaf, to go from 78% to 58% in air of up to `max_celsius`.
+pub fn load_form(trough: Str, max_celsius: Int = 30) -> Text {
   json.object()
     .put("trough", trough)
     .put("weight_kg", 1000)
     .put("moisture_percent", 78)
     .put("target_moisture_percent", 58)
-    .put("max_celsius", 30)
+    .put("max_celsius", max_celsius)
     .finish()
 }
 
