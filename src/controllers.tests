@@ -179,7 +179,7 @@ type Step =
   | set_limit(Which, Degrees)
   | set_airflow(Which, Airflow)
   | set_capacity(u8)
-  | reload(Which)
+  | reload(Which, Degrees)
   | pause(Pause)
   | power_cut
 
@@ -201,6 +201,19 @@ fn Real.report(edit self, intake: Degrees, watts_free: Int) {
   stated = F64((@told.warm_to_celsius else panic("warm air has a temperature")).units) / 100.0
   expect @watts() <= watts_free and stated <= F64(@limit)
   expect -0.001 < F64(@watts()) - (stated - F64(intake)) * watts_per_degree < 1.0
+}
+
+// A batch is refused just if the air that's on is too hot for it, and then only until a report.
+fn Real.reload(edit self, officer: TestClient, limit: Degrees) {
+  _ = officer.post("/batches/{batch_id(officer, @controller.trough)}/discard", "")
+  form = scene.load_form(@controller.trough, limit)
+  if @watts() > 0 and @told.warm_to_celsius is some(stated) and stated > Celsius(limit) {
+    expect officer.post("/batches", form).status() == 409
+    @told = json.decode<CommandView>(@controller.reports(0).body)
+  }
+
+  expect officer.post("/batches", form).status() == 201
+  @limit = limit
 }
 
 test "controllers that do as they're told never overdraw the heater or scorch the leaf" (
@@ -231,11 +244,7 @@ test "controllers that do as they're told never overdraw the heater or scorch th
             == 200
           capacity = given
         }
-        :reload(n) => {
-          _ = officer.post("/batches/{batch_id(officer, "t{n + 1}")}/discard", "")
-          _ = load(officer, "t{n + 1}")
-          troughs[n].limit = 30
-        }
+        :reload(n, limit) => troughs[n].reload(officer, limit)
         :pause(minutes) => wait(minutes * 1m)
         :power_cut => {
           power_loss()

@@ -237,6 +237,18 @@ pub State is saved_state.Stored {
     )
     proved require within_limit
 
+    loaded_safely = tx.keeps_rule(
+      "a batch is never put under warm air that's beyond its temperature limit",
+      batches.all_changes(before.batches, (_, was, now) => {
+        batch = now else return true
+        command = commands.get(batch.trough) else return true
+        was?.trough == batch.trough
+          or command.valid_until <= tx.now
+          or (command.warmed_to else return true) <= batch.recipe.max_celsius
+      }),
+    )
+    proved require loaded_safely
+
     booked_truly = tx.keeps_rule(
       "a command's kilowatts are what its warming draws",
       commands.all_changes(

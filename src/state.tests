@@ -168,6 +168,21 @@ test "warm air goes only to a batch that can take it" {
   expect rule_broken_by(warm(5, 90.45), state => state.batches.remove("b1")) == over_limit
 }
 
+test "a batch goes under a command only if it can take that air, or the command has run out" {
+  (limit, ends, is_safe) = each(
+    (units.Temperature(25), start + 1ms, true),
+    (units.Temperature(24.99), start + 1ms, false),
+    (units.Temperature(24.99), start, true),
+  )
+  var before = factory()
+  before.commands.put("t2", warm(5, 90.45, ends))
+  broken = broken_rule(person(:worker), before, state => {
+    state.batches.put("b2", fresh_batch("t2", limit))
+  })
+
+  expect (broken is none) == is_safe
+}
+
 test "a command states the temperature that it warms the intake air to" {
   expect rule_broken_by(Command { ..warm(20, 361.8), warmed_to: 30 }, _ => {}) == over_limit
   expect rule_broken_by(Command { ..warm(5, 90.45), warmed_to: 30 }, _ => {}) == over_limit
