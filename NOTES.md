@@ -7,9 +7,9 @@
   the loft asks for the reminders that are due. Nothing is pushed.
 - **Is there a shortest wither?** The spec gives none, so a batch is hurried whenever a roller would
   stand idle. To prevent that, the officer says when each roller's shift begins.
-- **May a trough be loaded while the last batch's warm air is still on?** It may, since refusing the
-  record wouldn't stop the air. The new batch's limit applies from the controller's next report, so
-  until then, for ten minutes at most, it can lie in air that was warmed for the old one.
+- **May a trough be loaded while the last batch's warm air is still on?** Only if the new batch can
+  take that air. Otherwise the worker is told to try again, and can after the controller's next
+  report. The alternative is to record the batch anyway, and let it be overheated until then.
 
 ## Rules that must always hold
 1. No two batches are planned on the same roller at once.

@@ -68,6 +68,7 @@ data LoadForm is Json {
 fn load_batch(caller: SignedIn<Text>, request: Request, form: LoadForm) -> Response {
   database.write(request, caller, (state, tx) => {
     state.require_empty_trough(form.trough)
+    state.require_cool_trough(form.trough, form.recipe.value.max_celsius, tx.now)
     id = tx.new_id()
     batch = Batch(form.trough, form.weight_kg, form.moisture_percent, form.recipe.value, tx.now)
     state.batches.insert(id, batch)

@@ -5,7 +5,8 @@
 // - Two batches are planned on one roller at once. `overview.plan_view` claims that they aren't,
 //   and `State.rules` that a busy roller takes no other batch.
 // - Warm air is assigned beyond the heater's capacity or a batch's temperature limit. `plan.make`
-//   rules that out for a plan, and `State.rules` for every command that any route saves.
+//   rules that out for a plan, and `State.rules` for every command that any route saves, and
+//   every batch that it loads.
 // - Recorded leaf is mistaken for moisture. `wither.recorded_leaf_is_not_moisture` and
 //   `Gap.may_close_as` rule that out for an estimate, and `State.rules` that a saved one is stale.
 // - A batch is late while there's air that it could have. `plan.is_well_paced` rules that out.

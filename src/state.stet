@@ -7,7 +7,7 @@ import server/store
 import ./access
 import ./batch { Batch, estimate_from, Stage }
 import ./command { Command }
-import ./units { Airflow, Heat }
+import ./units { Airflow, Heat, Temperature }
 import ./wither { LeafChange, Reading }
 
 const max_troughs = 200
@@ -74,6 +74,17 @@ pub fn State.require_empty_trough(self, trough: Str) {
   if not @troughs.has(trough) { fail error.not_found("There's no such trough.") }
   if @batch_in(trough) is not none {
     fail error.conflict("That trough holds a batch.", code: "trough_in_use")
+  }
+}
+
+// An emptied trough keeps the last batch's warm air until its controller next reports.
+pub fn State.require_cool_trough(self, trough: Str, limit: Temperature, now: Moment) {
+  command = @commands.get(trough) else return
+  if command.watts_at(now) > 0 and command.warmed_to is some(stated) and stated > limit {
+    fail error.conflict(
+      "That trough's warm air is too hot for this batch. Try again once it has stopped.",
+      code: "trough_too_warm",
+    )
   }
 }
 
