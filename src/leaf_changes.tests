@@ -60,3 +60,18 @@ test "a change that can't have happened is refused, and leaves no trace" with sc
     expect worker.get(path).int_at("leaf_changes.size") == 0
   })
 }
+
+test "a removal isn't counted twice when the worker's clock is half a minute fast" with scenarios {
+  with_factory((officer, worker) => {
+    (controller, batch) = (connect(officer, "t1"), "/batches/{load(worker, "t1")}")
+    wait(10m)
+    removal = change_form("removed", 300, Clock.now() + 30s).finish()
+    wait(20s)
+    _ = controller.reports(700)
+    expect worker.post("{batch}/leaf-changes", removal).status() == 201
+
+    wait(5m)
+    _ = controller.reports(700)
+    expect worker.get(batch).json_at("moisture_percent") == "78.00"
+  })
+}
