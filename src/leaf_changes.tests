@@ -75,3 +75,45 @@ test "a removal isn't counted twice when the worker's clock is half a minute fas
     expect worker.get(batch).json_at("moisture_percent") == "78.00"
   })
 }
+
+// How many seconds a clock is fast.
+type Skew = Int where -60 <= it <= 60
+
+// A change of 300 kg, and what the scale shows at its first and last moments.
+data Work { kind: Kind, seconds: u8, shown: [Wobble; 2] }
+type Wobble = Int where 600 <= it <= 1_400
+
+fn record_by_clocks(work: Work, phone: Skew, scale: Skew) {
+  with_factory((officer, worker) => {
+    (controller, batch) = (connect(officer, "t1"), "/batches/{load(worker, "t1")}")
+    start = Clock.now() + 10m
+    end = start + Int(work.seconds) * 1s
+    wait(20m)
+    for index, at in [start, end] {
+      shown = units.Kilograms(work.shown[index])
+      expect controller.reports_for(at + scale * 1s, shown).status() == 200
+    }
+
+    form = change_form(work.kind.name, 300, start + phone * 1s).put("finished_at", end + phone * 1s)
+    expect worker.post("{batch}/leaf-changes", form.finish()).status() == 201
+    expect worker.get(batch).json_at("moisture_percent") == "78.00"
+
+    _ = controller.reports(if work.kind is :added { 1300 } else { 700 })
+    expect worker.get(batch).json_at("moisture_percent") == "78.00"
+    expect worker.get(batch).is_time_near("weighed_at", 0s)
+  })
+}
+
+test "recorded leaf isn't moisture, by any clocks that are within a minute of the server's" (
+  work: Work,
+  phone: Skew,
+  scale: Skew,
+) with scenarios {
+  set_time_limit(120s)
+  record_by_clocks(work, phone, scale)
+}
+
+test "the two clocks may be a minute out in opposite ways" with scenarios {
+  skew = each(-60, 60)
+  record_by_clocks(Work { kind: each(Kind.all), seconds: 30, shown: [900, 800] }, skew, -skew)
+}
