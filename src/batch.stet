@@ -2,6 +2,7 @@
 import json { Json }
 import ./command
 import ./leaf { Leaf }
+import ./reported_time { max_skew }
 import ./units { LeafWeight, Minutes, Moisture, Percent, Temperature }
 import ./wither { LeafChange, Reading, Wither }
 
@@ -85,7 +86,7 @@ pub fn estimate_from(
   changes: [LeafChange],
   readings: [Reading],
 ) -> Estimate? {
-  claim match wither.replay(Leaf(weight, moisture), loaded_at, changes, readings) {
+  claim match wither.replay(Leaf(weight, moisture), loaded_at, with_margins(changes), readings) {
     some(progress) => result is some(estimate)
       and estimate.moisture == progress.leaf.moisture()
       and estimate.weight == progress.leaf.weight
@@ -93,7 +94,26 @@ pub fn estimate_from(
     none => result is none
   }
 
-  Estimate(try wither.replay(Leaf(weight, moisture), loaded_at, changes, readings), recipe)
+  replayed = try wither.replay(Leaf(weight, moisture), loaded_at, with_margins(changes), readings)
+  Estimate(replayed, recipe)
+}
+
+// A worker's clock and a controller's can be out in opposite ways, so a reading from just outside a
+// change may show part of it.
+fn with_margins(changes: [LeafChange]) -> List<LeafChange> {
+  claim result.size == changes.size
+  claim every i, change in changes {
+    result.get(i) is some(wider)
+      and wider.movement == change.movement
+      and wider.started_at == change.started_at - 2m
+      and wider.finished_at == change.finished_at + 2m
+  }
+
+  changes.map(change => LeafChange {
+    ..change,
+    started_at: change.started_at - 2 * max_skew,
+    finished_at: change.finished_at + 2 * max_skew,
+  })
 }
 
 // Whether its controller has gone without reporting for as long as a command lasts.

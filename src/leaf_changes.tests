@@ -6,7 +6,7 @@ test "recording a removal late corrects the estimate, and withdrawing it undoes 
   with_factory((officer, worker) => {
     (controller, batch) = (connect(officer, "t1"), "/batches/{load(worker, "t1")}")
     _ = controller.reports(880)
-    wait(1m)
+    wait(3m)
     removal = change_form("removed", 440, Clock.now()).finish()
     for weight in [700, 440, 440] {
       wait(5m)
@@ -17,7 +17,7 @@ test "recording a removal late corrects the estimate, and withdrawing it undoes 
     change = worker.post("{batch}/leaf-changes", removal).text_at("id")
     expect worker.get(batch).json_at("moisture_percent") == "75.00"
 
-    wait(1m)
+    wait(3m)
     expect controller.reports(440).int_at("fan_percent") == 100
     expect worker.get(batch).json_at("moisture_percent") == "75.00"
     expect worker.get(batch).json_at("drying_percent_per_hour") == "0.00"
