@@ -53,6 +53,13 @@ test "leaf that's moved at the end of an outage had dried by then" {
   expect wither.leaf.moisture() == 75
 }
 
+test "leaf that's removed in the middle of an outage isn't taken for lost water" {
+  // The leaf loses a quarter of its weight every four hours, so 750 kg lay there at the time.
+  (removed, left) = each((LeafWeight(550), ScaleWeight(150)), (LeafWeight(650), ScaleWeight(75)))
+  wither = wither_of([change(240, 240, :removed(removed))], [reading(0, 1000), reading(480, left)])
+  expect wither.leaf.moisture() == 60.89 and not wither.has_impossible_weight
+}
+
 test "an impossible weight is flagged, and leaves the moisture alone" {
   readings = [reading(60, 880), reading(61, 0), reading(62, 880)]
   wither = wither_of([], readings[..2])
