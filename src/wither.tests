@@ -162,16 +162,10 @@ fn follow_pile(jobs: [Job], loss: HourlyLoss, reports_every: Pause, shown_meanwh
 
   // The percentage points that had dried away at each weighing, by its minute.
   var dried = 0.0, weighings: List<(Int, F64)> = [(0, 0.0)]
-
-  // An estimate shares out a loss by the weights on record, which are too high by the water that's
-  // `unseen` since the last weighing. `doubt` is how many points that can misplace.
-  var unseen = 0.0, doubt = 0.0
   for now in 1..=90 {
     (was, lost) = (pile.moisture(), pile.weight() * F64(loss) / 6_000.0)
     pile.water -= lost
     dried += was - pile.moisture()
-    unseen += lost
-    doubt += (was - pile.moisture()) * unseen / pile.weight()
     if changes.size < jobs.size and now == jobs[..changes.size + 1].sum(job => Int(job.after)) {
       job = jobs[changes.size]
       changes.push(change(now, now + job.lasts, pile.work(job)))
@@ -187,11 +181,11 @@ fn follow_pile(jobs: [Job], loss: HourlyLoss, reports_every: Pause, shown_meanwh
     readings.push(reading(now, shown))
     weighings.push((now, dried))
     wither = wither_of(changes.reversed(), readings.reversed())
-    expect (F64(wither.leaf.moisture().units) / 100.0 - pile.moisture()).abs() < 0.01 + doubt
+    expect (F64(wither.leaf.moisture().units) / 100.0 - pile.moisture()).abs() < 0.01
 
     rate = wither.curve.percent_per_hour() else continue
     (then, dried_then) = weighings.last_where(((at, _)) => now - at >= 60) else (0, 0.0)
-    expect (rate * F64(now - then) / 60.0 - (dried - dried_then)).abs() < 0.002 + doubt
+    expect (rate * F64(now - then) / 60.0 - (dried - dried_then)).abs() < 0.002
   }
 }
 
@@ -215,4 +209,20 @@ test "dry leaf that's added after most was removed doesn't count as drying" {
     addition,
   ]
   follow_pile(jobs, 1, 2, 0)
+}
+
+test "the first weighing after hours without one finds the leaf's moisture" (
+  jobs: [Job; 4],
+  loss: HourlyLoss,
+) {
+  var pile = Pile {}, changes = List<LeafChange>(), now = 0
+  for job in jobs {
+    changes.push(change(now, now, pile.work(job)))
+    for _ in 0..10 * job.after { pile.water -= pile.weight() * F64(loss) / 6_000.0 }
+    now += 10 * job.after
+  }
+
+  shown = Kilograms.from_float(pile.weight(), :half_even) else panic("that's a number")
+  wither = wither_of(changes, [reading(now, shown)])
+  expect (F64(wither.leaf.moisture().units) / 100.0 - pile.moisture()).abs() < 0.01
 }
