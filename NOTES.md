@@ -28,14 +28,17 @@
   a controller may briefly get less warm air than the plan shows.
 - A changed capacity, temperature limit or airflow reaches a controller at its next report. Until
   the commands in force fit the new capacity, no warm air is assigned.
-- Water that's lost between two weighings is shared out around the leaf changes, by time and by the
-  weight on record. The drying rate counts only the spells between the changes.
+- Between two weighings, leaf is taken to lose a steady share of its weight, which says how wet it
+  was at each leaf change. If that would take over 63% an hour, the loss all counts as having come
+  after the changes. The drying rate counts only the spells between the changes.
 - A trough whose newest reading is ten minutes old is planned with no warm air. Its finishing time
   counts from now at its last known moisture, and the plan warns of it.
 - A batch is planned once it has a reading. It has no finishing time or roller if it would need over
   a week of air. A roller that won't be free within a week is left out, and with no rollers every
   batch is held back.
 - A weight that would mean a moisture outside 1% to 99% is ignored, and the plan warns of it.
+  Drying before a leaf change can explain a weight, unless it's under a twentieth of the weight on
+  record or the scale's last weight was impossible.
 - A reading from before its batch was loaded is ignored. A time over a minute in the future is
   refused, and so is a leaf change that starts over a minute before the loading.
 - Any request is refused if a leaf change would then empty its trough, or take it past 100,000 kg.

@@ -6,7 +6,7 @@
 part gap_proofs, replay_proofs
 
 import ./air { Air, Setting }
-import ./drying { Curve, Dried }
+import ./drying { Curve, Dried, hours }
 import ./leaf { Leaf }
 import ./units { Kilograms, LeafWeight, Moisture, ScaleWeight }
 
@@ -286,9 +286,31 @@ fn Wither.apply_reading(edit self, reading: Reading) {
 
   @latest = reading
   if @is_handled(reading.at) { return }
-  weighed = @leaf.weighed(reading.weight)
+  weighed = @weighed_by(reading)
   @has_impossible_weight = weighed is none
-  var leaf = weighed else return
+  (leaf, dried) = weighed else return
+  @curve.add_weighing(reading.at, dried)
+  @leaf = leaf
+  @weighed_at = reading.at
+  @gap = Gap { from: reading.at, leaf }
+}
+
+// The leaf at this reading and how far it has dried, or none if water can't explain its weight.
+fn Wither.weighed_by(self, reading: Reading) -> (Leaf, Dried)? {
+  claim if result is some((leaf, _)) { @gap.may_close_as(leaf, @leaf) }
+
+  // A long gap with a removal in it can explain almost any weight, so it's no excuse for a scale
+  // that has already failed, or that shows next to nothing.
+  as_it_stands = @leaf.weighed(reading.weight)
+  is_suspect = @has_impossible_weight or reading.weight.units < @leaf.weight.units / 20
+  if is_suspect and as_it_stands is none { return none }
+
+  if reading.weight != @leaf.weight and not @gap.changes.is_empty() {
+    if @gap.closed_by(reading, @leaf.weight - reading.weight) is some(spread) { return spread }
+  }
+
+  // If the loss can't be spread over the gap, it all counts as having come after the changes.
+  leaf = try as_it_stands
   spec least = lightest(@gap.leaf, @gap.changes) - (@leaf.weight.units - leaf.weight.units).abs()
   prove if least > 0 {
     is_explained_by_water(leaf, @leaf, least, 3 * @gap.changes.size + 1)
@@ -296,18 +318,7 @@ fn Wither.apply_reading(edit self, reading: Reading) {
     drying_is_explained(@leaf, leaf, @leaf, least, 3 * @gap.changes.size)
   }
 
-  // If the loss can't be spread over the gap, it all counts as having come after the changes.
-  var dried = Dried().plus(@leaf, leaf)
-  if reading.weight != @leaf.weight and not @gap.changes.is_empty() {
-    if @gap.closed_by(reading, @leaf.weight - reading.weight) is some(spread) {
-      (leaf, dried) = spread
-    }
-  }
-
-  @curve.add_weighing(reading.at, dried)
-  @leaf = leaf
-  @weighed_at = reading.at
-  @gap = Gap { from: reading.at, leaf }
+  (leaf, Dried().plus(@leaf, leaf))
 }
 
 // The time since the leaf's weight was last known, the leaf as it was then, and the changes since.
@@ -342,7 +353,7 @@ fn Gap.closed_by(self, reading: Reading, lost: Kilograms) -> (Leaf, Dried)? {
     @may_close_as(leaf, recorded)
   }
 
-  losses = try @spread(lost, reading.at)
+  losses = try @spread(lost, reading)
   var leaf = @leaf, dried = Dried()
   for index, change in @changes {
     invariant @is_on_track(lost, losses, index, leaf)
@@ -359,18 +370,53 @@ fn Gap.closed_by(self, reading: Reading, lost: Kilograms) -> (Leaf, Dried)? {
 }
 
 // The water that was lost before each change, and after the last.
-fn Gap.spread(self, lost: Kilograms, end: Moment) -> List<Kilograms>? {
+fn Gap.spread(self, lost: Kilograms, reading: Reading) -> List<Kilograms>? {
   claim if result is some(losses) { losses.size == @changes.size + 1 and is_split(lost, losses) }
 
-  // Each part of the gap loses water in proportion to its length and the leaf that lay there.
-  var gram_seconds = List<Int>(), weight: Kilograms = @leaf.weight, from = @from
+  lost.split_by_weights(@dried_at(try @steady_rate(reading), reading.at).micrograms_moved)
+}
+
+// No leaf dries faster than this, which takes 63% of its weight in an hour. A weight that would
+// need more is a fault of the scale, and mustn't decide how wet the moved leaf was.
+const fastest_rate = 1.0
+
+// The rate of drying that would bring the leaf to this reading, if it held throughout the gap.
+fn Gap.steady_rate(self, reading: Reading) -> F64? {
+  shown = F64(reading.weight.units)
+  var low = -fastest_rate, high = fastest_rate
+  if not @dried_at(high, reading.at).grams_left < shown < @dried_at(low, reading.at).grams_left {
+    return none
+  }
+
+  for _ in 0..30 {
+    rate = (low + high) / 2.0
+    if @dried_at(rate, reading.at).grams_left > shown { low = rate } else { high = rate }
+  }
+
+  (low + high) / 2.0
+}
+
+// The water that's lost or gained before each change and after the last, and the final weight.
+data Trial { micrograms_moved: List<Int>, grams_left: F64 }
+
+// What comes of the leaf by `end`, if it's always losing `rate` times its weight an hour.
+fn Gap.dried_at(self, rate: F64, end: Moment) -> Trial {
+  claim result.micrograms_moved.size == @changes.size + 1
+
+  var trial = Trial { micrograms_moved: [], grams_left: F64(@leaf.weight.units) }, from = @from
   for change in @changes {
     until = max(change.started_at, from)  // A worker's clock can put a change before the loading.
-    gram_seconds.push(weight.units * (until - from).seconds())
-    weight += change.movement.gain()
+    trial.dry(rate, until - from)
+    trial.grams_left = max(trial.grams_left + F64(change.movement.gain().units), 0.0)
     from = until
   }
 
-  gram_seconds.push(weight.units * (end - from).seconds())
-  lost.split_by_weights(gram_seconds)
+  trial.dry(rate, end - from)
+  trial
+}
+
+fn Trial.dry(edit self, rate: F64, time: Duration) {
+  left = @grams_left * (-rate * hours(time)).exp()
+  @micrograms_moved.push(((@grams_left - left).abs() * 1e6).to_int_clamped(0, 1 << 50))
+  @grams_left = left
 }

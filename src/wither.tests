@@ -39,8 +39,8 @@ test "a short change doesn't end a longer one that's still going on" {
 }
 
 test "water that's lost during a change is counted at the next reading" {
-  // Of the 60 kg, 14.8 went in the first ten minutes. So 108.3 kg of dry matter is left.
-  expect wither_of([change(10, 70, :removed(500))], [reading(71, 440)]).leaf.moisture() == 75.38
+  // Of the 60 kg, 15.6 went in the first ten minutes. So 108.3 kg of dry matter is left.
+  expect wither_of([change(10, 70, :removed(500))], [reading(71, 440)]).leaf.moisture() == 75.40
 }
 
 test "leaf that's moved at the end of an outage had dried by then" {
@@ -65,6 +65,18 @@ test "an impossible weight is flagged, and leaves the moisture alone" {
   wither = wither_of([], readings[..2])
   expect wither.leaf.moisture() == 75 and wither.has_impossible_weight
   expect not wither_of([], readings).has_impossible_weight
+}
+
+test "a wild weight just after a change does no lasting harm" {
+  wild = each(ScaleWeight(0), ScaleWeight(1), ScaleWeight(200), ScaleWeight(5000))
+  readings = [reading(60, 880), reading(66, wild), reading(67, 440)]
+  expect wither_of([change(61, 65, :removed(440))], readings).leaf.moisture() == 75
+}
+
+test "a removal isn't taken to explain a scale that has failed" {
+  failed: List<Reading> = each([reading(240, 0.2)], [reading(1, 100), reading(240, 100)])
+  wither = wither_of([change(235, 235, :removed(300))], failed)
+  expect wither.leaf.moisture() == 78 and wither.has_impossible_weight
 }
 
 test "more leaf can't be removed than there was at the time" {
