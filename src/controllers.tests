@@ -50,6 +50,27 @@ test "a reading counts for the time that it was taken" with scenarios {
   })
 }
 
+fn time_to_finish(officer: TestClient) -> Duration {
+  json.decode<Moment>(officer.get("/plan").json_at("batches.0.ready_at")) - Clock.now()
+}
+
+fn set_capacity(officer: TestClient, capacity: Int) {
+  expect officer.put("/heater", json.object().put("capacity_kw", capacity).finish()).status() == 200
+}
+
+test "a reading from an outage isn't credited with the warm air that came after it" with scenarios {
+  with_factory((officer, worker) => {
+    (controller, _) = (connect(officer, "t1"), load(worker, "t1"))
+    _ = controller.reports(1000)
+    wait(3h)
+    expect kilowatts(controller, 892) == "180.900"
+    expected = time_to_finish(officer)
+
+    expect controller.reports_for(Clock.now() - 10m, 898).status() == 200
+    expect officer.get("/plan").is_time_near("batches.0.ready_at", expected)
+  })
+}
+
 test "an empty trough is stopped, and a batch for an idle roller is warmed to its limit"
     with scenarios {
   with_factory((officer, worker) => {
@@ -240,8 +261,7 @@ test "controllers that do as they're told never overdraw the heater or scorch th
           troughs[n].airflow = airflow
         }
         :set_capacity(given) => {
-          expect officer.put("/heater", json.object().put("capacity_kw", given).finish()).status()
-            == 200
+          set_capacity(officer, given)
           capacity = given
         }
         :reload(n, limit) => troughs[n].reload(officer, limit)
