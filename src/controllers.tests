@@ -1,5 +1,5 @@
 import server/scenarios { TestClient, power_loss, start, wait }
-import ./scene { connect, Controller, hire, load, reading_form, with_factory }
+import ./scene { connect, Controller, hire, load, reading_form, start_shift, with_factory }
 import ./units { Airflow }
 
 test "readings give a batch its moisture and its drying rate" with scenarios {
@@ -67,6 +67,39 @@ test "a reading from an outage isn't credited with the warm air that came after 
     expected = time_to_finish(officer)
 
     expect controller.reports_for(Clock.now() - 10m, 898).status() == 200
+    expect officer.get("/plan").is_time_near("batches.0.ready_at", expected)
+  })
+}
+
+type Hours = Int where 0 <= it <= 48
+type Interval = Int where 1 <= it <= 9
+
+// The time between two reports. The heater and the roller's shift decide its air.
+data Spell { capacity: u8, shift_in: Hours, minutes: Interval }
+
+test "readings that are sent late don't change how much air the leaf has had" (
+  spells: [Spell; 4],
+  newest_first: Bool,
+) with scenarios {
+  set_time_limit(120s)
+  with_factory((officer, worker) => {
+    (controller, _) = (connect(officer, "t1"), load(worker, "t1"))
+    var unsent = List<Moment>()
+    for spell in spells {
+      set_capacity(officer, spell.capacity)
+      start_shift(officer, "r1", Clock.now() + spell.shift_in * 1h)
+      _ = controller.reports(1000)
+      unsent.push(Clock.now() + spell.minutes * 30s)
+      wait(spell.minutes * 1m)
+    }
+
+    set_capacity(officer, 200)
+    start_shift(officer, "r1", Clock.now())
+    _ = controller.reports(980)
+    expected = time_to_finish(officer)
+
+    if newest_first { unsent.reverse() }
+    for at in unsent { expect controller.reports_for(at, 1000).status() == 200 }
     expect officer.get("/plan").is_time_near("batches.0.ready_at", expected)
   })
 }
