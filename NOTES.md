@@ -41,6 +41,7 @@
   record or the scale's last weight was impossible.
 - A reading from before its batch was loaded is ignored. A time over a minute in the future is
   refused, and so is a leaf change that starts over a minute before the loading.
+- A reading that's sent late counts with the fan and warm air that were ordered when it was taken.
 - Any request is refused if a leaf change would then empty its trough, or take it past 100,000 kg.
 - Any batch may be rolled on any free roller, whatever the plan says. The roller comes free by
   itself after the batch's rolling time.

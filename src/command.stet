@@ -30,7 +30,9 @@ pub fn Command.books_what_it_draws(self, airflow: Airflow) -> Bool {
   (@heat.units - 1) * per_watt < drawn <= @heat.units * per_watt
 }
 
-// How a controller whose last command was this one is running its trough.
-pub fn Command.setting_at(self, at: Moment) -> Setting {
+// How a controller whose last command was this one is running its trough. It's none for a time
+// before the command was given.
+pub fn Command.setting_at(self, at: Moment) -> Setting? {
+  if at < @valid_until - lifetime { return none }
   if at < @valid_until { @setting } else { Setting { fan: @setting.fan } }
 }

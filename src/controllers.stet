@@ -9,7 +9,7 @@ import server/members
 import server/rules
 import server/verbs { HasRole, Verbs }
 import ./access
-import ./air { Air, gentlest }
+import ./air { Air }
 import ./command { Command }
 import ./dispatch
 import ./reported_time
@@ -90,15 +90,18 @@ fn report(
   database.write(request, rules.caller(controller).ignore_idempotency_key(), (state, tx) => {
     access.require_controller(tx, trough)
     at = reported_time.resolve(form.measured_at, tx.now)
-    reading = Reading {
-      at,
-      weight: form.weight_kg,
-      air: Air { temperature: form.air_celsius, humidity: form.humidity_percent },
-      setting: state.commands.get(trough)?.setting_at(at) else gentlest,
-    }
 
     // A reading from before the loading is of an empty trough, or of the batch before.
     if state.batch_in(trough) is some((id, batch)) and at >= batch.loaded_at {
+      last_command = state.commands.get(trough)
+      reading = Reading {
+        at,
+        weight: form.weight_kg,
+        air: Air { temperature: form.air_celsius, humidity: form.humidity_percent },
+        setting: last_command?.setting_at(at) else state.earlier_setting(id, at),
+        last_command,
+      }
+
       state.record_reading(id, tx.new_id(), reading)
     }
 

@@ -5,6 +5,7 @@ import error
 import server/saved_state { Tx }
 import server/store
 import ./access
+import ./air { gentlest, Setting }
 import ./batch { Batch, estimate_from, Stage }
 import ./command { Command }
 import ./units { Airflow, Heat, Temperature }
@@ -144,6 +145,15 @@ pub fn State.record_reading(edit self, id: Str, reading_id: Str, reading: Readin
   }
 
   @reestimate(id)
+}
+
+// How a batch's trough was running at a time before its latest command.
+pub fn State.earlier_setting(self, id: Str, at: Moment) -> Setting {
+  for row in @readings.all().under(id).reversed() {
+    if row.value().last_command?.setting_at(at) is some(setting) { return setting }
+  }
+
+  gentlest  // That was before the first command that the batch knows of.
 }
 
 pub fn State.withdraw_change(edit self, id: Str, change_id: Str) {

@@ -6,12 +6,20 @@
 part gap_proofs, replay_proofs
 
 import ./air { Air, Setting }
+import ./command { Command }
 import ./drying { Curve, Dried, hours }
 import ./leaf { Leaf }
 import ./units { Kilograms, LeafWeight, Moisture, ScaleWeight }
 
-// What a controller measured, and the setting that it had been given.
-pub data Reading { at: Moment, weight: ScaleWeight, air: Air, setting: Setting }
+// What a controller measured, and the setting that it had at the time. `last_command` is the one
+// that its report replaced, which is kept to give the setting of any reading that's sent late.
+pub data Reading {
+  at: Moment,
+  weight: ScaleWeight,
+  air: Air,
+  setting: Setting,
+  last_command: Command? = none,
+}
 
 pub type Movement = added(weight: LeafWeight, moisture: Moisture?) | removed(LeafWeight)
 
