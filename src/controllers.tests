@@ -1,4 +1,4 @@
-import server/scenarios { TestClient, power_loss, start, wait }
+import server/scenarios { TestClient, move_clock, power_loss, start, wait }
 import ./scene { connect, Controller, hire, load, reading_form, start_shift, with_factory }
 import ./units { Airflow }
 
@@ -150,6 +150,19 @@ test "a silent controller keeps its heat until its command runs out" with scenar
     expect kilowatts(second, 1000) == "18.995"
     wait(1m)
     expect kilowatts(second, 1000) == "180.900"
+  })
+}
+
+test "after the server's clock is set back, an old reading doesn't pass for a new one"
+    with scenarios {
+  with_rivals((officer, first, _) => {
+    move_clock(-3h)
+    wait(2h)
+    expect kilowatts(first, 500) == "0.000"
+    expect officer.get("/plan").json_at("batches.0.warnings") == `["controller_silent"]`
+
+    wait(1h)
+    expect kilowatts(first, 900) == "180.900"
   })
 }
 
