@@ -25,7 +25,11 @@ pub spec fn is_as_stored(state: State, given: Candidate, now: Moment) -> Bool {
     and batch.estimate.latest is some(reading)
     and given.demand.air == reading.air
     and given.demand.limit
-      == if now - reading.at < 10m { batch.recipe.max_celsius } else { reading.air.temperature }
+      == if 0s <= now - reading.at < 10m {
+        batch.recipe.max_celsius
+      } else {
+        reading.air.temperature
+      }
 }
 
 spec fn can_be_planned(state: State, id: Text) -> Bool {

@@ -217,7 +217,7 @@ pub fn State.is_within_limit(self, trough: Str, command: Command, now: Moment) -
   if command.setting.warming == 0 { return command.heat == 0 }
   @batch_in(trough) is some((_, batch))
     and batch.estimate.latest is some(intake)
-    and now - intake.at < 10m
+    and 0s <= now - intake.at < 10m
     and command.warmed_to is some(stated)
     and stated == intake.air.temperature + command.setting.warming
     and stated <= batch.recipe.max_celsius

@@ -192,6 +192,7 @@ test "warm air needs a reading that's under ten minutes old" {
   command = warm(5, 90.45)
   expect rule_broken_by(command, state => state.add_reading("b1", start - 10m + 1ms)) is none
   expect rule_broken_by(command, state => state.add_reading("b1", start - 10m)) == over_limit
+  expect rule_broken_by(command, state => state.add_reading("b1", start + 1ms)) == over_limit
   expect rule_broken_by(command, state => state.batches.put("b1", fresh_batch("t1"))) == over_limit
 }
 
