@@ -32,7 +32,8 @@
   was at each leaf change. If that would take over 63% an hour, the loss all counts as having come
   after the changes. The drying rate counts only the spells between the changes.
 - A trough whose newest reading is ten minutes old is planned with no warm air. Its finishing time
-  counts from now at its last known moisture, and the plan warns of it.
+  counts from now at its last known moisture, and the plan warns of it. The same goes after the
+  server's clock is set back, until it passes that reading's time again.
 - A batch is planned once it has a reading. It has no finishing time or roller if it would need over
   a week of air. A roller that won't be free within a week is left out, and with no rollers every
   batch is held back.

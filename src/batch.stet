@@ -116,9 +116,10 @@ fn with_margins(changes: [LeafChange]) -> List<LeafChange> {
   })
 }
 
-// Whether its controller has gone without reporting for as long as a command lasts.
+// Whether its controller has gone without reporting for as long as a command lasts. If the clock
+// has been set back to before its newest reading, nothing is known of that reading's age.
 pub fn Batch.is_silent(self, now: Moment) -> Bool {
-  now - (@estimate.latest?.at else @loaded_at) >= command.lifetime
+  not 0s <= now - (@estimate.latest?.at else @loaded_at) < command.lifetime
 }
 
 pub fn Batch.next_turn_at(self) -> Moment? {

@@ -63,8 +63,10 @@ fn line(id: Str, batch: Batch, entry: Entry?, now: Moment) -> Line {
 data PlanView is Json { heater_capacity_kw: Heat, warm_air_kw: Kilowatts, batches: List<Line> }
 
 fn show_plan(_: SignedIn<Text>, request: Request) -> PlanView {
+  // The time is read second, so that a report that has just come in isn't from the future.
+  state = database.state()
   now = Clock.now()
-  database.read(request, state => plan_view(state, now))
+  request.compute(() => plan_view(state, now))
 }
 
 spec fn clash(one: Line, other: Line) -> Bool {
