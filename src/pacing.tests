@@ -51,6 +51,12 @@ test "a forecast counts on the heat that earlier batches release" {
   expect second == Pace { setting: Setting { fan: 100 }, ready_at: start + alone * 2 }
 }
 
+test "a batch has no finishing time if waiting for heat takes it past a week" {
+  var heater = Heater(6)
+  expect heater.pace(in_fog, start, start).ready_at is some(at) and at > start + 84h
+  expect heater.pace(in_fog, start, start).ready_at is none
+}
+
 test "released heat that one batch doesn't need goes to the next" {
   var heater = Heater(180.9)
   _ = heater.pace(in_fog, start, start)
