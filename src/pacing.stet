@@ -111,6 +111,7 @@ pub fn Heater.pace(edit self, demand: Demand, now: Moment, deadline: Moment) -> 
   claim demand.is_safe(result.setting)
   claim demand.is_well_paced(result.setting, deadline - now, (old @spare).units)
   claim @spare == old @spare - result.setting.heat(demand.airflow)
+  claim (result.ready_at else now) <= now + 168h
 
   setting = demand.setting_for(deadline - now, @spare)
   @spare -= setting.heat(demand.airflow)

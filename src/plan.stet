@@ -91,6 +91,9 @@ pub fn make(
     }
   }
 
+  // No finishing time is over a week away.
+  claim every entry in result { (entry.pace.ready_at else now) <= now + 168h }
+
   // A batch that has a finishing time gets a roller, if there is one, for its whole rolling time.
   claim every entry in result {
     match entry.slot {
