@@ -34,8 +34,8 @@
 - A trough whose newest reading is ten minutes old is planned with no warm air. Its finishing time
   counts from now at its last known moisture, and the plan warns of it. The same goes after the
   server's clock is set back, until it passes that reading's time again.
-- A batch is planned once it has a reading. It has no finishing time or roller if it would need over
-  a week of air. A roller that won't be free within a week is left out, and with no rollers every
+- A batch is planned once it has a reading. It has no finishing time or roller if it wouldn't be
+  ready in a week. A roller that won't be free within a week is left out, and with no rollers every
   batch is held back.
 - A weight that would mean a moisture outside 1% to 99% is ignored, and the plan warns of it.
   Drying before a leaf change can explain a weight, unless it's under a twentieth of the weight on

@@ -116,7 +116,9 @@ pub fn Heater.pace(edit self, demand: Demand, now: Moment, deadline: Moment) -> 
   setting = demand.setting_for(deadline - now, @spare)
   @spare -= setting.heat(demand.airflow)
   first = Stretch { from: now, demand, setting }
-  Pace { setting, ready_at: forecast(first, deadline, edit @releases) }
+  ready_at = forecast(first, deadline, edit @releases)
+  is_too_late = ready_at is some(at) and at > now + horizon
+  Pace { setting, ready_at: if is_too_late { none } else { ready_at } }
 }
 
 // A part of a forecast in which the setting stays the same. `demand` is what's left at its start.
