@@ -3,6 +3,25 @@
 ## Open questions
 - **How wet is leaf that's added later?** The spec doesn't say. A worker may give its moisture, and
   the batch then has the moisture of the mixture. Otherwise it counts as being as wet as the batch.
+  So 200 kg of fresh leaf in a batch of 629 kg at 65% leaves it showing 65%, when it's at 68%. The
+  alternative is to insist on a moisture.
+- **What if a worker gives too late a start for a leaf change?** Two minutes are allowed for. Past
+  that, what the scale had already shown counts as water: 300 kg taken from 1,000 kg at 78% leaves
+  it showing 82%, until the record is withdrawn and made again. The alternative is to look for the
+  step in the weights, and risk picking the wrong one.
+- **Should a batch whose scale has failed keep its warm air?** It does, for as long as the controller
+  reports, at its last known moisture. The plan warns of it. The alternative is to stop its warm
+  air, so that it's late and not overdried.
+- **Should a worker choose a batch's temperature limit?** Whoever loads it does, up to 60 degrees,
+  though only an officer can change it afterward. The alternative is a ceiling that officers set.
+- **Should a controller's key end when the officer who issued it is removed?** It doesn't, so one who
+  kept a copy can report for that trough until the key is replaced. Ending it would leave the trough
+  with no commands until someone installed a new one.
+- **May a lowered limit or capacity wait for the controller's next report?** It does, for ten minutes
+  at most, since the service can't call a controller. A shorter command would cut that.
+- **Can a report arrive after the controller has given up on it and sent another?** If so, it
+  replaces the command that the controller is following, whose heat may go to another trough until
+  the next report. Ruling that out would take controllers that number their reports.
 - **How should a reminder reach a worker?** The spec names no channel, so a phone or a display in
   the loft asks for the reminders that are due. Nothing is pushed.
 - **Is there a shortest wither?** The spec gives none, so a batch is hurried whenever a roller would
@@ -51,3 +70,4 @@
 - A trough can't be removed while it holds a batch or draws warm air, nor a roller while it rolls.
 - A person can be added with a role up to the caller's own, and removed only by a higher role.
 - The quotas are 200 troughs, 100 rollers, and 20,000 readings and 1,000 leaf changes for a batch.
+  A report that's past the quota gets no command.
