@@ -105,6 +105,8 @@ proof fn earlier_changes_add_up(
       event => event.grams_within(since, reading.at),
     )
     prove total == changes.sum(change => change.grams_within(since, reading.at))
+
+    // Any change that comes later started after the reading.
     prove every event in events[index..] { event.grams_within(since, reading.at) == 0 }
     prove total == events[..index].sum(event => event.grams_within(since, reading.at))
   }
