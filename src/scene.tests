@@ -1,6 +1,6 @@
 // Helpers for the tests that run the real server on a simulated network, disk and clock.
 import json
-import server/scenarios { Reply, TestClient, anonymous, as_user }
+import server/scenarios { Reply, TestClient, anonymous, as_user, wait }
 import ./main
 import ./units { Kilograms }
 
@@ -78,8 +78,25 @@ pub fn Controller.reports_for(self, at: Moment, weight: Kilograms) -> Reply {
   @client.post("/troughs/{@trough}/readings", reading_form(weight).put("measured_at", at).finish())
 }
 
+// Reports after each of the next `minutes`, and returns the last reply.
+pub fn Controller.goes_on(self, minutes: Int, weight: Kilograms) -> Reply {
+  for _ in 1..minutes {
+    wait(1m)
+    expect @reports(weight).status() == 200
+  }
+
+  wait(1m)
+  @reports(weight)
+}
+
 pub fn change_form(kind: Str, weight: Kilograms, started_at: Moment) -> json.Writer {
   json.object().put("kind", kind).put("weight_kg", weight).put("started_at", started_at)
+}
+
+// What the plan shows for its first batch, as in `78.00 ["impossible_weight"]`.
+pub fn moisture_and_warnings(client: TestClient) -> Text {
+  seen = client.get("/plan")
+  "{seen.json_at("batches.0.moisture_percent")} {seen.json_at("batches.0.warnings")}"
 }
 
 pub fn start_shift(officer: TestClient, roller: Str, at: Moment) {
