@@ -15,6 +15,12 @@ pub spec fn is_open(state: State, slot: Slot, now: Moment) -> Bool {
     and (roller.rolling_until else now) <= slot.starts_at
 }
 
+// Whether the batch has an impossible weight, and no usable one from the last ten minutes.
+pub spec fn is_unweighable(batch: Batch, now: Moment) -> Bool {
+  batch.estimate.has_impossible_weight
+    and now - (batch.estimate.weighed_at else batch.loaded_at) >= 10m
+}
+
 // Whether the planner was told the truth about this batch, its recipe and its trough.
 pub spec fn is_as_stored(state: State, given: Candidate, now: Moment) -> Bool {
   state.batches.row(given.batch) is some(batch)
@@ -25,7 +31,7 @@ pub spec fn is_as_stored(state: State, given: Candidate, now: Moment) -> Bool {
     and batch.estimate.latest is some(reading)
     and given.demand.air == reading.air
     and given.demand.limit
-      == if 0s <= now - reading.at < 10m {
+      == if 0s <= now - reading.at < 10m and not is_unweighable(batch, now) {
         batch.recipe.max_celsius
       } else {
         reading.air.temperature
@@ -125,6 +131,7 @@ pub fn command_for(state: State, trough: Str, now: Moment) -> Command {
   claim result.heat == 0
     or result.heat.units + state.watts_held_by_others(trough, now) <= state.heater_capacity.units
   claim state.is_within_limit(trough, result, now)
+  claim state.spares_unweighed_leaf(trough, result, now)
   claim state.is_booked_truly(trough, result)
   claim result.heat == 0 or result.setting.fan == 100
   claim result.valid_until == now + 10m

@@ -2,6 +2,7 @@
 import json
 import server/scenarios { TestClient, wait }
 import ./scene { change_form, connect, Controller, load, moisture_and_warnings, with_factory }
+import ./units
 
 with scenarios
 
@@ -80,5 +81,41 @@ test "recording the removal that explains a weight ends the failure at once" {
     expect worker.post("/batches/{id}/leaf-changes", removal).status() == 201
     expect moisture_and_warnings(officer) == "78.00 []"
     expect officer.get("/plan").json_at("batches.0.warm_air_kw") == "180.900"
+  })
+}
+
+// The first is possible for 1,000 kg at 78%, and the rest aren't.
+table Shown | weight: units.ScaleWeight {
+  usable    | 950
+  nothing   | 0
+  too_light | 222
+  too_heavy | 22_001
+}
+
+type Pause = Int where 1 <= it <= 7
+data Report { minutes_later: Pause, shown: Shown }
+
+test "a batch is warmed just while it has had a usable weight in the last ten minutes" (
+  reports: [Report; 6],
+) {
+  set_time_limit(120s)
+  with_factory((officer, worker) => {
+    (controller, _) = (connect(officer, "t1"), load(worker, "t1"))
+    var minutes_unweighed = 0
+    for report in reports {
+      wait(report.minutes_later * 1m)
+      minutes_unweighed = if report.shown is :usable {
+        0
+      } else {
+        minutes_unweighed + report.minutes_later
+      }
+
+      has_failed = minutes_unweighed >= 10
+      expected = if has_failed { "0.000" } else { "180.900" }
+      expect controller.reports(report.shown.weight).json_at("warm_air_kw") == expected
+
+      seen = officer.get("/plan")
+      expect seen.json_at("warm_air_kw") == expected and seen.contains("scale_failed") == has_failed
+    }
   })
 }

@@ -19,7 +19,7 @@ fn status_of(batch: Batch, entry: Entry?) -> Status {
 }
 
 // A reason not to trust a batch's forecast.
-type Warning = controller_silent | impossible_weight
+type Warning = controller_silent | impossible_weight | scale_failed
 
 fn warnings_for(batch: Batch, now: Moment) -> List<Warning> {
   var warnings = List<Warning>()
@@ -100,6 +100,13 @@ fn plan_view(state: State, now: Moment) -> PlanView {
   }
 
   claim result.warm_air_kw <= state.heater_capacity
+
+  // Just the batches whose scales have failed are warned of that, and they're shown no warm air.
+  claim every shown in result.batches {
+    state.batches.row(shown.id) is some(batch)
+      and shown.warnings.has(:scale_failed) == dispatch.is_unweighable(batch, now)
+      and if dispatch.is_unweighable(batch, now) { (shown.warm_air_kw else 0) == 0 }
+  }
 
   // Nothing that's planned is left out or shown differently.
   claim every i, entry in dispatch.current_plan(state, now) {

@@ -229,6 +229,15 @@ pub fn State.is_booked_truly(self, trough: Str, command: Command) -> Bool {
   @troughs.get(trough) is some(row) and command.books_what_it_draws(row.airflow)
 }
 
+// Whether this command has no warm air, or is for a batch whose scale hasn't failed. This checks
+// `Batch.has_failed_scale`, so it doesn't call that.
+pub fn State.spares_unweighed_leaf(self, trough: Str, command: Command, now: Moment) -> Bool {
+  if command.heat == 0 { return true }
+  (_, batch) = @batch_in(trough) else return false
+  not batch.estimate.has_impossible_weight
+    or now < (batch.estimate.weighed_at else batch.loaded_at) + 10m
+}
+
 pub State is saved_state.Stored {
   keeps_members = true
 
@@ -257,6 +266,15 @@ pub State is saved_state.Stored {
       ),
     )
     proved require within_limit
+
+    spares_unweighed = tx.keeps_rule(
+      "warm air is never assigned to a batch whose scale has failed",
+      commands.all_changes(
+        before.commands,
+        (trough, _, now) => after.spares_unweighed_leaf(trough, now else return true, tx.now),
+      ),
+    )
+    proved require spares_unweighed
 
     loaded_safely = tx.keeps_rule(
       "a batch is never put under warm air that's beyond its temperature limit",

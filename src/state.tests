@@ -146,6 +146,7 @@ fn rule_broken_by(command: Command, prepare: fn(edit State) fails error.Error) -
 
 const over_capacity = "warm air is never assigned beyond the heater's capacity"
 const over_limit = "warm air is never assigned beyond a batch's temperature limit"
+const failed_scale = "warm air is never assigned to a batch whose scale has failed"
 const misbooked = "a command's kilowatts are what its warming draws"
 
 test "the commands in force fit the heater together" {
@@ -194,6 +195,28 @@ test "warm air needs a reading that's under ten minutes old" {
   expect rule_broken_by(command, state => state.add_reading("b1", start - 10m)) == over_limit
   expect rule_broken_by(command, state => state.add_reading("b1", start + 1ms)) == over_limit
   expect rule_broken_by(command, state => state.batches.put("b1", fresh_batch("t1"))) == over_limit
+}
+
+test "warm air stops ten minutes after the last usable weight, if the scale has gone wrong" {
+  (age, weight, is_allowed) = each(
+    (10m - 1ms, units.ScaleWeight(0), true),
+    (10m, units.ScaleWeight(0), false),
+    (10m, units.ScaleWeight(1000), true),
+  )
+  was_weighed = each(false, true)
+  broken = rule_broken_by(warm(5, 90.45), state => {
+    loaded_at = if was_weighed { start - 1h } else { start - age }
+    state.batches.put("b1", Batch { ..fresh_batch("t1"), loaded_at })
+    newest = Reading { at: start, weight, air: night, setting: gentlest }
+    state.readings.put(("b1", "1"), newest)
+    if was_weighed {
+      state.readings.put(("b1", "2"), Reading { ..newest, at: start - age, weight: 1000 })
+    }
+
+    state.reestimate("b1")
+  })
+
+  expect if is_allowed { broken is none } else { broken == failed_scale }
 }
 
 test "a command's kilowatts follow from its warming, its fan and the trough's airflow" {
