@@ -9,9 +9,6 @@
   that, what the scale had already shown counts as water: 300 kg taken from 1,000 kg at 78% leaves
   it showing 82%, until the record is withdrawn and made again. The alternative is to look for the
   step in the weights, and risk picking the wrong one.
-- **Should a batch whose scale has failed keep its warm air?** It does, for as long as the controller
-  reports, at its last known moisture. The plan warns of it. The alternative is to stop its warm
-  air, so that it's late and not overdried.
 - **Should a worker choose a batch's temperature limit?** Whoever loads it does, up to 60 degrees,
   though only an officer can change it afterward. The alternative is a ceiling that officers set.
 - **Should a controller's key end when the officer who issued it is removed?** It doesn't, so one who
@@ -38,6 +35,7 @@
 5. A trough holds one batch at a time.
 6. Only an officer changes the equipment or a batch's limits, and only a trough's own controller
    reports for it.
+7. No warm air is assigned to a batch whose scale has failed.
 
 ## Other rules
 - The batch that could be ready soonest gets a roller and the heater first. Ties go by loading order.
@@ -59,6 +57,9 @@
 - A weight that would mean a moisture outside 1% to 99% is ignored, and the plan warns of it.
   Drying before a leaf change can explain a weight, unless it's under a twentieth of the weight on
   record or the scale's last weight was impossible.
+- A weight is usable unless it's ignored for that reason or for a leaf change. Weights that are
+  ignored for a change neither start nor end a scale's failure, but their time counts toward its ten
+  minutes. So one impossible weight just after a long change stops the warm air at once.
 - A reading from before its batch was loaded is ignored. A time over a minute in the future is
   refused, and so is a leaf change that starts over a minute before the loading.
 - A reading that's sent late counts with the fan and warm air that were ordered when it was taken.

@@ -122,6 +122,13 @@ pub fn Batch.is_silent(self, now: Moment) -> Bool {
   not 0s <= now - (@estimate.latest?.at else @loaded_at) < command.lifetime
 }
 
+// How long a scale may go without a usable weight, once it has shown an impossible one.
+const scale_grace = 10m
+
+pub fn Batch.has_failed_scale(self, now: Moment) -> Bool {
+  @estimate.has_impossible_weight and now - (@estimate.weighed_at else @loaded_at) >= scale_grace
+}
+
 pub fn Batch.next_turn_at(self) -> Moment? {
   if @stage is not :withering { return none }
   (@turned_at else @loaded_at) + @recipe.turn_every_minutes * 1m

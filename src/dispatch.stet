@@ -67,6 +67,13 @@ pub fn current_plan(state: State, now: Moment) -> List<Entry> {
     }
   }
 
+  // A batch whose scale has failed gets no warming.
+  claim every entry in result {
+    if state.batches.row(entry.candidate.batch) is some(batch) and is_unweighable(batch, now) {
+      entry.pace.setting.warming == 0
+    }
+  }
+
   claim result.sum(entry => entry.heat().units) <= state.heater_capacity.units
   claim plan.is_well_paced(result, free_times(state, now), state.heater_capacity, now)
 
@@ -105,8 +112,10 @@ fn candidate(state: State, id: Str, batch: Batch, now: Moment) -> Candidate? {
   air = try batch.estimate.latest?.air
   trough = state.troughs.get(batch.trough) else panic("a trough isn't removed while it's loaded")
 
-  // The air at a silent trough may have grown warmer, so no warming is known to be safe.
-  limit = if batch.is_silent(now) { air.temperature } else { batch.recipe.max_celsius }
+  // The air at a silent trough may have grown warmer, and leaf that can't be weighed may be past
+  // its target. Either way, no warming is known to be safe.
+  is_unwatched = batch.is_silent(now) or batch.has_failed_scale(now)
+  limit = if is_unwatched { air.temperature } else { batch.recipe.max_celsius }
   Candidate {
     batch: id,
     demand: Demand {

@@ -41,7 +41,8 @@ test "a usable weight brings the warm air back" {
 test "another batch gets the heat that a failed scale has given up" {
   with_failed_scale((officer, _) => {
     _ = load(officer, "t2")
-    expect connect(officer, "t2").reports(1000).json_at("warm_air_kw") == "180.900"
+    second = connect(scene.logged_in("manager"), "t2")  // Issuing a key takes a recent login.
+    expect second.reports(1000).json_at("warm_air_kw") == "180.900"
     expect officer.get("/plan").text_at("batches.0.trough") == "t2"
   })
 }

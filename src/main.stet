@@ -7,6 +7,8 @@
 // - Warm air is assigned beyond the heater's capacity or a batch's temperature limit. `plan.make`
 //   rules that out for a plan, and `State.rules` for every command that any route saves, and
 //   every batch that it loads.
+// - A batch whose scale has failed gets warm air. `State.rules` rules that out for every command,
+//   and `overview.plan_view` for the plan.
 // - Recorded leaf is mistaken for moisture. `wither.recorded_leaf_is_not_moisture` and
 //   `Gap.may_close_as` rule that out for an estimate, and `State.rules` that a saved one is stale.
 //   `batch.with_margins` allows for the callers' clocks.

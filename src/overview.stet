@@ -22,9 +22,12 @@ fn status_of(batch: Batch, entry: Entry?) -> Status {
 type Warning = controller_silent | impossible_weight | scale_failed
 
 fn warnings_for(batch: Batch, now: Moment) -> List<Warning> {
+  claim result.has(:scale_failed) == dispatch.is_unweighable(batch, now)
+
   var warnings = List<Warning>()
   if batch.is_silent(now) { warnings.push(:controller_silent) }
   if batch.estimate.has_impossible_weight { warnings.push(:impossible_weight) }
+  if batch.has_failed_scale(now) { warnings.push(:scale_failed) }
   warnings
 }
 

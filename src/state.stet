@@ -235,7 +235,7 @@ pub fn State.spares_unweighed_leaf(self, trough: Str, command: Command, now: Mom
   if command.heat == 0 { return true }
   (_, batch) = @batch_in(trough) else return false
   not batch.estimate.has_impossible_weight
-    or now < (batch.estimate.weighed_at else batch.loaded_at) + 10m
+    or now - (batch.estimate.weighed_at else batch.loaded_at) < 10m
 }
 
 pub State is saved_state.Stored {
