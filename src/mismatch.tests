@@ -1,4 +1,5 @@
 // The plan's warning of a removal that the scale contradicts.
+import random
 import server/scenarios { TestClient, power_loss, start, wait }
 import ./scene { change_form, connect, Controller, load, moisture_and_warnings, with_factory }
 import ./units { Kilograms }
@@ -59,5 +60,90 @@ test "a weight that's just 5% above the records gives no warning, and a gram mor
     _ = loft.controller.goes_on(9, weight)
     expect loft.worker.get("/plan").json_at("batches.0.warnings")
       == if weight == 840 { "[]" } else { `["leaf_change_mismatch"]` }
+  })
+}
+
+data Work { from: Int, to: Int, gain: Int }
+data Weighing { at: Int, weight: Int }
+
+// The ticket's rule, followed a minute at a time. The only impossible weight here is 0.
+fn should_warn(records: [Work], weighings: [Weighing]) -> Bool {
+  var on_record = 1_000, follows_removal = false
+  for minute in 0..=60 {
+    for work in records.filter(work => work.from == minute) {
+      on_record += work.gain
+      if work.gain < 0 { follows_removal = true }
+    }
+
+    if records.any(work => work.from - 2 <= minute <= work.to + 2) { continue }
+    for weighing in weighings.filter(weighing => weighing.at == minute and weighing.weight > 0) {
+      if follows_removal and (weighing.weight - on_record) * 20 > on_record { return true }
+      on_record = weighing.weight
+      follows_removal = false
+    }
+  }
+
+  false
+}
+
+type Span = Int where 0 <= it <= 6
+type Sack = Int where 1 <= it <= 120
+type Shortfall = Int where 0 <= it <= 300
+
+// A quarter of an hour with one change, and a weighing on either side of it. The scale shows 1,000
+// kg less each shortfall, or nothing at all.
+data Spell {
+  starts: Span,
+  lasts: Span,
+  adds: Bool,
+  sack: Sack,
+  before: Shortfall?,
+  after: Shortfall?,
+}
+
+type News = weighing(Weighing) | work(Work)
+
+fn Spell.news(self, from: Int) -> List<News> {
+  gain = if @adds { @sack } else { -@sack }
+  [
+    :weighing(Weighing { at: from, weight: 1_000 - (@before else 1_000) }),
+    :work(Work { from: from + @starts, to: from + @starts + @lasts, gain }),
+    :weighing(Weighing { at: from + 12, weight: 1_000 - (@after else 1_000) }),
+  ]
+}
+
+test "the warning follows the readings and records as they stand, in whatever order they came" (
+  spells: [Spell; 3],
+  seed: u64,
+) {
+  set_time_limit(120s)
+  var arrivals = List<News>(), rng = random.new(seed)
+  for index, spell in spells { arrivals.append(spell.news(from: 15 * index)) }
+  rng.shuffle(edit arrivals)
+
+  with_loft(loft => {
+    wait(1h, jumps: 1)
+    var records = List<Work>(), paths = List<Text>(), weighings = List<Weighing>()
+    for news in arrivals {
+      match news {
+        :weighing(weighing) => {
+          at = loft.loaded_at + weighing.at * 1m
+          expect loft.controller.reports_for(at, Kilograms(weighing.weight)).status() == 200
+          weighings.push(weighing)
+        }
+        :work(work) => {
+          kind = if work.gain > 0 { "added" } else { "removed" }
+          paths.push(loft.records(kind, Kilograms(work.gain.abs()), work.from, work.to))
+          records.push(work)
+        }
+      }
+
+      expect loft.is_warned() == should_warn(records, weighings)
+    }
+
+    for index, path in paths {
+      expect loft.worker.delete(path).status() == 204
+      expect loft.is_warned() == should_warn(records[index + 1..], weighings)
+    }
   })
 }
