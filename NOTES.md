@@ -5,10 +5,6 @@
   the batch then has the moisture of the mixture. Otherwise it counts as being as wet as the batch.
   So 200 kg of fresh leaf in a batch of 629 kg at 65% leaves it showing 65%, when it's at 68%. The
   alternative is to insist on a moisture.
-- **What if a worker gives too late a start for a leaf change?** Two minutes are allowed for. Past
-  that, what the scale had already shown counts as water: 300 kg taken from 1,000 kg at 78% leaves
-  it showing 82%, until the record is withdrawn and made again. The alternative is to look for the
-  step in the weights, and risk picking the wrong one.
 - **Should a worker choose a batch's temperature limit?** Whoever loads it does, up to 60 degrees,
   though only an officer can change it afterward. The alternative is a ceiling that officers set.
 - **Should a controller's key end when the officer who issued it is removed?** It doesn't, so one who
@@ -36,6 +32,7 @@
 6. Only an officer changes the equipment or a batch's limits, and only a trough's own controller
    reports for it.
 7. No warm air is assigned to a batch whose scale has failed.
+8. A removal that the scale contradicts by more than 5% is always warned of in the plan.
 
 ## Other rules
 - The batch that could be ready soonest gets a roller and the heater first. Ties go by loading order.
@@ -62,6 +59,7 @@
   minutes. So one impossible weight just after a long change stops the warm air at once.
 - A reading from before its batch was loaded is ignored. A time over a minute in the future is
   refused, and so is a leaf change that starts over a minute before the loading.
+- Readings with the very same time count in the order that they arrived.
 - A reading that's sent late counts with the fan and warm air that were ordered when it was taken.
 - Any request is refused if a leaf change would then empty its trough, or take it past 100,000 kg.
 - Any batch may be rolled on any free roller, whatever the plan says. The roller comes free by

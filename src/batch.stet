@@ -30,6 +30,7 @@ pub data Estimate {
   latest: Reading?,
   weighed_at: Moment?,
   has_impossible_weight: Bool,
+  has_contradicted_removal: Bool = false,
 }
 
 fn Estimate.new(progress: Wither, recipe: Recipe) -> Estimate {
@@ -43,6 +44,7 @@ fn Estimate.new(progress: Wither, recipe: Recipe) -> Estimate {
     latest: progress.latest,
     weighed_at: progress.weighed_at,
     has_impossible_weight: progress.has_impossible_weight,
+    has_contradicted_removal: progress.has_contradicted_removal,
   }
 }
 

@@ -19,7 +19,7 @@ fn status_of(batch: Batch, entry: Entry?) -> Status {
 }
 
 // A reason not to trust a batch's forecast.
-type Warning = controller_silent | impossible_weight | scale_failed
+type Warning = controller_silent | impossible_weight | scale_failed | leaf_change_mismatch
 
 fn warnings_for(batch: Batch, now: Moment) -> List<Warning> {
   claim result.has(:scale_failed) == dispatch.is_unweighable(batch, now)
@@ -28,6 +28,7 @@ fn warnings_for(batch: Batch, now: Moment) -> List<Warning> {
   if batch.is_silent(now) { warnings.push(:controller_silent) }
   if batch.estimate.has_impossible_weight { warnings.push(:impossible_weight) }
   if batch.has_failed_scale(now) { warnings.push(:scale_failed) }
+  if batch.estimate.has_contradicted_removal { warnings.push(:leaf_change_mismatch) }
   warnings
 }
 

@@ -77,6 +77,8 @@ pub type Wither {
   pub readonly weighed_at: Moment? = none,
   // Whether the scale has since shown a weight that water can't explain.
   pub readonly has_impossible_weight: Bool = false,
+  // Whether the first usable weight after any removal was well above what the records left.
+  pub readonly has_contradicted_removal: Bool = false,
   // Until this time workers were moving leaf, so the scale could show any part of their work.
   handled_until: Moment? = none,
   gap: Gap,
@@ -297,10 +299,20 @@ fn Wither.apply_reading(edit self, reading: Reading) {
   weighed = @weighed_by(reading)
   @has_impossible_weight = weighed is none
   (leaf, dried) = weighed else return
+  if @contradicts_removal(reading.weight) { @has_contradicted_removal = true }
   @curve.add_weighing(reading.at, dried)
   @leaf = leaf
   @weighed_at = reading.at
   @gap = Gap { from: reading.at, leaf }
+}
+
+// How far a weight may be above what a removal's record leaves.
+const tolerance_percent = 5
+
+// Whether leaf was removed since the last weighing, and this weight is too much for what's left.
+fn Wither.contradicts_removal(self, shown: ScaleWeight) -> Bool {
+  @gap.changes.any(change => change.movement is :removed(_))
+    and shown.units * 100 > @leaf.weight.units * (100 + tolerance_percent)
 }
 
 // The leaf at this reading and how far it has dried, or none if water can't explain its weight.
