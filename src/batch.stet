@@ -93,6 +93,9 @@ pub fn estimate_from(
       and estimate.moisture == progress.leaf.moisture()
       and estimate.weight == progress.leaf.weight
       and estimate.latest == progress.latest
+      and estimate.weighed_at == progress.weighed_at
+      and estimate.has_impossible_weight == progress.has_impossible_weight
+      and estimate.has_contradicted_removal == progress.has_contradicted_removal
     none => result is none
   }
 

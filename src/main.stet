@@ -12,6 +12,8 @@
 // - Recorded leaf is mistaken for moisture. `wither.recorded_leaf_is_not_moisture` and
 //   `Gap.may_close_as` rule that out for an estimate, and `State.rules` that a saved one is stale.
 //   `batch.with_margins` allows for the callers' clocks.
+// - The scale contradicts a removal, and nobody is told. `wither.warnings_follow_history` says that
+//   an estimate flags it, and `overview.plan_view` that the plan shows the flag.
 // - A batch is late while there's air that it could have. `plan.is_well_paced` rules that out.
 // - A trough holds two batches. The unique index in `BatchIndexes` refuses that.
 // - A worker changes the equipment or a recipe, or anyone but a trough's controller reports for it.

@@ -23,6 +23,7 @@ type Warning = controller_silent | impossible_weight | scale_failed | leaf_chang
 
 fn warnings_for(batch: Batch, now: Moment) -> List<Warning> {
   claim result.has(:scale_failed) == dispatch.is_unweighable(batch, now)
+  claim result.has(:leaf_change_mismatch) == batch.estimate.has_contradicted_removal
 
   var warnings = List<Warning>()
   if batch.is_silent(now) { warnings.push(:controller_silent) }
@@ -110,6 +111,12 @@ fn plan_view(state: State, now: Moment) -> PlanView {
     state.batches.row(shown.id) is some(batch)
       and shown.warnings.has(:scale_failed) == dispatch.is_unweighable(batch, now)
       and if dispatch.is_unweighable(batch, now) { (shown.warm_air_kw else 0) == 0 }
+  }
+
+  // A contradicted removal is always warned of, and no other.
+  claim every shown in result.batches {
+    state.batches.row(shown.id)?.estimate.has_contradicted_removal
+      == shown.warnings.has(:leaf_change_mismatch)
   }
 
   // Nothing that's planned is left out or shown differently.

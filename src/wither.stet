@@ -3,7 +3,7 @@
 // A worker usually records a change after the scale has already shown it. So an estimate is always
 // worked out afresh from the whole history, in the order that things happened and not the order
 // that they were reported.
-part gap_proofs, replay_proofs
+part gap_proofs, replay_proofs, warning_proofs
 
 import ./air { Air, Setting }
 import ./command { Command }
@@ -223,6 +223,32 @@ spec fn played(start: Wither, events: [Event]) -> Wither? {
   (try played(start, events[..events.size - 1])).after(last)
 }
 
+// A change waits for the next weighing, and says nothing of the scale.
+spec fn Wither.has_noted(self, change: LeafChange, before: Wither) -> Bool {
+  @gap.changes == before.gap.changes + [change]
+    and (@handled_until == before.handled_until or @handled_until == change.finished_at)
+    and @weighed_at == before.weighed_at
+    and @has_impossible_weight == before.has_impossible_weight
+    and @has_contradicted_removal == before.has_contradicted_removal
+}
+
+// A usable weight is held against the records and then replaces them. Any other leaves them alone.
+spec fn Wither.has_judged(self, reading: Reading, before: Wither) -> Bool {
+  @handled_until == before.handled_until
+    and if before.is_handled(reading.at) or @has_impossible_weight {
+      @leaf == before.leaf
+        and @gap.changes == before.gap.changes
+        and @weighed_at == before.weighed_at
+        and @has_contradicted_removal == before.has_contradicted_removal
+    } else {
+      @leaf.weight == reading.weight
+        and @gap.changes.is_empty()
+        and @weighed_at == reading.at
+        and @has_contradicted_removal
+          == (before.has_contradicted_removal or before.contradicts_removal(reading.weight))
+    }
+}
+
 fn Wither.after(take self, event: Event) -> Wither? {
   claim if result is some(next) {
     match event {
@@ -237,6 +263,12 @@ fn Wither.after(take self, event: Event) -> Wither? {
   }
 
   claim if result is some(next) and old @handled_until is some(until) { next.is_handled(until) }
+  claim if result is some(next) {
+    match event {
+      :change(change) => next.has_noted(change, old self)
+      :reading(reading) => next.has_judged(reading, old self)
+    }
+  }
 
   match event {
     :change(change) => if not @apply_change(change) { return none }
@@ -281,12 +313,18 @@ fn Wither.apply_reading(edit self, reading: Reading) {
 
   claim if (old @gap).changes.is_empty() { @leaf.dry_micrograms == (old @leaf).dry_micrograms }
   claim @handled_until == old @handled_until
+  claim @has_judged(reading, old self)
   claim (old @gap).may_close_as(@leaf, old @leaf)
 
   // Any other weight counts, unless water can't explain it.
   claim if not (old self).is_handled(reading.at)
       and (old @leaf).weighed(reading.weight) is not none {
-    @leaf.weight == reading.weight and @gap.changes.is_empty()
+    @leaf.weight == reading.weight and @gap.changes.is_empty() and not @has_impossible_weight
+  }
+
+  // A weight that's ignored for a change neither condemns the scale nor clears it.
+  claim if (old self).is_handled(reading.at) {
+    @has_impossible_weight == old @has_impossible_weight
   }
 
   // The air dries the leaf whether or not its weight can be trusted.
