@@ -26,6 +26,7 @@ import server/auth
 import server/config
 import server/http
 import server/members
+import server/rules
 import server/saved_state
 import ./access { Role }
 import ./accounts
@@ -54,6 +55,16 @@ fn sign_in(request: http.SignInRequest) -> auth.SignIn<Text> {
   members.identify_caller(request, database.members())
 }
 
+// An earlier release may have saved an estimate that lacks a warning. One that can't be replaced
+// now is tried again at its batch's next report, which is no reason to leave every trough unpaced.
+fn refresh_estimates() {
+  for (id, _) in database.state().withering_batches() {
+    database.change(rules.no_caller(), (state, _) => state.reestimate(id)) catch e {
+      Log.line("couldn't refresh the estimate of batch {id}: {e}")
+    }
+  }
+}
+
 pub fn main() {
   system.private_file_modes()  // so that this machine's other users can't read what it saves
   host = settings.host("HOST") else "127.0.0.1"
@@ -68,6 +79,7 @@ pub fn main() {
   http_config.validate(host)
   with saved_state.Store = database.open() {
     members.add_admin_from_env("ADMIN_NAME", "ADMIN_PASSWORD", database, role: Role.manager.rank)
+    refresh_estimates()
     cores.each(config.core_count(port), _ => {
       http.serve(
         host,

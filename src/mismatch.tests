@@ -1,7 +1,10 @@
 // The plan's warning of a removal that the scale contradicts.
 import random
+import server/rules
+import server/saved_state
 import server/scenarios { TestClient, power_loss, start, wait }
 import ./scene { change_form, connect, Controller, load, moisture_and_warnings, with_factory }
+import ./state { database }
 import ./units { Kilograms }
 
 with scenarios
@@ -145,5 +148,30 @@ test "the warning follows the readings and records as they stand, in whatever or
       expect loft.worker.delete(path).status() == 204
       expect loft.is_warned() == should_warn(records[index + 1..], weighings)
     }
+  })
+}
+
+test "a removal that an earlier release saved is warned of before the next report" {
+  with_loft(loft => {
+    loft.drops_to(700, until: 33)
+    _ = loft.records("removed", 300, 25, 30)
+
+    // That release saved no flag, which reads as false.
+    scenarios.kill()
+    scenarios.main_host().run_function(() => {
+      with saved_state.Store = database.open() {
+        database.change(rules.no_caller(), (state, tx) => {
+          tx.skip_proof()
+          for (id, _) in state.withering_batches() {
+            _ = state.batches.update(id, batch => {
+              batch.estimate.has_contradicted_removal = false
+            })
+          }
+        })
+      }
+    })
+
+    start([])
+    expect moisture_and_warnings(loft.worker) == `82.04 ["leaf_change_mismatch"]`
   })
 }
