@@ -1,27 +1,14 @@
 # Notes
 
 ## Open questions
-- **How wet is leaf that's added later?** The spec doesn't say. A worker may give its moisture, and
-  the batch then has the moisture of the mixture. Otherwise it counts as being as wet as the batch.
-  So 200 kg of fresh leaf in a batch of 629 kg at 65% leaves it showing 65%, when it's at 68%. The
-  alternative is to insist on a moisture.
-- **Should a worker choose a batch's temperature limit?** Whoever loads it does, up to 60 degrees,
-  though only an officer can change it afterward. The alternative is a ceiling that officers set.
-- **Should a controller's key end when the officer who issued it is removed?** It doesn't, so one who
-  kept a copy can report for that trough until the key is replaced. Ending it would leave the trough
-  with no commands until someone installed a new one.
-- **May a lowered limit or capacity wait for the controller's next report?** It does, for ten minutes
-  at most, since the service can't call a controller. A shorter command would cut that.
-- **Can a report arrive after the controller has given up on it and sent another?** If so, it
-  replaces the command that the controller is following, whose heat may go to another trough until
-  the next report. Ruling that out would take controllers that number their reports.
-- **How should a reminder reach a worker?** The spec names no channel, so a phone or a display in
-  the loft asks for the reminders that are due. Nothing is pushed.
-- **Is there a shortest wither?** The spec gives none, so a batch is hurried whenever a roller would
-  stand idle. To prevent that, the officer says when each roller's shift begins.
-- **May a trough be loaded while the last batch's warm air is still on?** Only if the new batch can
-  take that air. Otherwise the worker is told to try again, and can after the controller's next
-  report. The alternative is to record the batch anyway, and let it be overheated until then.
+- **Should a late record be accepted if it would empty the trough?** A removal with a late start is
+  taken from the weight that's already left, so one of half the batch or more gets 409, as any
+  impossible change does. The worker has to give an earlier start, and until then the plan counts
+  the leaf as water, with no warning. The alternative is to keep the record, and warn without using it.
+- **Should an impossible weight count as contradicting a removal?** Only a usable one does. So if the
+  records leave 10 kg and the scale shows 505, the plan warns `impossible_weight` and then
+  `scale_failed`, and not `leaf_change_mismatch`. The alternative would blame a record for a scale
+  that reads wildly high.
 
 ## Rules that must always hold
 1. No two batches are planned on the same roller at once.
@@ -36,12 +23,15 @@
 
 ## Other rules
 - The batch that could be ready soonest gets a roller and the heater first. Ties go by loading order.
+- There's no shortest wither, so a batch is hurried whenever a roller would stand idle.
+- Whoever loads a batch chooses its temperature limit, up to 60 degrees.
 - Warm air is used only at full fan. A loaded trough's fan never runs below 20%, so a batch that
   waits long for a roller goes on drying past its target. An empty trough's fan is stopped.
 - A command lasts ten minutes. Its heat goes to no other trough until it's replaced or runs out, so
   a controller may briefly get less warm air than the plan shows.
 - A changed capacity, temperature limit or airflow reaches a controller at its next report. Until
   the commands in force fit the new capacity, no warm air is assigned.
+- Leaf that's added with no moisture counts as being as wet as the batch.
 - Between two weighings, leaf is taken to lose a steady share of its weight, which says how wet it
   was at each leaf change. If that would take over 63% an hour, the loss all counts as having come
   after the changes. The drying rate counts only the spells between the changes.
@@ -68,5 +58,7 @@
   and its readings are deleted.
 - A trough can't be removed while it holds a batch or draws warm air, nor a roller while it rolls.
 - A person can be added with a role up to the caller's own, and removed only by a higher role.
+- A controller's key outlasts the officer who issued it.
+- Reminders are asked for, and never pushed.
 - The quotas are 200 troughs, 100 rollers, and 20,000 readings and 1,000 leaf changes for a batch.
   A report that's past the quota gets no command.

@@ -66,6 +66,19 @@ test "a weight that's just 5% above the records gives no warning, and a gram mor
   })
 }
 
+test "a late record that would empty the trough is refused, and one that nearly would is warned of" {
+  with_loft(loft => {
+    loft.drops_to(505, until: 33)
+    too_much = change_form("removed", 505, loft.loaded_at + 25m).finish()
+    expect loft.worker.post("{loft.batch}/leaf-changes", too_much).text_at("error")
+      == "impossible_change"
+
+    // The records leave 10 kg, so 505 kg would be over 99% water, and isn't usable.
+    _ = loft.records("removed", 495, 25, 30)
+    expect moisture_and_warnings(loft.worker) == `56.44 ["impossible_weight","scale_failed"]`
+  })
+}
+
 data Work { from: Int, to: Int, gain: Int }
 data Weighing { at: Int, weight: Int }
 
