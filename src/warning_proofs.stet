@@ -73,7 +73,6 @@ pub proof fn newest_weight_is_used_or_flagged(
   }
 
   if replay(loaded, loaded_at, changes, readings) is not none {
-    has_same_history(changes, readings, in_order(changes, readings))
     accounts_for_newest(Wither(loaded, loaded_at), in_order(changes, readings))
   }
 }
@@ -99,9 +98,6 @@ proof fn finds_contradictions(start: Wither, events: [Event]) {
     earlier = events[..events.size - 1]
     keeps_records(start, earlier)
     finds_contradictions(start, earlier)
-    prove every i in 0..earlier.size {
-      is_contradiction(start, events, i) == is_contradiction(start, earlier, i)
-    }
 
     prove if played(start, events) is some(now) and played(start, earlier) is some(then) {
       now.has_contradicted_removal
