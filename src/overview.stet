@@ -22,6 +22,7 @@ fn status_of(batch: Batch, entry: Entry?) -> Status {
 type Warning = controller_silent | impossible_weight | scale_failed | leaf_change_mismatch
 
 fn warnings_for(batch: Batch, now: Moment) -> List<Warning> {
+  claim result.has(:impossible_weight) == batch.estimate.has_impossible_weight
   claim result.has(:scale_failed) == dispatch.is_unweighable(batch, now)
   claim result.has(:leaf_change_mismatch) == batch.estimate.has_contradicted_removal
 
