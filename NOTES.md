@@ -1,17 +1,13 @@
 # Notes
 
 ## Open questions
-- **Should a late record be accepted if it would empty the trough?** A removal with a late start is
-  taken from the weight that's already left, so one of half the batch or more gets 409, as any
-  impossible change does. The worker has to give an earlier start, and until then the plan counts
-  the leaf as water, with no warning. The alternative is to keep the record, and warn without using it.
-- **Should an impossible weight count as contradicting a removal?** Only a usable one does. So if the
-  records leave 10 kg and the scale shows 505, the plan warns `impossible_weight` and then
-  `scale_failed`, and not `leaf_change_mismatch`. The alternative would blame a record for a scale
-  that reads wildly high.
+- **What's the status of a partly rolled batch that has no reading?** It isn't planned, so it shows
+  `awaiting_reading`, which says why it has no charges. The alternative is `rolling`.
+- **Should a roll accept `"last": false`?** None of the three forms has it, so it gets 400. The
+  alternative is to take it as left out, but with `roller` alone that would empty the trough.
 
 ## Rules that must always hold
-1. No two batches are planned on the same roller at once.
+1. No two charges are planned on one roller at once, whether of one batch or of two.
 2. Warm air is never assigned beyond the heater's capacity.
 3. Warm air is never assigned beyond a batch's temperature limit.
 4. Leaf that workers add or remove is never mistaken for a change in moisture once it's recorded.
@@ -20,17 +16,27 @@
    reports for it.
 7. No warm air is assigned to a batch whose scale has failed.
 8. A removal that the scale contradicts by more than 5% is always warned of in the plan.
+9. No roller is planned or given more than its capacity.
+10. A batch's planned charges add up to its weight to be rolled, unless it has no charges or the
+    plan warns `leaf_unplanned`.
+11. Leaf that's taken for a charge is never mistaken for moisture.
 
 ## Other rules
-- The batch that could be ready soonest gets a roller and the heater first. Ties go by loading order.
+- Partly rolled batches go first, by when their first standing charges were recorded. After them,
+  the batch that could be ready soonest gets the rollers and the heater first. Ties go by loading
+  order.
+- A batch is planned in up to 100 charges, each of which fills the roller that's free first. So a
+  small remainder takes a whole turn, even if a larger roller comes free a moment later.
+- A partly rolled batch is ready now, at its present weight, and gets 20% fan and no warm air.
 - There's no shortest wither, so a batch is hurried whenever a roller would stand idle.
 - Whoever loads a batch chooses its temperature limit, up to 60 degrees.
 - Warm air is used only at full fan. A loaded trough's fan never runs below 20%, so a batch that
   waits long for a roller goes on drying past its target. An empty trough's fan is stopped.
 - A command lasts ten minutes. Its heat goes to no other trough until it's replaced or runs out, so
   a controller may briefly get less warm air than the plan shows.
-- A changed capacity, temperature limit or airflow reaches a controller at its next report. Until
-  the commands in force fit the new capacity, no warm air is assigned.
+- A changed heater capacity, temperature limit or airflow reaches a controller at its next report,
+  and so does a batch's first charge. Until the commands in force fit the new capacity, no warm air
+  is assigned.
 - Leaf that's added with no moisture counts as being as wet as the batch.
 - Between two weighings, leaf is taken to lose a steady share of its weight, which says how wet it
   was at each leaf change. If that would take over 63% an hour, the loss all counts as having come
@@ -51,9 +57,14 @@
   refused, and so is a leaf change that starts over a minute before the loading.
 - Readings with the very same time count in the order that they arrived.
 - A reading that's sent late counts with the fan and warm air that were ordered when it was taken.
+- An impossible weight doesn't contradict a removal.
 - Any request is refused if a leaf change would then empty its trough, or take it past 100,000 kg.
-- Any batch may be rolled on any free roller, whatever the plan says. The roller comes free by
-  itself after the batch's rolling time.
+  The message suggests checking the change's weight and giving an earlier start.
+- Any batch may be rolled on any free roller that can take the charge, whatever the plan says. The
+  roller comes free by itself after the batch's rolling time.
+- A roll is refused first for its form, then its batch, its start, its roller (unknown, busy or too
+  small), and last as an impossible change.
+- A charge that empties the trough isn't a leaf change, and leaves the batch's last estimate alone.
 - A batch that leaves its trough can't be changed. Its last estimate and its leaf changes are kept,
   and its readings are deleted.
 - A trough can't be removed while it holds a batch or draws warm air, nor a roller while it rolls.
