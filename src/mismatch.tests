@@ -70,8 +70,9 @@ test "a late record that would empty the trough is refused, and one that nearly 
   with_loft(loft => {
     loft.drops_to(505, until: 33)
     too_much = change_form("removed", 505, loft.loaded_at + 25m).finish()
-    expect loft.worker.post("{loft.batch}/leaf-changes", too_much).text_at("error")
-      == "impossible_change"
+    refusal = loft.worker.post("{loft.batch}/leaf-changes", too_much)
+    expect refusal.text_at("error") == "impossible_change"
+    expect refusal.contains("Check its weight") and refusal.contains("give an earlier start")
 
     // The records leave 10 kg, so 505 kg would be over 99% water, and isn't usable.
     _ = loft.records("removed", 495, 25, 30)

@@ -125,7 +125,7 @@ pub fn State.reestimate(edit self, id: Str) {
     history(@readings, id),
   )
     else fail error.conflict(
-      "A leaf change would then empty or overload the trough.",
+      "A leaf change would empty or overload the trough. Check its weight, or give an earlier start.",
       code: "impossible_change",
     )
   @batches.put(id, batch)
