@@ -5,7 +5,7 @@ import server/api_keys
 import server/http { Request, Response, SignedIn, Staff }
 import server/verbs { Verbs }
 import ./state { database, Roller, Trough }
-import ./units { Airflow, Heat, Name }
+import ./units { Airflow, Heat, LeafWeight, Name }
 
 pub fn add_routes(edit router: http.Router<Text>) {
   router.read("GET /equipment", show_equipment)
@@ -45,17 +45,21 @@ fn remove_trough(officer: Staff<Text>, request: Request, trough: Name) -> Respon
   })
 }
 
-data RollerForm is Json { available_from: Moment? }
-data RollerView is Json { name: Text, free_at: Moment }
+// A capacity that's left out is kept, and a null removes it.
+data RollerForm is Json { available_from: Moment?, capacity_kg: LeafWeight?? }
+
+data RollerView { name: Text, free_at: Moment, capacity_kg: LeafWeight? }
+RollerView is Json { writes_null = true }
 
 fn roller_view(name: Str, roller: Roller, now: Moment) -> RollerView {
-  RollerView { name, free_at: roller.free_at(now) }
+  RollerView { name, free_at: roller.free_at(now), capacity_kg: roller.capacity }
 }
 
 fn put_roller(officer: Staff<Text>, request: Request, roller: Name, form: RollerForm) -> Response {
   database.write(request, officer, (state, tx) => {
     var row = state.rollers.get(roller) else Roller {}
     row.available_from = form.available_from
+    if form.capacity_kg is some(capacity) { row.capacity = capacity }
     state.rollers.put(roller, row)
     http.json_of(200, roller_view(roller, row, tx.now))
   })

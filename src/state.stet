@@ -8,7 +8,7 @@ import ./access
 import ./air { gentlest, Setting }
 import ./batch { Batch, estimate_from, Stage }
 import ./command { Command }
-import ./units { Airflow, Heat, Temperature }
+import ./units { Airflow, Heat, LeafWeight, Temperature }
 import ./wither { LeafChange, Reading }
 
 const max_troughs = 200
@@ -21,8 +21,13 @@ const max_changes_per_batch = 1_000
 // `airflow` is what its fan moves at full speed.
 pub data Trough { airflow: Airflow }
 
-// `available_from` is when its shift begins or its repair ends.
-pub data Roller { available_from: Moment? = none, rolling_until: Moment? = none }
+// `available_from` is when its shift begins or its repair ends. One with no `capacity` takes any
+// weight.
+pub data Roller {
+  available_from: Moment? = none,
+  rolling_until: Moment? = none,
+  capacity: LeafWeight? = none,
+}
 
 pub fn Roller.free_at(self, now: Moment) -> Moment {
   claim result == now or @available_from == result or @rolling_until == result
@@ -362,6 +367,7 @@ pub State is saved_state.Stored {
         was is some(earlier)
           and now is some(later)
           and earlier.available_from == later.available_from
+          and earlier.capacity == later.capacity
       })
 
     officers_equipment = tx.keeps_rule(

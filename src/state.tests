@@ -75,6 +75,7 @@ test "only an officer changes the equipment" {
   expect is_allowed(role, state => state.troughs.remove("t2")) == may
   expect is_allowed(role, state => state.rollers.put("r2", Roller {})) == may
   expect is_allowed(role, state => state.rollers.put("r1", Roller { available_from: start })) == may
+  expect is_allowed(role, state => state.rollers.put("r1", Roller { capacity: 250 })) == may
 }
 
 test "a factory has at most 200 troughs and 100 rollers" {
