@@ -31,6 +31,8 @@ pub data Estimate {
   weighed_at: Moment?,
   has_impossible_weight: Bool,
   has_contradicted_removal: Bool = false,
+  // This is none only in an estimate that an earlier release saved.
+  weight_at_target: LeafWeight? = none,
 }
 
 fn Estimate.new(progress: Wither, recipe: Recipe) -> Estimate {
@@ -45,6 +47,7 @@ fn Estimate.new(progress: Wither, recipe: Recipe) -> Estimate {
     weighed_at: progress.weighed_at,
     has_impossible_weight: progress.has_impossible_weight,
     has_contradicted_removal: progress.has_contradicted_removal,
+    weight_at_target: progress.leaf.weight_at(recipe.target_moisture_percent),
   }
 }
 
@@ -96,6 +99,7 @@ pub fn estimate_from(
       and estimate.weighed_at == progress.weighed_at
       and estimate.has_impossible_weight == progress.has_impossible_weight
       and estimate.has_contradicted_removal == progress.has_contradicted_removal
+      and estimate.weight_at_target == progress.leaf.weight_at(recipe.target_moisture_percent)
     none => result is none
   }
 

@@ -1,7 +1,7 @@
 // The mass balance of the leaf in a trough. Drying takes only water, so while nobody handles the
 // leaf its dry matter stays the same, and its weight tells its moisture. Adding or removing leaf
 // changes the dry matter along with the weight.
-import ./units { LeafWeight, Moisture, Percent, ScaleWeight }
+import ./units { Kilograms, LeafWeight, Moisture, Percent, ScaleWeight }
 
 pub type Leaf { pub readonly weight: LeafWeight, pub readonly dry_micrograms: Size }
   claim is_possible(@weight, @dry_micrograms)
@@ -30,6 +30,17 @@ pub fn Leaf.moisture(self) -> Moisture {
   claim (result.units * 100 * @weight.units - water_micrograms).abs() <= 51 * @weight.units
 
   Percent.units((1_000_000 - @dry_share() + 50) / 100)
+}
+
+// What it will weigh at `target`, rounded up to a gram, or its present weight if that's less.
+pub fn Leaf.weight_at(self, target: Moisture) -> LeafWeight {
+  // At that weight it's at least as wet as the target, and a gram lighter it would be drier.
+  spec dry_per_gram = 1_000_000 - target.units * 100
+  claim result == @weight or (result < @weight and @dry_micrograms <= result.units * dry_per_gram)
+  claim (result.units - 1) * dry_per_gram < @dry_micrograms
+
+  grams = @dry_micrograms.ceil_div(dry_micrograms_in(0.001, target))
+  Kilograms.units(min(grams, @weight.units))
 }
 
 // The same leaf at the weight that a scale shows, or none if water alone can't explain that weight.

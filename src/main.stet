@@ -55,8 +55,9 @@ fn sign_in(request: http.SignInRequest) -> auth.SignIn<Text> {
   members.identify_caller(request, database.members())
 }
 
-// An earlier release may have saved an estimate that lacks a warning. One that can't be replaced
-// now is tried again at its batch's next report, which is no reason to leave every trough unpaced.
+// An earlier release may have saved an estimate that lacks a warning or a weight. One that can't be
+// replaced now is tried again at its batch's next report, which is no reason to leave every trough
+// unpaced.
 fn refresh_estimates() {
   for (id, _) in database.state().withering_batches() {
     database.change(rules.no_caller(), (state, _) => state.reestimate(id)) catch e {
