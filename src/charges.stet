@@ -1,0 +1,50 @@
+// Splits a batch into charges that fit the rollers, and books a roller for each.
+import ./units { Kilograms, LeafWeight }
+
+const max_charges = 100
+
+// When a roller is next free, and the most that it takes, if it has a limit.
+pub data Opening { free_at: Moment, capacity: LeafWeight? = none }
+
+pub data Charge { roller: Text, starts_at: Moment, ends_at: Moment, weight_kg: LeafWeight }
+
+// Gives each charge to the roller that's free first, and moves that roller's opening past it.
+pub fn book(
+  edit rollers: Map<Text, Opening>,
+  weight: LeafWeight,
+  ready_at: Moment,
+  rolling_time: Duration,
+) -> List<Charge> {
+  require rolling_time > 0s
+
+  var charges = List<Charge>(), left: Kilograms = weight
+  while left > 0 and charges.size < max_charges {
+    (name, opening) = first_free(rollers) else break
+    starts_at = max(opening.free_at, ready_at)
+    ends_at = starts_at + rolling_time
+    weight_kg = min(left, opening.capacity else left)
+    rollers[name] = Opening { ..opening, free_at: ends_at }
+    charges.push(Charge { roller: name, starts_at, ends_at, weight_kg })
+    left -= weight_kg
+  }
+
+  charges
+}
+
+// A tie goes to the one that's earlier in the map.
+pub fn first_free(rollers: Map<Text, Opening>) -> (Text, Opening)? {
+  claim (result is none) == rollers.is_empty()
+  claim if result is some((name, opening)) { rollers.get(name) == opening }
+  claim if result is some((_, opening)) {
+    every name: Text { opening.free_at <= (rollers.get(name) else opening).free_at }
+  }
+
+  var first: (Text, Opening)? = none
+  for name, opening in rollers {
+    if not (first is some((_, earliest)) and earliest.free_at <= opening.free_at) {
+      first = (name, opening)
+    }
+  }
+
+  first
+}
