@@ -8,6 +8,30 @@ pub data Opening { free_at: Moment, capacity: LeafWeight? = none }
 
 pub data Charge { roller: Text, starts_at: Moment, ends_at: Moment, weight_kg: LeafWeight }
 
+// Whether the later charge waits for the earlier one, if they share a roller.
+pub spec fn takes_turns(earlier: Charge, later: Charge) -> Bool {
+  if earlier.roller == later.roller { earlier.ends_at <= later.starts_at }
+}
+
+// Whether the charge's roller is free by its start, and can take its weight.
+pub spec fn Charge.fits(self, rollers: Map<Text, Opening>) -> Bool {
+  rollers.get(@roller) is some(opening)
+    and opening.free_at <= @starts_at
+    and @weight_kg <= (opening.capacity else @weight_kg)
+}
+
+// Whether the charges come to this weight, or else there are 100 of them and they come to less.
+pub spec fn add_up(charges: [Charge], weight: LeafWeight) -> Bool {
+  grams = charges.sum(charge => charge.weight_kg.units)
+  charges.size <= 100 and (grams == weight.units or (charges.size == 100 and grams < weight.units))
+}
+
+// When the last of these charges that's on this roller ends.
+pub spec fn last_end(charges: [Charge], name: Text) -> Moment? {
+  last = try charges.last()
+  if last.roller == name { last.ends_at } else { last_end(charges[..charges.size - 1], name) }
+}
+
 // Gives each charge to the roller that's free first, and moves that roller's opening past it.
 pub fn book(
   edit rollers: Map<Text, Opening>,

@@ -1,18 +1,21 @@
 // Makes the plan for the factory as it stands, and turns it into a command for one trough.
 import ./air { gentlest, Setting }
 import ./batch { Batch }
+import ./charges { Charge, Opening }
 import ./command { Command, lifetime }
 import ./pacing { Demand, horizon }
-import ./plan { Candidate, Entry, Slot }
+import ./plan { Candidate, Entry }
 import ./state { State }
 import ./units { Heat, Kilowatts }
 
-// Whether the slot's roller exists, and by its start has begun its shift and finished its batch.
-pub spec fn is_open(state: State, slot: Slot, now: Moment) -> Bool {
-  state.rollers.row(slot.roller) is some(roller)
-    and now <= slot.starts_at
-    and (roller.available_from else now) <= slot.starts_at
-    and (roller.rolling_until else now) <= slot.starts_at
+// Whether the charge's roller exists and can take its weight, and by its start has begun its shift
+// and finished what it's rolling.
+pub spec fn is_open(state: State, charge: Charge, now: Moment) -> Bool {
+  state.rollers.row(charge.roller) is some(roller)
+    and charge.weight_kg <= (roller.capacity else charge.weight_kg)
+    and now <= charge.starts_at
+    and (roller.available_from else now) <= charge.starts_at
+    and (roller.rolling_until else now) <= charge.starts_at
 }
 
 // Whether the batch has an impossible weight, and no usable one from the last ten minutes.
@@ -26,6 +29,7 @@ pub spec fn is_as_stored(state: State, given: Candidate, now: Moment) -> Bool {
   state.batches.row(given.batch) is some(batch)
     and batch.stage is :withering
     and given.rolling_time == batch.recipe.rolling_minutes * 1m
+    and given.weight == (batch.estimate.weight_at_target else batch.estimate.weight)
     and identical(given.demand.exposure, batch.estimate.exposure_needed)
     and state.troughs.row(batch.trough)?.airflow == given.demand.airflow
     and batch.estimate.latest is some(reading)
@@ -53,14 +57,14 @@ pub fn current_plan(state: State, now: Moment) -> List<Entry> {
     }
   }
 
-  // It keeps off a roller that's rolling, or whose shift hasn't begun.
+  // It keeps off a roller that's too small or is rolling, or whose shift hasn't begun.
   claim every entry in result {
-    if entry.slot is some(slot) { is_open(state, slot, now) }
+    every charge in entry.charges { is_open(state, charge, now) }
   }
 
   // A batch that has a finishing time goes without a roller only if none is free within a week.
   claim every entry in result {
-    if entry.slot is none and entry.pace.ready_at is not none {
+    if entry.charges.is_empty() and entry.pace.ready_at is not none {
       every name: Text {
         if state.rollers.row(name) is some(roller) { roller.free_at(now) > now + 168h }
       }
@@ -75,24 +79,26 @@ pub fn current_plan(state: State, now: Moment) -> List<Entry> {
   }
 
   claim result.sum(entry => entry.heat().units) <= state.heater_capacity.units
-  claim plan.is_well_paced(result, free_times(state, now), state.heater_capacity, now)
+  claim plan.is_well_paced(result, openings(state, now), state.heater_capacity, now)
 
-  plan.make(candidates(state, now), free_times(state, now), state.heater_capacity, now)
+  plan.make(candidates(state, now), openings(state, now), state.heater_capacity, now)
 }
 
-fn free_times(state: State, now: Moment) -> Map<Text, Moment> {
+fn openings(state: State, now: Moment) -> Map<Text, Opening> {
   claim every name: Text {
     result.get(name)
       == if state.rollers.row(name) is some(roller) and roller.free_at(now) <= now + 168h {
-        some(roller.free_at(now))
+        some(Opening { free_at: roller.free_at(now), capacity: roller.capacity })
       } else {
         none
       }
   }
 
-  var rollers =
-    Map.of(state.rollers.all().to_list(), ((name, roller)) => (name, roller.free_at(now)))
-  rollers.retain((_, free_at) => free_at <= now + horizon)
+  var rollers = Map.of(state.rollers.all().to_list(), ((name, roller)) => {
+    (name, Opening { free_at: roller.free_at(now), capacity: roller.capacity })
+  })
+
+  rollers.retain((_, opening) => opening.free_at <= now + horizon)
   rollers
 }
 
@@ -124,6 +130,7 @@ fn candidate(state: State, id: Str, batch: Batch, now: Moment) -> Candidate? {
       limit,
       airflow: trough.airflow,
     },
+    weight: batch.weight_to_roll(),
     rolling_time: batch.recipe.rolling_time(),
   }
 }

@@ -3,8 +3,9 @@ import json { Json }
 import server/http { Request, SignedIn }
 import server/verbs { Verbs }
 import ./batch { Batch }
+import ./charges { Charge }
 import ./dispatch
-import ./plan { Entry, Slot }
+import ./plan { Entry }
 import ./state { database, State }
 import ./units { FanSpeed, Heat, Kilowatts, Moisture, Percent }
 
@@ -19,19 +20,32 @@ fn status_of(batch: Batch, entry: Entry?) -> Status {
 }
 
 // A reason not to trust a batch's forecast.
-type Warning = controller_silent | impossible_weight | scale_failed | leaf_change_mismatch
+type Warning =
+  | controller_silent
+  | impossible_weight
+  | scale_failed
+  | leaf_change_mismatch
+  | leaf_unplanned
 
-fn warnings_for(batch: Batch, now: Moment) -> List<Warning> {
+fn warnings_for(batch: Batch, entry: Entry?, now: Moment) -> List<Warning> {
   claim result.has(:impossible_weight) == batch.estimate.has_impossible_weight
   claim result.has(:scale_failed) == dispatch.is_unweighable(batch, now)
   claim result.has(:leaf_change_mismatch) == batch.estimate.has_contradicted_removal
+  claim result.has(:leaf_unplanned) == (entry is some(planned) and planned.has_leaf_unplanned())
 
   var warnings = List<Warning>()
   if batch.is_silent(now) { warnings.push(:controller_silent) }
   if batch.estimate.has_impossible_weight { warnings.push(:impossible_weight) }
   if batch.has_failed_scale(now) { warnings.push(:scale_failed) }
   if batch.estimate.has_contradicted_removal { warnings.push(:leaf_change_mismatch) }
+  if entry is some(planned) and planned.has_leaf_unplanned() { warnings.push(:leaf_unplanned) }
   warnings
+}
+
+data Slot { roller: Text, starts_at: Moment, ends_at: Moment }
+
+fn slot_of(charge: Charge) -> Slot {
+  Slot { roller: charge.roller, starts_at: charge.starts_at, ends_at: charge.ends_at }
 }
 
 data Line {
@@ -45,6 +59,7 @@ data Line {
   warm_air_kw: Heat?,
   ready_at: Moment?,
   rolling: Slot?,
+  charges: List<Charge>,
   warnings: List<Warning>,
 }
 
@@ -61,8 +76,9 @@ fn line(id: Str, batch: Batch, entry: Entry?, now: Moment) -> Line {
     fan_percent: entry?.pace.setting.fan,
     warm_air_kw: entry?.heat(),
     ready_at: entry?.pace.ready_at,
-    rolling: entry?.slot,
-    warnings: warnings_for(batch, now),
+    rolling: entry?.charges.first().map(charge => slot_of(charge)),
+    charges: entry?.charges else [],
+    warnings: warnings_for(batch, entry, now),
   }
 }
 
@@ -75,30 +91,43 @@ fn show_plan(_: SignedIn<Text>, request: Request) -> PlanView {
   request.compute(() => plan_view(state, now))
 }
 
-spec fn clash(one: Line, other: Line) -> Bool {
-  one.rolling is some(first)
-    and other.rolling is some(second)
-    and first.roller == second.roller
-    and first.starts_at < second.ends_at
-    and second.starts_at < first.ends_at
+spec fn clash(one: Charge, other: Charge) -> Bool {
+  one.roller == other.roller and one.starts_at < other.ends_at and other.starts_at < one.ends_at
 }
 
 fn plan_view(state: State, now: Moment) -> PlanView {
-  // The officer never sees two batches on one roller at once.
-  claim every j in 0..result.batches.size {
-    every i in 0..j { not clash(result.batches[i], result.batches[j]) }
+  // The officer never sees two charges on one roller at once, whether of one batch or of two.
+  claim every shown in result.batches {
+    every j in 0..shown.charges.size {
+      every i in 0..j { not clash(shown.charges[i], shown.charges[j]) }
+    }
   }
 
-  // Nor is one on a roller that's rolling or off its shift, or there before it's ready, or for
-  // anything but its recipe's time.
-  claim every shown in result.batches {
-    if shown.rolling is some(slot) {
-      dispatch.is_open(state, slot, now)
-        and shown.ready_at is some(ready)
-        and ready <= slot.starts_at
-        and state.batches.row(shown.id) is some(batch)
-        and slot.ends_at == slot.starts_at + batch.recipe.rolling_minutes * 1m
+  claim every j in 0..result.batches.size {
+    every i in 0..j {
+      every one in result.batches[i].charges {
+        every other in result.batches[j].charges { not clash(one, other) }
+      }
     }
+  }
+
+  // Nor is one on a roller that's too small, rolling or off its shift, or there before its batch is
+  // ready, or for anything but its recipe's time.
+  claim every shown in result.batches {
+    every charge in shown.charges {
+      dispatch.is_open(state, charge, now)
+        and shown.ready_at is some(ready)
+        and ready <= charge.starts_at
+        and state.batches.row(shown.id) is some(batch)
+        and charge.ends_at == charge.starts_at + batch.recipe.rolling_minutes * 1m
+    }
+  }
+
+  // `rolling` is the first charge's roller and times.
+  claim every shown in result.batches {
+    shown.rolling?.roller == shown.charges.first()?.roller
+      and shown.rolling?.starts_at == shown.charges.first()?.starts_at
+      and shown.rolling?.ends_at == shown.charges.first()?.ends_at
   }
 
   claim every shown in result.batches {
@@ -124,7 +153,7 @@ fn plan_view(state: State, now: Moment) -> PlanView {
   claim every i, entry in dispatch.current_plan(state, now) {
     result.batches.get(i) is some(shown)
       and shown.id == entry.candidate.batch
-      and shown.rolling == entry.slot
+      and shown.charges == entry.charges
       and shown.ready_at == entry.pace.ready_at
       and shown.fan_percent == entry.pace.setting.fan
       and shown.warm_air_kw == entry.heat()

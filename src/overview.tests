@@ -25,7 +25,7 @@ test "the plan lists the batches in rolling order, with their finishing times" w
     expect seen.is_time_near("batches.0.rolling.starts_at", 8h)
     expect seen.is_time_near("batches.2.rolling.starts_at", 9h)
     expect seen.json_at("batches.2.warm_air_kw") == seen.json_at("warm_air_kw")
-    expect seen.json_at("batches.3.rolling") == "null"
+    expect seen.json_at("batches.3.rolling") == "null" and seen.json_at("batches.3.charges") == "[]"
   })
 }
 

@@ -1,45 +1,46 @@
 // Orders the batches for the rollers, and paces each one to be ready when its roller is free.
+import ./charges { add_up, book, Charge, first_free, last_end, Opening, takes_turns }
 import ./pacing { Demand, Heater, horizon, Pace }
-import ./units { Heat }
+import ./units { Heat, LeafWeight }
 
-// A batch that's withering.
-pub data Candidate { batch: Text, demand: Demand, rolling_time: Duration } where rolling_time > 0s
+// A batch that's withering. `weight` is what there will be to roll.
+pub data Candidate { batch: Text, demand: Demand, weight: LeafWeight, rolling_time: Duration }
+  where rolling_time > 0s
 
-pub data Slot { roller: Text, starts_at: Moment, ends_at: Moment }
-
-// A batch has no slot if there are no rollers, or it has no finishing time. `deadline` is the time
-// that it's paced for.
-pub data Entry { candidate: Candidate, pace: Pace, slot: Slot?, deadline: ProofOnly<Moment> }
+// A batch has no charges if there are no rollers, or it has no finishing time. `deadline` is the
+// time that it's paced for.
+pub data Entry {
+  candidate: Candidate,
+  pace: Pace,
+  charges: List<Charge>,
+  deadline: ProofOnly<Moment>,
+}
 
 pub fn Entry.heat(self) -> Heat { @pace.setting.heat(@candidate.demand.airflow) }
 
-// Whether the later entry waits for the earlier one, if they share a roller.
-spec fn takes_turns(earlier: Entry, later: Entry) -> Bool {
-  if earlier.slot is some(first) and later.slot is some(second) and first.roller == second.roller {
-    first.ends_at <= second.starts_at
-  } else {
-    true
-  }
+// Whether it has charges, and they ran out before its leaf did.
+pub fn Entry.has_leaf_unplanned(self) -> Bool {
+  not @charges.is_empty()
+    and @charges.sum(charge => charge.weight_kg.units) < @candidate.weight.units
 }
 
 // When this roller is free again, once the `earlier` entries have had their turns.
-spec fn free_after(earlier: [Entry], rollers: Map<Text, Moment>, name: Text) -> Moment? {
-  last = earlier.last() else return rollers.get(name)
-  if last.slot is some(slot) and slot.roller == name { return slot.ends_at }
-  free_after(earlier[..earlier.size - 1], rollers, name)
+spec fn free_after(earlier: [Entry], rollers: Map<Text, Opening>, name: Text) -> Moment? {
+  last = earlier.last() else return rollers.get(name)?.free_at
+  last_end(last.charges, name) else free_after(earlier[..earlier.size - 1], rollers, name)
 }
 
 // Whether the entry's deadline is the first time that the `earlier` ones leave a roller free, and
-// it's rolled then or as soon afterward as it's ready.
-spec fn has_first_opening(entry: Entry, earlier: [Entry], rollers: Map<Text, Moment>) -> Bool {
+// its first charge is rolled then or as soon afterward as it's ready.
+spec fn has_first_opening(entry: Entry, earlier: [Entry], rollers: Map<Text, Opening>) -> Bool {
   opaque
 
   (any name: Text { free_after(earlier, rollers, name) == entry.deadline })
     and (every name: Text {
       entry.deadline <= (free_after(earlier, rollers, name) else entry.deadline)
     })
-    and if entry.slot is some(slot) and entry.pace.ready_at is some(ready) {
-      slot.starts_at == max(entry.deadline, ready)
+    and if entry.charges.first() is some(first) and entry.pace.ready_at is some(ready) {
+      first.starts_at == max(entry.deadline, ready)
     }
 }
 
@@ -47,7 +48,7 @@ spec fn has_first_opening(entry: Entry, earlier: [Entry], rollers: Map<Text, Mom
 // before it have left. With no rollers, it's paced to take a week.
 pub spec fn is_well_paced(
   entries: [Entry],
-  rollers: Map<Text, Moment>,
+  rollers: Map<Text, Opening>,
   capacity: Heat,
   now: Moment,
 ) -> Bool {
@@ -63,42 +64,51 @@ pub spec fn is_well_paced(
 }
 
 // Returns the batches in the order that they get a roller and the heater. Those that could be ready
-// soonest go first, and ties keep their order. `rollers` says when each roller is next free.
+// soonest go first, and ties keep their order. `rollers` is in order of name.
 pub fn make(
   candidates: [Candidate],
-  rollers: Map<Text, Moment>,
+  rollers: Map<Text, Opening>,
   capacity: Heat,
   now: Moment,
 ) -> List<Entry> {
   // Every batch is planned once.
   claim is_permutation(result.map(entry => entry.candidate), candidates)
 
-  // No two batches are on the same roller at once, and none is on a roller that isn't yet free.
-  claim every j in 0..result.size {
-    every i in 0..j { takes_turns(result[i], result[j]) }
-  }
-
+  // No two charges are on the same roller at once, whether of one batch or of two.
   claim every entry in result {
-    if entry.slot is some(slot) {
-      rollers.get(slot.roller) is some(free) and free <= slot.starts_at
+    every j in 0..entry.charges.size {
+      every i in 0..j { takes_turns(entry.charges[i], entry.charges[j]) }
     }
   }
 
-  // No batch is rolled while it's still too wet.
+  claim every j in 0..result.size {
+    every i in 0..j {
+      every earlier in result[i].charges {
+        every later in result[j].charges { takes_turns(earlier, later) }
+      }
+    }
+  }
+
+  // None is on a roller that's too small or isn't yet free, or is rolled while it's still too wet,
+  // and each has the whole rolling time.
   claim every entry in result {
-    if entry.slot is some(slot) {
-      entry.pace.ready_at is some(ready) and ready <= slot.starts_at
+    every charge in entry.charges {
+      charge.fits(rollers)
+        and entry.pace.ready_at is some(ready)
+        and ready <= charge.starts_at
+        and charge.ends_at == charge.starts_at + entry.candidate.rolling_time
     }
   }
 
   // No finishing time is over a week away.
   claim every entry in result { (entry.pace.ready_at else now) <= now + 168h }
 
-  // A batch that has a finishing time gets a roller, if there is one, for its whole rolling time.
+  // A batch that has a finishing time gets charges for its whole weight, if there's a roller.
   claim every entry in result {
-    match entry.slot {
-      some(slot) => slot.ends_at == slot.starts_at + entry.candidate.rolling_time
-      none => rollers.is_empty() or entry.pace.ready_at is none
+    if entry.charges.is_empty() {
+      rollers.is_empty() or entry.pace.ready_at is none
+    } else {
+      add_up(entry.charges, entry.candidate.weight)
     }
   }
 
@@ -110,36 +120,25 @@ pub fn make(
   claim is_well_paced(result, rollers, capacity, now)
 
   queue = candidates.sorted_by(candidate => fewest_hours(candidate.demand, capacity))
-  var entries = List<Entry>(), heater = Heater(capacity), free_at = copy rollers
+  var entries = List<Entry>(), heater = Heater(capacity), openings = copy rollers
   for done, candidate in queue {
     invariant identical(entries.map(entry => entry.candidate), queue[..done])
     invariant entries.sum(entry => entry.heat().units) + heater.spare.units == capacity.units
-    invariant every name: Text { free_at.get(name) == free_after(entries, rollers, name) }
-    invariant free_at.size == rollers.size
     invariant every name: Text {
-      if free_at.get(name) is some(later) { rollers.get(name) is some(first) and first <= later }
+      openings.get(name)?.free_at == free_after(entries, rollers, name)
     }
 
-    invariant every entry in entries {
-      if entry.slot is some(booked) {
-        free_at.get(booked.roller) is some(next) and booked.ends_at <= next
-      }
-    }
-
-    roller = first_free(free_at)
+    invariant openings.size == rollers.size
 
     // With no roller to go to, a batch is held back.
-    deadline = roller?.1 else now + horizon
+    deadline = first_free(openings)?.1.free_at else now + horizon
     pace = heater.pace(candidate.demand, now, deadline)
-    var slot: Slot? = none
-    if roller is some((name, free)) and pace.ready_at is some(ready) {
-      starts_at = max(free, ready)
-      ends_at = starts_at + candidate.rolling_time
-      free_at[name] = ends_at
-      slot = Slot { roller: name, starts_at, ends_at }
+    charges = match pace.ready_at {
+      some(ready) => book(edit openings, candidate.weight, ready, candidate.rolling_time)
+      none => []
     }
 
-    entries.push(Entry { candidate, pace, slot, deadline: proof_only(deadline) })
+    entries.push(Entry { candidate, pace, charges, deadline: proof_only(deadline) })
   }
 
   entries
@@ -147,19 +146,4 @@ pub fn make(
 
 fn fewest_hours(demand: Demand, capacity: Heat) -> F64 {
   demand.hours_at(demand.air.strongest(demand.limit, demand.airflow, capacity))
-}
-
-fn first_free(free_at: Map<Text, Moment>) -> (Text, Moment)? {
-  claim (result is none) == free_at.is_empty()
-  claim if result is some((name, at)) { free_at.get(name) == at }
-  claim if result is some((_, at)) {
-    every name: Text { at <= (free_at.get(name) else at) }
-  }
-
-  var first: (Text, Moment)? = none
-  for name, at in free_at {
-    if not (first is some((_, earliest)) and earliest <= at) { first = (name, at) }
-  }
-
-  first
 }

@@ -8,20 +8,21 @@ fn batch(name: Str, hours: F64, rolling_time: Duration = 1h) -> Candidate {
   Candidate {
     batch: name,
     demand: Demand { exposure: 0.467 * hours, air, limit: 30, airflow: 900 },
+    weight: 550,
     rolling_time,
   }
 }
 
-fn rollers_free_in(waits: [Duration]) -> Map<Text, Moment> {
-  var rollers = Map<Text, Moment>()
-  for index, wait in waits { rollers["r{index + 1}"] = start + wait }
+fn rollers_free_in(waits: [Duration]) -> Map<Text, Opening> {
+  var rollers = Map<Text, Opening>()
+  for index, wait in waits { rollers["r{index + 1}"] = Opening { free_at: start + wait } }
   rollers
 }
 
 // Each entry's batch, roller and minutes until it's rolled.
 fn timetable(entries: [Entry]) -> List<Text> {
-  entries.map(entry => match entry.slot {
-    some(slot) => "{entry.candidate.batch} {slot.roller} {(slot.starts_at - start) / 1m}"
+  entries.map(entry => match entry.charges.first() {
+    some(first) => "{entry.candidate.batch} {first.roller} {(first.starts_at - start) / 1m}"
     none => "{entry.candidate.batch} unplanned"
   })
 }

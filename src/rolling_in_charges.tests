@@ -1,0 +1,102 @@
+// Troughs that hold more than a roller takes, through the real server.
+import json
+import server/scenarios { TestClient }
+import ./scene { connect, Controller, moisture_and_warnings, with_factory }
+import ./units { Kilograms }
+
+with scenarios
+
+// A factory whose roller, r1, takes 250 kg. Minutes count from `began`.
+data Floor { officer: TestClient, worker: TestClient, began: Moment }
+
+fn with_floor(scene: fn(Floor)) {
+  with_factory((officer, worker) => {
+    floor = Floor { officer, worker, began: Clock.now() }
+    floor.sets_capacity("r1", "250")
+    scene(floor)
+  })
+}
+
+fn Floor.sets_capacity(self, roller: Str, capacity: Str) {
+  expect @officer.put("/rollers/{roller}", "\{\"capacity_kg\":{capacity}}").status() == 200
+}
+
+data Lot { path: Text, scale: Controller }
+
+// Loads leaf that's to go from 78% to 60%, and has its scale show `shown`.
+fn Floor.loads(self, trough: Str, shown: Kilograms, loaded: Kilograms = 1000) -> Lot {
+  form = json.object()
+    .put("trough", trough)
+    .put("weight_kg", loaded)
+    .put("moisture_percent", 78)
+    .put("target_moisture_percent", 60)
+    .put("max_celsius", 30)
+  path = "/batches/{@worker.post("/batches", form.finish()).text_at("id")}"
+  scale = connect(@officer, trough)
+  expect scale.reports(shown).status() == 200
+  Lot { path, scale }
+}
+
+// The charges in this line of the plan, as in "250 kg on r1 at 45" for minute 45.
+fn Floor.charges(self, line: Int) -> List<Text> {
+  seen = @worker.get("/plan")
+  List.filled_by(seen.int_at("batches.{line}.charges.size"), index => {
+    charge = "batches.{line}.charges.{index}"
+    minute = (json.decode<Moment>(seen.json_at("{charge}.starts_at")) - @began + 30s) / 1m
+    weight = seen.json_at("{charge}.weight_kg").trim_suffix(".000")
+    "{weight} kg on {seen.text_at("{charge}.roller")} at {minute}"
+  })
+}
+
+test "a batch is paced for its first charge, which follows all those of the batch before" {
+  with_floor(floor => {
+    shift = json.object().put("available_from", floor.began + 12h).finish()
+    expect floor.officer.put("/rollers/r1", shift).json_at("capacity_kg") == "250.000"
+    for trough in ["t1", "t2"] { _ = floor.loads(trough, 1000) }
+    expect floor.charges(0) == ["250 kg on r1 at 720", "250 kg on r1 at 750", "50 kg on r1 at 780"]
+    expect floor.charges(1) == ["250 kg on r1 at 810", "250 kg on r1 at 840", "50 kg on r1 at 870"]
+
+    seen = floor.worker.get("/plan")
+    for line, kilowatts in [29.8, 20.6] {
+      expect (json.decode<F64>(seen.json_at("batches.{line}.warm_air_kw")) - kilowatts).abs() < 0.1
+    }
+
+    expect seen.json_at("batches.1.rolling")
+      == seen.json_at("batches.1.charges.0").replace(`,"weight_kg":250.000`, "")
+  })
+}
+
+test "a ready batch is shared among the rollers by their capacities" {
+  with_floor(floor => {
+    floor.sets_capacity("r2", "200")
+    _ = floor.loads("t1", 550)
+    expect floor.charges(0) == ["250 kg on r1 at 0", "200 kg on r2 at 0", "100 kg on r1 at 30"]
+
+    floor.sets_capacity("r2", "null")
+    expect floor.charges(0) == ["250 kg on r1 at 0", "300 kg on r2 at 0"]
+
+    // A tie goes by name, and not by which was added first.
+    floor.sets_capacity("r0", "50")
+    expect floor.charges(0) == ["50 kg on r0 at 0", "250 kg on r1 at 0", "250 kg on r2 at 0"]
+  })
+}
+
+test "the weight to be rolled follows the target, and is never more than there is" {
+  with_floor(floor => {
+    floor.sets_capacity("r1", "null")
+    lot = floor.loads("t1", 520)
+    expect floor.charges(0) == ["520 kg on r1 at 0"]
+    expect floor.officer.patch(lot.path, `{"target_moisture_percent":55}`).status() == 200
+    expect floor.charges(0)[0].starts_with("488.889 kg")
+  })
+}
+
+test "the plan warns if 100 charges leave leaf over" {
+  (capacity, warnings) = each((55, "[]"), (50, `["leaf_unplanned"]`))
+  with_floor(floor => {
+    floor.sets_capacity("r1", "{capacity}")
+    _ = floor.loads("t1", 5500, loaded: 10_000)
+    expect floor.charges(0) == List.filled_by(100, turn => "{capacity} kg on r1 at {30 * turn}")
+    expect moisture_and_warnings(floor.worker) == "60.00 {warnings}"
+  })
+}
