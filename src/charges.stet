@@ -1,4 +1,5 @@
 // Splits a batch into charges that fit the rollers, and books a roller for each.
+import json { Json }
 import ./units { Kilograms, LeafWeight }
 
 const max_charges = 100
@@ -7,6 +8,7 @@ const max_charges = 100
 pub data Opening { free_at: Moment, capacity: LeafWeight? = none }
 
 pub data Charge { roller: Text, starts_at: Moment, ends_at: Moment, weight_kg: LeafWeight }
+pub Charge is Json
 
 // Whether the later charge waits for the earlier one, if they share a roller.
 pub spec fn takes_turns(earlier: Charge, later: Charge) -> Bool {

@@ -4,35 +4,69 @@ import json { Json }
 import server/http { Request, Response, SignedIn }
 import server/verbs { Verbs }
 import ./batches { unloading }
-import ./state { database }
-import ./units { Name }
+import ./charges { Charge }
+import ./state { database, State }
+import ./units { LeafWeight, Name }
 
 pub fn add_routes(edit router: http.Router<Text>) {
   router.with(unloading, group => group.write("POST /batches/:id/roll", roll_batch))
   router.write("POST /rollers/:roller/finish", finish_rolling)
 }
 
-data RollForm is Json { roller: Name }
-data RollingView is Json { roller: Text, starts_at: Moment, ends_at: Moment }
+data RollForm is Json { roller: Name, weight_kg: LeafWeight?, last: Bool? }
 
-// People judge a wither by hand too, so any batch may go to any free roller, whatever the plan
-// says.
+// What a worker takes from the trough.
+type Portion = last(LeafWeight) | all_as_estimated
+
+fn RollForm.portion(self) -> Portion {
+  match (@weight_kg, @last) {
+    (some(weight), some(true)) => :last(weight)
+    (none, none) => :all_as_estimated
+    else => fail error.bad_request("Send weight_kg with last as true, or else the roller alone.")
+  }
+}
+
+// People judge a wither by hand too, so any batch may go to any free roller that can take the
+// charge, whatever the plan says.
 fn roll_batch(caller: SignedIn<Text>, request: Request, id: Str, form: RollForm) -> Response {
+  portion = form.portion()
   database.write(request, caller, (state, tx) => {
-    batch = state.unload(id, :rolled, tx.now)
-    var roller = state.rollers.get(form.roller) else fail error.not_found("There's no such roller.")
-    if roller.free_at(tx.now) > tx.now {
-      fail error.conflict("That roller isn't free.", code: "roller_busy")
+    batch = state.withering_batch(id)
+    weight = match portion {
+      :last(given) => given
+      :all_as_estimated => batch.estimate.weight
     }
 
-    ends_at = tx.now + batch.recipe.rolling_time()
-    roller.rolling_until = ends_at
-    state.rollers.put(form.roller, roller)
-    http.json_of(200, RollingView { roller: form.roller, starts_at: tx.now, ends_at })
+    charge = start_charge(edit state, form.roller, weight, batch.recipe.rolling_time(), tx.now)
+    _ = state.unload(id, :rolled, tx.now)
+    http.json_of(200, charge)
   })
 }
 
-// A roller comes free by itself once its batch's time is up. This is for one that's done sooner.
+fn start_charge(
+  edit state: State,
+  name: Str,
+  weight: LeafWeight,
+  rolling_time: Duration,
+  now: Moment,
+) -> Charge {
+  var roller = state.rollers.get(name) else fail error.not_found("There's no such roller.")
+  if roller.free_at(now) > now {
+    fail error.conflict("That roller isn't free.", code: "roller_busy")
+  }
+
+  if roller.capacity is some(capacity) and weight > capacity {
+    fail error.conflict("That charge is more than the roller takes.", code: "over_capacity")
+  }
+
+  ends_at = now + rolling_time
+  roller.rolling_until = ends_at
+  roller.last_charge = weight
+  state.rollers.put(name, roller)
+  Charge { roller: name, starts_at: now, ends_at, weight_kg: weight }
+}
+
+// A roller comes free by itself once its charge's time is up. This is for one that's done sooner.
 fn finish_rolling(caller: SignedIn<Text>, request: Request, roller: Name) -> Response {
   database.write(request, caller, (state, _) => {
     if not state.rollers.update(roller, row => { row.rolling_until = none }) {

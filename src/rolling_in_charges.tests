@@ -1,6 +1,6 @@
 // Troughs that hold more than a roller takes, through the real server.
 import json
-import server/scenarios { TestClient }
+import server/scenarios { Reply, TestClient, wait }
 import ./scene { connect, Controller, moisture_and_warnings, with_factory }
 import ./units { Kilograms }
 
@@ -98,5 +98,61 @@ test "the plan warns if 100 charges leave leaf over" {
     _ = floor.loads("t1", 5500, loaded: 10_000)
     expect floor.charges(0) == List.filled_by(100, turn => "{capacity} kg on r1 at {30 * turn}")
     expect moisture_and_warnings(floor.worker) == "60.00 {warnings}"
+  })
+}
+
+fn on(roller: Str) -> json.Writer { json.object().put("roller", roller) }
+
+fn last_charge(roller: Str, weight: Kilograms) -> json.Writer {
+  on(roller).put("weight_kg", weight).put("last", true)
+}
+
+fn Floor.rolls(self, lot: Lot, take form: json.Writer) -> Reply {
+  @worker.post("{lot.path}/roll", form.finish())
+}
+
+// All that a refused roll has to leave as it was.
+fn Floor.records(self, lot: Lot) -> List<Text> {
+  [
+    @worker.get(lot.path).body,
+    @worker.get("{lot.path}/leaf-changes").body,
+    "{@worker.get("/equipment").is_time_near("rollers.0.free_at", 0s)}",
+  ]
+}
+
+test "with a roller alone, the charge is the batch's estimated weight, which has to fit" {
+  with_floor(floor => {
+    lot = floor.loads("t1", 250.001)
+    before = floor.records(lot)
+    refusal = floor.rolls(lot, on("r1"))
+    expect refusal.status() == 409 and refusal.text_at("error") == "over_capacity"
+    expect floor.records(lot) == before
+
+    _ = lot.scale.goes_on(1, 250)
+    expect floor.rolls(lot, on("r1")).json_at("weight_kg") == "250.000"
+    expect floor.worker.get(lot.path).text_at("stage") == "rolled"
+  })
+}
+
+test "a last charge empties a trough whose scale has failed, whatever its estimate" {
+  with_floor(floor => {
+    lot = floor.loads("t1", 0)
+    _ = lot.scale.goes_on(10, 0)
+    expect floor.rolls(lot, on("r1")).text_at("error") == "over_capacity"
+    expect floor.rolls(lot, last_charge("r1", 240)).json_at("weight_kg") == "240.000"
+    expect floor.worker.get(lot.path).text_at("stage") == "rolled"
+  })
+}
+
+test "lowering a capacity leaves a charge that's rolling alone" {
+  with_floor(floor => {
+    (first, second) = (floor.loads("t1", 250), floor.loads("t2", 250))
+    expect floor.rolls(first, on("r1")).status() == 200
+    floor.sets_capacity("r1", "200")
+    expect floor.charges(0) == ["200 kg on r1 at 30", "50 kg on r1 at 60"]
+    expect floor.rolls(second, on("r1")).text_at("error") == "roller_busy"
+
+    expect floor.worker.post("/rollers/r1/finish", "").status() == 204
+    expect floor.rolls(second, on("r1")).text_at("error") == "over_capacity"
   })
 }

@@ -22,11 +22,12 @@ const max_changes_per_batch = 1_000
 pub data Trough { airflow: Airflow }
 
 // `available_from` is when its shift begins or its repair ends. One with no `capacity` takes any
-// weight.
+// weight. `last_charge` is the weight that it took most recently.
 pub data Roller {
   available_from: Moment? = none,
   rolling_until: Moment? = none,
   capacity: LeafWeight? = none,
+  last_charge: LeafWeight? = none,
 }
 
 pub fn Roller.free_at(self, now: Moment) -> Moment {
@@ -40,6 +41,15 @@ fn Roller.may_become(self, next: Roller?, now: Moment) -> Bool {
   roller = next else return is_idle
   takes_batch = roller.rolling_until is not none and roller.rolling_until != @rolling_until
   not takes_batch or (is_idle and (roller.available_from else now) <= now)
+}
+
+// Whether the charge that it has taken since it `was` otherwise, if any, is within its capacity.
+// One that was already rolling may be over a capacity that has been lowered.
+fn Roller.took_what_fits(self, was: Roller?) -> Bool {
+  limit = @capacity else return true
+  is_same_turn = @rolling_until is none or @rolling_until == was?.rolling_until
+  (is_same_turn and @last_charge == was?.last_charge)
+    or (@last_charge is some(weight) and weight <= limit)
 }
 
 // Only a withering batch is found by its trough, and no two can share one.
@@ -360,6 +370,15 @@ pub State is saved_state.Stored {
       ),
     )
     proved require one_at_a_time
+
+    fits_roller = tx.keeps_rule(
+      "a roller is never given more than its capacity",
+      rollers.all_changes(
+        before.rollers,
+        (_, was, now) => (now else return true).took_what_fits(was),
+      ),
+    )
+    proved require fits_roller
 
     same_equipment = heater_capacity == before.heater_capacity
       and troughs.all_changes(before.troughs, (_, was, now) => was == now)

@@ -319,3 +319,29 @@ test "a roller takes a batch only once its shift has begun and its last batch is
   expect (broken_rule(person(:officer), before, state => state.rollers.remove("r1")) is none)
     == (busy == 0s)
 }
+
+const overloaded = "a roller is never given more than its capacity"
+
+test "a roller takes a charge only if its weight is known to fit" {
+  var before = factory()
+  before.rollers.put("r1", Roller { capacity: 250 })
+  rolling = Roller { capacity: 250, rolling_until: start + 30m, last_charge: 250 }
+  (name, officer) = (each("r1", "new"), person(:officer))
+  expect broken_rule(officer, before, state => state.rollers.put(name, rolling)) is none
+  for wrong in [
+    Roller { ..rolling, last_charge: 250.001 },
+    Roller { ..rolling, last_charge: none },
+  ] {
+    expect broken_rule(officer, before, state => state.rollers.put(name, wrong)) == overloaded
+  }
+}
+
+test "a capacity may be lowered under a charge that's rolling, but the charge can't grow" {
+  var before = factory()
+  rolling = Roller { capacity: 250, rolling_until: start + 30m, last_charge: 250 }
+  before.rollers.put("r1", rolling)
+  (lowered, grown) = (Roller { ..rolling, capacity: 100 }, Roller { ..rolling, last_charge: 251 })
+  officer = person(:officer)
+  expect broken_rule(officer, before, state => state.rollers.put("r1", lowered)) is none
+  expect broken_rule(officer, before, state => state.rollers.put("r1", grown)) == overloaded
+}
