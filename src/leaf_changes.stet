@@ -39,6 +39,32 @@ fn ChangeForm.to_change(self, loaded_at: Moment, now: Moment) -> LeafChange {
   LeafChange { movement, started_at, finished_at }
 }
 
+// The removal that a charge makes, from `started_at` until now.
+pub fn for_charge(
+  roller: Str,
+  weight_kg: LeafWeight,
+  started_at: Moment,
+  loaded_at: Moment,
+  now: Moment,
+) -> LeafChange {
+  claim if succeeds {
+    result.movement == :removed(weight_kg)
+      and result.roller == roller
+      and result.started_at == min(started_at, now)
+      and result.finished_at == now
+  }
+
+  form = ChangeForm {
+    kind: :removed,
+    weight_kg,
+    moisture_percent: none,
+    started_at,
+    finished_at: none,
+  }
+
+  LeafChange { ..form.to_change(loaded_at, now), roller }
+}
+
 data ChangeView {
   id: Text,
   kind: Kind,
@@ -46,6 +72,7 @@ data ChangeView {
   moisture_percent: Moisture?,
   started_at: Moment,
   finished_at: Moment,
+  roller: Text?,
 }
 
 ChangeView is Json { writes_null = true }
@@ -57,16 +84,15 @@ fn change_view(id: Str, change: LeafChange) -> ChangeView {
     :removed(weight) => (Kind.removed, weight)
   }
 
-  LeafChange { started_at, finished_at, .. } = change
-  ChangeView { id, kind, weight_kg, moisture_percent, started_at, finished_at }
+  LeafChange { started_at, finished_at, roller, .. } = change
+  ChangeView { id, kind, weight_kg, moisture_percent, started_at, finished_at, roller }
 }
 
 fn record_change(caller: SignedIn<Text>, request: Request, id: Str, form: ChangeForm) -> Response {
   database.write(request, caller, (state, tx) => {
     change = form.to_change(state.withering_batch(id).loaded_at, tx.now)
     change_id = tx.new_id()
-    state.leaf_changes.insert((id, change_id), change)
-    state.reestimate(id)
+    state.record_change(id, change_id, change)
     http.json_of(201, change_view(change_id, change))
   })
 }

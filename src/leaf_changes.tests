@@ -23,6 +23,7 @@ test "recording a removal late corrects the estimate, and withdrawing it undoes 
     expect worker.get(batch).json_at("drying_percent_per_hour") == "0.00"
 
     expect worker.get("{batch}/leaf-changes").text_at("leaf_changes.0.id") == change
+    expect worker.get("{batch}/leaf-changes").json_at("leaf_changes.0.roller") == "null"
     expect worker.delete("{batch}/leaf-changes/{change}").status() == 204
     expect worker.get(batch).json_at("moisture_percent") == "50.00"
   })

@@ -5,24 +5,29 @@ import server/http { Request, Response, SignedIn }
 import server/verbs { Verbs }
 import ./batches { unloading }
 import ./charges { Charge }
+import ./leaf_changes
 import ./state { database, State }
 import ./units { LeafWeight, Name }
+import ./wither { LeafChange }
 
 pub fn add_routes(edit router: http.Router<Text>) {
   router.with(unloading, group => group.write("POST /batches/:id/roll", roll_batch))
   router.write("POST /rollers/:roller/finish", finish_rolling)
 }
 
-data RollForm is Json { roller: Name, weight_kg: LeafWeight?, last: Bool? }
+data RollForm is Json { roller: Name, weight_kg: LeafWeight?, started_at: Moment?, last: Bool? }
 
 // What a worker takes from the trough.
-type Portion = last(LeafWeight) | all_as_estimated
+type Portion = part(weight: LeafWeight, started_at: Moment) | last(LeafWeight) | all_as_estimated
 
 fn RollForm.portion(self) -> Portion {
-  match (@weight_kg, @last) {
-    (some(weight), some(true)) => :last(weight)
-    (none, none) => :all_as_estimated
-    else => fail error.bad_request("Send weight_kg with last as true, or else the roller alone.")
+  match (@weight_kg, @started_at, @last) {
+    (some(weight), some(started_at), none) => :part(weight, started_at)
+    (some(weight), none, some(true)) => :last(weight)
+    (none, none, none) => :all_as_estimated
+    else => fail error.bad_request(
+      "Send weight_kg with either started_at or last as true, or else send the roller alone."
+    )
   }
 }
 
@@ -33,12 +38,22 @@ fn roll_batch(caller: SignedIn<Text>, request: Request, id: Str, form: RollForm)
   database.write(request, caller, (state, tx) => {
     batch = state.withering_batch(id)
     weight = match portion {
-      :last(given) => given
+      :part(given, _) | :last(given) => given
       :all_as_estimated => batch.estimate.weight
     }
 
+    removal: LeafChange? = if portion is :part(_, started_at) {
+      leaf_changes.for_charge(form.roller, weight, started_at, batch.loaded_at, tx.now)
+    } else {
+      none
+    }
+
     charge = start_charge(edit state, form.roller, weight, batch.recipe.rolling_time(), tx.now)
-    _ = state.unload(id, :rolled, tx.now)
+    match removal {
+      some(change) => state.record_change(id, tx.new_id(), change)
+      none => _ = state.unload(id, :rolled, tx.now)
+    }
+
     http.json_of(200, charge)
   })
 }

@@ -1,6 +1,7 @@
 // Troughs that hold more than a roller takes, through the real server.
 import json
-import server/scenarios { Reply, TestClient, wait }
+import tasks
+import server/scenarios { Reply, TestClient }
 import ./scene { connect, Controller, moisture_and_warnings, with_factory }
 import ./units { Kilograms }
 
@@ -154,5 +155,116 @@ test "lowering a capacity leaves a charge that's rolling alone" {
 
     expect floor.worker.post("/rollers/r1/finish", "").status() == 204
     expect floor.rolls(second, on("r1")).text_at("error") == "over_capacity"
+  })
+}
+
+// A charge that workers began to take at this minute.
+fn Floor.charge(self, roller: Str, weight: Kilograms, minute: Int) -> json.Writer {
+  on(roller).put("weight_kg", weight).put("started_at", @began + minute * 1m)
+}
+
+// At minute 15, a worker records a charge that the scale has shown since minute 12.
+fn Floor.rolls_first_charge(self) -> Lot {
+  lot = @loads("t1", 550)
+  _ = lot.scale.goes_on(11, 550)
+  _ = lot.scale.goes_on(4, 300)
+  reply = @rolls(lot, @charge("r1", 250, 10))
+  expect reply.status() == 200 and reply.json_at("weight_kg") == "250.000"
+  expect reply.is_time_near("ends_at", 30m)
+  lot
+}
+
+test "a charge is a removal that names its roller, and isn't taken for moisture" {
+  with_floor(floor => {
+    lot = floor.rolls_first_charge()
+    _ = lot.scale.goes_on(3, 300)
+    if each(false, true) {
+      scenarios.power_loss()
+      scenarios.start([])
+    }
+
+    expect moisture_and_warnings(floor.worker) == "60.00 []"
+    expect floor.charges(0) == ["250 kg on r1 at 45", "50 kg on r1 at 75"]
+
+    listed = floor.worker.get("{lot.path}/leaf-changes")
+    expect listed.int_at("leaf_changes.size") == 1
+    expect listed.text_at("leaf_changes.0.kind") == "removed"
+    expect listed.json_at("leaf_changes.0.weight_kg") == "250.000"
+    expect listed.text_at("leaf_changes.0.roller") == "r1"
+    expect listed.is_time_near("leaf_changes.0.started_at", -8m)
+    expect listed.is_time_near("leaf_changes.0.finished_at", -3m)
+  })
+}
+
+test "the rest of a batch waits for a roller that's free and large enough" {
+  with_floor(floor => {
+    lot = floor.rolls_first_charge()
+    _ = lot.scale.goes_on(5, 300)
+    expect floor.rolls(lot, on("r1")).text_at("error") == "roller_busy"
+
+    _ = lot.scale.goes_on(26, 300)
+    before = floor.records(lot)
+    for form in [on("r1"), last_charge("r1", 250.001), floor.charge("r1", 250.001, 45)] {
+      refusal = floor.rolls(lot, copy form)
+      expect refusal.status() == 409 and refusal.text_at("error") == "over_capacity"
+    }
+
+    expect floor.records(lot) == before
+    expect floor.rolls(lot, last_charge("r1", 250)).status() == 200
+    expect floor.worker.get(lot.path).text_at("stage") == "rolled"
+    expect lot.scale.goes_on(1, 0).int_at("fan_percent") == 0
+  })
+}
+
+test "a roll in none of the three forms, or with an impossible removal, changes nothing" {
+  with_floor(floor => {
+    floor.sets_capacity("r1", "null")
+    lot = floor.loads("t1", 550)
+    _ = lot.scale.goes_on(15, 550)
+    before = floor.records(lot)
+    for form in [
+      on("r1").put("weight_kg", 250),
+      on("r1").put("started_at", floor.began),
+      on("r1").put("last", true),
+      on("r1").put("last", false),
+      on("r1").put("weight_kg", 250).put("last", false),
+      on("r1").put("started_at", floor.began).put("last", true),
+      floor.charge("r1", 250, 10).put("last", true),
+      floor.charge("r1", 250, 10).put("last", false),
+      floor.charge("r1", 0, 10),
+      floor.charge("r1", 250, -2),  // That's before the loading.
+      floor.charge("r1", 250, 17),  // That's in the future.
+    ] {
+      expect floor.rolls(lot, copy form).status() == 400
+    }
+
+    expect floor.rolls(lot, floor.charge("r9", 250, 10)).status() == 404
+    refusal = floor.rolls(lot, floor.charge("r1", 550, 10))
+    expect refusal.status() == 409 and refusal.text_at("error") == "impossible_change"
+    expect floor.records(lot) == before
+    expect floor.rolls(lot, floor.charge("r1", 250, 10)).status() == 200
+  })
+}
+
+test "a charge with a late start is warned of, as any removal is" {
+  with_floor(floor => {
+    lot = floor.loads("t1", 550)
+    _ = lot.scale.goes_on(10, 300)
+    expect floor.rolls(lot, floor.charge("r1", 250, 9)).status() == 200
+    _ = lot.scale.goes_on(3, 300)
+    expect floor.worker.get("/plan").contains("leaf_change_mismatch")
+  })
+}
+
+test "of charges that are taken at once, each roller gets one, and only those leave the trough" {
+  with_floor(floor => {
+    floor.sets_capacity("r2", "250")
+    lot = floor.loads("t1", 1000)
+    statuses = simulate(only: [], () => tasks.map_index(4, i => {
+      floor.rolls(lot, floor.charge("r{i % 2 + 1}", 250, 0)).status()
+    }))
+
+    expect statuses.sorted() == [200, 200, 409, 409]
+    expect floor.worker.get(lot.path).json_at("weight_kg") == "500.000"
   })
 }

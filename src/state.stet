@@ -171,6 +171,11 @@ pub fn State.earlier_setting(self, id: Str, at: Moment) -> Setting {
   gentlest  // That was before the first command that the batch knows of.
 }
 
+pub fn State.record_change(edit self, id: Str, change_id: Str, change: LeafChange) {
+  @leaf_changes.insert((id, change_id), change)
+  @reestimate(id)
+}
+
 pub fn State.withdraw_change(edit self, id: Str, change_id: Str) {
   claim if succeeds { @leaf_changes.row((id, change_id)) is none }
   claim if succeeds and (old self).is_up_to_date() { @is_up_to_date() }
@@ -379,6 +384,20 @@ pub State is saved_state.Stored {
       ),
     )
     proved require fits_roller
+
+    charges_are_removals = tx.keeps_rule(
+      "a charge is recorded as a removal of the weight that its roller has just taken",
+      leaf_changes.all_changes(before.leaf_changes, (_, _, now) => {
+        change = now else return true
+        name = change.roller else return true
+        change.movement is :removed(weight)
+          and rollers.get(name) is some(roller)
+          and roller.last_charge == weight
+          and roller.rolling_until is not none
+          and roller.rolling_until != before.rollers.get(name)?.rolling_until
+      }),
+    )
+    proved require charges_are_removals
 
     same_equipment = heater_capacity == before.heater_capacity
       and troughs.all_changes(before.troughs, (_, was, now) => was == now)

@@ -345,3 +345,31 @@ test "a capacity may be lowered under a charge that's rolling, but the charge ca
   expect broken_rule(officer, before, state => state.rollers.put("r1", lowered)) is none
   expect broken_rule(officer, before, state => state.rollers.put("r1", grown)) == overloaded
 }
+
+test "a charge is recorded only as the removal that its roller has just taken" {
+  rule = "a charge is recorded as a removal of the weight that its roller has just taken"
+  charge = LeafChange {
+    movement: :removed(250),
+    started_at: start,
+    finished_at: start,
+    roller: "r1",
+  }
+
+  (recorded, starts_roller, is_true) = each(
+    (charge, true, true),
+    (charge, false, false),
+    (LeafChange { ..charge, movement: :removed(251) }, true, false),
+    (LeafChange { ..charge, movement: :added(250, none) }, true, false),
+    (LeafChange { ..charge, roller: "r9" }, true, false),
+  )
+  var before = factory()
+  before.rollers.put("r1", Roller { rolling_until: start, last_charge: 250 })
+  broken = broken_rule(person(:worker), before, state => {
+    state.record_change("b1", "1", recorded)
+    if starts_roller {
+      state.rollers.put("r1", Roller { rolling_until: start + 30m, last_charge: 250 })
+    }
+  })
+
+  expect if is_true { broken is none } else { broken == rule }
+}

@@ -45,8 +45,13 @@ fn Movement.gain(self) -> Kilograms {
   }
 }
 
-pub data LeafChange { movement: Movement, started_at: Moment, finished_at: Moment }
-  where started_at <= finished_at
+// A charge is a removal that names the `roller` that took it.
+pub data LeafChange {
+  movement: Movement,
+  started_at: Moment,
+  finished_at: Moment,
+  roller: Text? = none,
+} where started_at <= finished_at
 
 // What these changes would leave of the leaf, if it lost no water meanwhile.
 spec fn as_recorded(leaf: Leaf, changes: [LeafChange]) -> Leaf? {
