@@ -138,10 +138,6 @@ pub fn Batch.has_failed_scale(self, now: Moment) -> Bool {
   @estimate.has_impossible_weight and now - (@estimate.weighed_at else @loaded_at) >= scale_grace
 }
 
-// An estimate that an earlier release saved, and that couldn't be replaced at startup, has no
-// weight at its target. The present weight is the most that it could be.
-pub fn Batch.weight_to_roll(self) -> LeafWeight { @estimate.weight_at_target else @estimate.weight }
-
 pub fn Batch.next_turn_at(self) -> Moment? {
   if @stage is not :withering { return none }
   (@turned_at else @loaded_at) + @recipe.turn_every_minutes * 1m

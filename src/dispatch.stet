@@ -1,12 +1,12 @@
 // Makes the plan for the factory as it stands, and turns it into a command for one trough.
 import ./air { gentlest, Setting }
-import ./batch { Batch }
+import ./batch { Batch, Estimate }
 import ./charges { Charge, Opening }
 import ./command { Command, lifetime }
 import ./pacing { Demand, horizon }
 import ./plan { Candidate, Entry }
 import ./state { State }
-import ./units { Heat, Kilowatts }
+import ./units { Heat, Kilowatts, LeafWeight }
 
 // Whether the charge's roller exists and can take its weight, and by its start has begun its shift
 // and finished what it's rolling.
@@ -24,13 +24,22 @@ pub spec fn is_unweighable(batch: Batch, now: Moment) -> Bool {
     and now - (batch.estimate.weighed_at else batch.loaded_at) >= 10m
 }
 
+pub spec fn weight_to_roll(state: State, id: Text, batch: Batch) -> LeafWeight {
+  if state.first_charge(id) is not none { return batch.estimate.weight }
+  batch.estimate.weight_at_target else batch.estimate.weight
+}
+
 // Whether the planner was told the truth about this batch, its recipe and its trough.
 pub spec fn is_as_stored(state: State, given: Candidate, now: Moment) -> Bool {
   state.batches.row(given.batch) is some(batch)
     and batch.stage is :withering
     and given.rolling_time == batch.recipe.rolling_minutes * 1m
-    and given.weight == (batch.estimate.weight_at_target else batch.estimate.weight)
-    and identical(given.demand.exposure, batch.estimate.exposure_needed)
+    and given.first_charge == state.first_charge(given.batch)
+    and given.weight == weight_to_roll(state, given.batch, batch)
+    and identical(
+      given.demand.exposure,
+      if given.first_charge is none { batch.estimate.exposure_needed } else { 0.0 },
+    )
     and state.troughs.row(batch.trough)?.airflow == given.demand.airflow
     and batch.estimate.latest is some(reading)
     and given.demand.air == reading.air
@@ -122,16 +131,22 @@ fn candidate(state: State, id: Str, batch: Batch, now: Moment) -> Candidate? {
   // its target. Either way, no warming is known to be safe.
   is_unwatched = batch.is_silent(now) or batch.has_failed_scale(now)
   limit = if is_unwatched { air.temperature } else { batch.recipe.max_celsius }
+
+  // Workers have judged a partly rolled batch fit, so it needs no more drying. An earlier release's
+  // estimate has no weight at the target, and the present weight is the most that it could be.
+  first_charge = state.first_charge(id)
+  Estimate { weight, weight_at_target, exposure_needed, .. } = batch.estimate
   Candidate {
     batch: id,
     demand: Demand {
-      exposure: batch.estimate.exposure_needed,
+      exposure: if first_charge is none { exposure_needed } else { 0.0 },
       air,
       limit,
       airflow: trough.airflow,
     },
-    weight: batch.weight_to_roll(),
+    weight: if first_charge is none { weight_at_target else weight } else { weight },
     rolling_time: batch.recipe.rolling_time(),
+    first_charge,
   }
 }
 
@@ -148,6 +163,7 @@ pub fn command_for(state: State, trough: Str, now: Moment) -> Command {
     or result.heat.units + state.watts_held_by_others(trough, now) <= state.heater_capacity.units
   claim state.is_within_limit(trough, result, now)
   claim state.spares_unweighed_leaf(trough, result, now)
+  claim state.rests_partly_rolled(trough, result)
   claim state.is_booked_truly(trough, result)
   claim result.heat == 0 or result.setting.fan == 100
   claim result.valid_until == now + 10m

@@ -7,7 +7,10 @@ spec fn rows_of<V: Exact>(entries: [((Text, Text), V)], id: Str) -> [V] {
 }
 
 // A batch's rows in this table, in the order that they were saved.
-fn history<V: Copy + Owned + store.Row>(rows: store.Table<(Text, Text), V>, id: Str) -> List<V> {
+fn history<V: Copy + Owned + store.Row, By: store.Indexes<(Text, Text), V>>(
+  rows: store.Table<(Text, Text), V, store.InMemory, By>,
+  id: Str,
+) -> List<V> {
   claim identical(result, rows_of(rows.entries(), id))
 
   var values = List<V>()

@@ -11,12 +11,13 @@ import ./units { FanSpeed, Heat, Kilowatts, Moisture, Percent }
 
 pub fn add_routes(edit router: http.Router<Text>) { router.read("GET /plan", show_plan) }
 
-type Status = awaiting_reading | hurrying | holding_back | ready
+type Status = awaiting_reading | hurrying | holding_back | ready | rolling
 
 fn status_of(batch: Batch, entry: Entry?) -> Status {
-  setting = entry?.pace.setting else return :awaiting_reading
+  planned = entry else return :awaiting_reading
+  if planned.candidate.first_charge is not none { return :rolling }
   if batch.estimate.moisture <= batch.recipe.target_moisture_percent { return :ready }
-  if setting.fan == 100 { :hurrying } else { :holding_back }
+  if planned.pace.setting.fan == 100 { :hurrying } else { :holding_back }
 }
 
 // A reason not to trust a batch's forecast.

@@ -3,9 +3,15 @@ import ./charges { add_up, book, Charge, first_free, last_end, Opening, takes_tu
 import ./pacing { Demand, Heater, horizon, Pace }
 import ./units { Heat, LeafWeight }
 
-// A batch that's withering. `weight` is what there will be to roll.
-pub data Candidate { batch: Text, demand: Demand, weight: LeafWeight, rolling_time: Duration }
-  where rolling_time > 0s
+// A batch that's withering. `weight` is what there will be to roll. If it's partly rolled,
+// `first_charge` is the id of its earliest charge.
+pub data Candidate {
+  batch: Text,
+  demand: Demand,
+  weight: LeafWeight,
+  rolling_time: Duration,
+  first_charge: Text? = none,
+} where rolling_time > 0s
 
 // A batch has no charges if there are no rollers, or it has no finishing time. `deadline` is the
 // time that it's paced for.
@@ -63,8 +69,9 @@ pub spec fn is_well_paced(
   }
 }
 
-// Returns the batches in the order that they get a roller and the heater. Those that could be ready
-// soonest go first, and ties keep their order. `rollers` is in order of name.
+// Returns the batches in the order that they get a roller and the heater. The partly rolled go
+// first, by their first charges, and then those that could be ready soonest. Ties keep their order.
+// `rollers` is in order of name.
 pub fn make(
   candidates: [Candidate],
   rollers: Map<Text, Opening>,
@@ -119,7 +126,11 @@ pub fn make(
   // No batch is hurried more than it needs, or late while there's air that it could have.
   claim is_well_paced(result, rollers, capacity, now)
 
-  queue = candidates.sorted_by(candidate => fewest_hours(candidate.demand, capacity))
+  queue = candidates.sorted_by(candidate => {
+    first_charge = candidate.first_charge
+    (first_charge is none, first_charge else "", fewest_hours(candidate.demand, capacity))
+  })
+
   var entries = List<Entry>(), heater = Heater(capacity), openings = copy rollers
   for done, candidate in queue {
     invariant identical(entries.map(entry => entry.candidate), queue[..done])

@@ -2,7 +2,7 @@
 import json
 import tasks
 import server/scenarios { Reply, TestClient }
-import ./scene { connect, Controller, moisture_and_warnings, with_factory }
+import ./scene { change_form, connect, Controller, load, moisture_and_warnings, with_factory }
 import ./units { Kilograms }
 
 with scenarios
@@ -46,6 +46,14 @@ fn Floor.charges(self, line: Int) -> List<Text> {
     minute = (json.decode<Moment>(seen.json_at("{charge}.starts_at")) - @began + 30s) / 1m
     weight = seen.json_at("{charge}.weight_kg").trim_suffix(".000")
     "{weight} kg on {seen.text_at("{charge}.roller")} at {minute}"
+  })
+}
+
+// Each line of the plan, as in "t1 ready".
+fn Floor.queue(self) -> List<Text> {
+  seen = @worker.get("/plan")
+  List.filled_by(seen.int_at("batches.size"), line => {
+    "{seen.text_at("batches.{line}.trough")} {seen.text_at("batches.{line}.status")}"
   })
 }
 
@@ -183,7 +191,7 @@ test "a charge is a removal that names its roller, and isn't taken for moisture"
       scenarios.start([])
     }
 
-    expect moisture_and_warnings(floor.worker) == "60.00 []"
+    expect floor.queue() == ["t1 rolling"] and moisture_and_warnings(floor.worker) == "60.00 []"
     expect floor.charges(0) == ["250 kg on r1 at 45", "50 kg on r1 at 75"]
 
     listed = floor.worker.get("{lot.path}/leaf-changes")
@@ -266,5 +274,77 @@ test "of charges that are taken at once, each roller gets one, and only those le
 
     expect statuses.sorted() == [200, 200, 409, 409]
     expect floor.worker.get(lot.path).json_at("weight_kg") == "500.000"
+  })
+}
+
+// At minute 5, a worker takes a charge from the wet batch in t2, though the one in t1 is ready.
+fn Floor.rolls_out_of_turn(self) -> Lot {
+  (ready, wet) = (@loads("t1", 550), @loads("t2", 1000))
+  for _ in 0..5 {
+    _ = ready.scale.goes_on(1, 550)
+    expect wet.scale.reports(1000).json_at("warm_air_kw") != "0.000"
+  }
+
+  expect @rolls(wet, @charge("r1", 250, 4)).status() == 200
+  wet
+}
+
+fn Floor.withdraws_first_change(self, lot: Lot) {
+  change = @worker.get("{lot.path}/leaf-changes").text_at("leaf_changes.0.id")
+  expect @worker.delete("{lot.path}/leaf-changes/{change}").status() == 204
+}
+
+test "a partly rolled batch goes first, at its present weight, and is neither hurried nor warmed" {
+  with_floor(floor => {
+    wet = floor.rolls_out_of_turn()
+    expect floor.queue() == ["t2 rolling", "t1 ready"]
+    expect moisture_and_warnings(floor.worker) == "78.00 []"
+    expect floor.charges(0) == ["250 kg on r1 at 35", "250 kg on r1 at 65", "250 kg on r1 at 95"]
+    expect floor.charges(1)[0] == "250 kg on r1 at 125"
+
+    seen = floor.worker.get("/plan")
+    expect seen.is_time_near("batches.0.ready_at", 0s)
+    expect seen.int_at("batches.0.fan_percent") == 20 and seen.json_at("warm_air_kw") == "0.000"
+
+    reply = wet.scale.goes_on(1, 750)
+    expect reply.int_at("fan_percent") == 20 and reply.json_at("warm_air_kw") == "0.000"
+  })
+}
+
+test "withdrawing its only charge puts a batch back in its place, and doesn't free the roller" {
+  with_floor(floor => {
+    floor.withdraws_first_change(floor.rolls_out_of_turn())
+    expect floor.queue() == ["t1 ready", "t2 hurrying"]
+    expect floor.charges(0)[0] == "250 kg on r1 at 35"
+    expect floor.charges(1).map(charge => charge.cut(' ').0) == ["250", "250", "50"]
+  })
+}
+
+test "partly rolled batches go by when their first standing charges were recorded" {
+  with_floor(floor => {
+    (first, second) = (floor.loads("t1", 1000), floor.loads("t2", 1000))
+    scenarios.wait(5m)
+    removal = change_form("removed", 10, floor.began).finish()
+    expect floor.worker.post("{first.path}/leaf-changes", removal).status() == 201
+
+    // Each has an earlier start than the one before, which counts for nothing.
+    for (lot, minute) in [(second, 4), (first, 3), (second, 2)] {
+      expect floor.rolls(lot, floor.charge("r1", 100, minute)).status() == 200
+      expect floor.worker.post("/rollers/r1/finish", "").status() == 204
+    }
+
+    expect floor.queue() == ["t2 rolling", "t1 rolling"]
+    floor.withdraws_first_change(second)
+    expect floor.queue() == ["t1 rolling", "t2 rolling"]
+  })
+}
+
+test "a partly rolled batch isn't planned until it has a reading" {
+  with_floor(floor => {
+    lot = Lot { path: "/batches/{load(floor.worker, "t1")}", scale: connect(floor.officer, "t1") }
+    expect floor.rolls(lot, floor.charge("r1", 250, 0)).status() == 200
+    expect floor.queue() == ["t1 awaiting_reading"] and floor.charges(0).is_empty()
+    expect lot.scale.reports(750).int_at("fan_percent") == 20
+    expect floor.queue() == ["t1 rolling"] and floor.charges(0).size == 3
   })
 }

@@ -61,14 +61,24 @@ pub BatchIndexes is store.Indexes<Text, Batch> {
   }
 }
 
+// A batch's charges are found by its id, so that a plan doesn't have to read its other changes.
+pub data ChangeIndexes { charges: store.Index<Text> }
+
+pub ChangeIndexes is store.Indexes<(Text, Text), LeafChange> {
+  fn add_keys(edit self, key: (Text, Text), change: LeafChange) {
+    if change.roller is not none { @charges.add(key.0) }
+  }
+}
+
 pub type State {
   pub heater_capacity: Heat = 0,
   pub rollers: store.Table<Text, Roller> = store.Table(),  // by name
   pub troughs: store.Table<Text, Trough> = store.Table(),  // by name
   pub batches: store.Table<Text, Batch, store.InMemory, BatchIndexes> = store.Table(),
-  pub readings: store.Table<(Text, Text), Reading> = store.Table(),         // by batch and id
-  pub leaf_changes: store.Table<(Text, Text), LeafChange> = store.Table(),  // by batch and id
-  pub commands: store.Table<Text, Command> = store.Table(),                 // each trough's latest
+  pub readings: store.Table<(Text, Text), Reading> = store.Table(),  // by batch and id
+  pub leaf_changes: store.Table<(Text, Text), LeafChange, store.InMemory, ChangeIndexes> =
+    store.Table(),  // by batch and id
+  pub commands: store.Table<Text, Command> = store.Table(),  // each trough's latest
 }
 
 pub State is store.Tables
@@ -122,6 +132,13 @@ pub fn State.withering_batch(self, id: Str) -> Batch {
   }
 
   batch
+}
+
+// The id of the batch's earliest charge that hasn't been withdrawn, if it's partly rolled. Ids sort
+// in the order that they were made, even if the clock has been set back.
+pub fn State.first_charge(self, id: Str) -> Text? {
+  for row in @leaf_changes.all_with_key(it => it.charges, id) { return row.key().1 }
+  none
 }
 
 fn State.is_unloaded(self, id: Str) -> Bool {
@@ -258,6 +275,12 @@ pub fn State.spares_unweighed_leaf(self, trough: Str, command: Command, now: Mom
     or now - (batch.estimate.weighed_at else batch.loaded_at) < 10m
 }
 
+// Whether this command is 20% fan with no warm air, or else isn't for a partly rolled batch.
+pub fn State.rests_partly_rolled(self, trough: Str, command: Command) -> Bool {
+  (id, _) = @batch_in(trough) else return true
+  @first_charge(id) is none or (command.setting.fan == 20 and command.heat == 0)
+}
+
 pub State is saved_state.Stored {
   keeps_members = true
 
@@ -295,6 +318,15 @@ pub State is saved_state.Stored {
       ),
     )
     proved require spares_unweighed
+
+    rests_partly_rolled = tx.keeps_rule(
+      "a partly rolled batch is given 20% fan and no warm air",
+      commands.all_changes(
+        before.commands,
+        (trough, _, now) => after.rests_partly_rolled(trough, now else return true),
+      ),
+    )
+    proved require rests_partly_rolled
 
     loaded_safely = tx.keeps_rule(
       "a batch is never put under warm air that's beyond its temperature limit",

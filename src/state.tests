@@ -373,3 +373,19 @@ test "a charge is recorded only as the removal that its roller has just taken" {
 
   expect if is_true { broken is none } else { broken == rule }
 }
+
+test "a partly rolled batch gets 20% fan and no warm air, and a plain removal makes no difference" {
+  roller = each(some(Text("r1")), none)
+  removal = LeafChange { movement: :removed(250), started_at: start, finished_at: start, roller }
+  (command, is_rest) = each(
+    (Command.unheated(20, start), true),
+    (Command.unheated(21, start), false),
+    (warm(5, 90.45), false),
+  )
+  broken = rule_broken_by(command, state => state.record_change("b1", "1", removal))
+  expect if is_rest or roller is none {
+    broken is none
+  } else {
+    broken == "a partly rolled batch is given 20% fan and no warm air"
+  }
+}
