@@ -34,6 +34,17 @@ pub spec fn last_end(charges: [Charge], name: Text) -> Moment? {
   if last.roller == name { last.ends_at } else { last_end(charges[..charges.size - 1], name) }
 }
 
+// Whether these are the same rollers as `before`, and none is free any sooner.
+pub spec fn are_no_sooner(rollers: Map<Text, Opening>, before: Map<Text, Opening>) -> Bool {
+  every name: Text {
+    if rollers.get(name) is some(later) {
+      before.get(name) is some(first)
+        and first.free_at <= later.free_at
+        and first.capacity == later.capacity
+    }
+  }
+}
+
 // Gives each charge to the roller that's free first, and moves that roller's opening past it.
 pub fn book(
   edit rollers: Map<Text, Opening>,
@@ -42,9 +53,39 @@ pub fn book(
   rolling_time: Duration,
 ) -> List<Charge> {
   require rolling_time > 0s
+  claim if (old rollers).is_empty() { result.is_empty() } else { add_up(result, weight) }
+  claim every j in 0..result.size {
+    every i in 0..j { takes_turns(result[i], result[j]) }
+  }
+
+  claim every charge in result {
+    charge.fits(old rollers)
+      and ready_at <= charge.starts_at
+      and charge.ends_at == charge.starts_at + rolling_time
+      and rollers.get(charge.roller) is some(next)
+      and charge.ends_at <= next.free_at
+  }
+
+  claim if result.first() is some(first) {
+    first_free(old rollers) is some((_, opening))
+      and first.starts_at == max(opening.free_at, ready_at)
+  }
+
+  claim rollers.size == (old rollers).size and are_no_sooner(rollers, old rollers)
+  claim every name: Text {
+    rollers.get(name)?.free_at == (last_end(result, name) else (old rollers).get(name)?.free_at)
+  }
 
   var charges = List<Charge>(), left: Kilograms = weight
   while left > 0 and charges.size < max_charges {
+    invariant left >= 0
+      and charges.sum(charge => charge.weight_kg.units) + left.units == weight.units
+    invariant rollers.size == (old rollers).size and are_no_sooner(rollers, old rollers)
+    invariant if charges.is_empty() { identical(rollers, old rollers) }
+    invariant every name: Text {
+      rollers.get(name)?.free_at == (last_end(charges, name) else (old rollers).get(name)?.free_at)
+    }
+
     (name, opening) = first_free(rollers) else break
     starts_at = max(opening.free_at, ready_at)
     ends_at = starts_at + rolling_time

@@ -87,6 +87,11 @@ pub fn current_plan(state: State, now: Moment) -> List<Entry> {
     }
   }
 
+  // A partly rolled one is ready now, and gets the least air.
+  claim every entry in result {
+    if entry.candidate.first_charge is not none { entry.pace.is_at_rest(now) }
+  }
+
   claim result.sum(entry => entry.heat().units) <= state.heater_capacity.units
   claim plan.is_well_paced(result, openings(state, now), state.heater_capacity, now)
 
@@ -163,7 +168,7 @@ pub fn command_for(state: State, trough: Str, now: Moment) -> Command {
     or result.heat.units + state.watts_held_by_others(trough, now) <= state.heater_capacity.units
   claim state.is_within_limit(trough, result, now)
   claim state.spares_unweighed_leaf(trough, result, now)
-  claim state.rests_partly_rolled(trough, result)
+  claim if state.rests_partly_rolled(trough, result) returns rests { rests }
   claim state.is_booked_truly(trough, result)
   claim result.heat == 0 or result.setting.fan == 100
   claim result.valid_until == now + 10m

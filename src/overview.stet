@@ -124,6 +124,38 @@ fn plan_view(state: State, now: Moment) -> PlanView {
     }
   }
 
+  // A batch's charges add up to its weight to be rolled, unless it has none or is warned of. That
+  // takes 100 charges, which come to less.
+  claim every shown in result.batches {
+    grams = shown.charges.sum(charge => charge.weight_kg.units)
+    state.batches.row(shown.id) is some(batch)
+      and shown.charges.size <= 100
+      and if shown.warnings.has(:leaf_unplanned) {
+        shown.charges.size == 100 and grams < dispatch.weight_to_roll(state, shown.id, batch).units
+      } else {
+        shown.charges.is_empty() or grams == dispatch.weight_to_roll(state, shown.id, batch).units
+      }
+  }
+
+  // A batch that's planned is `rolling` just while it has a standing charge. It's then ready now,
+  // with 20% fan and no warm air, and behind only those whose first charges were recorded earlier.
+  claim every shown in result.batches {
+    (shown.status is :rolling)
+        == (shown.fan_percent is not none and state.first_charge(shown.id) is not none)
+      and if shown.status is :rolling {
+        shown.ready_at == now and shown.fan_percent == 20 and shown.warm_air_kw == Heat(0)
+      }
+  }
+
+  claim every j in 0..result.batches.size {
+    every i in 0..j {
+      if result.batches[j].status is :rolling
+          and state.first_charge(result.batches[j].id) is some(later) {
+        state.first_charge(result.batches[i].id) is some(earlier) and earlier <= later
+      }
+    }
+  }
+
   // `rolling` is the first charge's roller and times.
   claim every shown in result.batches {
     shown.rolling?.roller == shown.charges.first()?.roller

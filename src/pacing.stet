@@ -65,6 +65,7 @@ pub fn Demand.hours_at(self, setting: Setting) -> F64 {
 fn Demand.setting_for(self, time: Duration, heat: Heat) -> Setting {
   claim @is_safe(result) and result.heat(@airflow) <= heat
   claim @is_well_paced(result, time, heat.units)
+  claim if @exposure <= 0.0 { result == gentlest }
 
   for fan in gentlest.fan..=100 {
     if @is_met(Setting { fan }, time) { return Setting { fan } }
@@ -98,6 +99,10 @@ fn Demand.is_met(self, setting: Setting, time: Duration) -> Bool {
 // A batch's setting for now, and when it should reach its target, if that's within the horizon.
 pub data Pace { setting: Setting, ready_at: Moment? }
 
+pub spec fn Pace.is_at_rest(self, now: Moment) -> Bool {
+  @setting.fan == 20 and @setting.warming == 0 and @ready_at == now
+}
+
 // Heat that comes free later, when a batch has finished with it.
 data Release { at: Moment, heat: Heat }
 
@@ -112,6 +117,7 @@ pub fn Heater.pace(edit self, demand: Demand, now: Moment, deadline: Moment) -> 
   claim demand.is_well_paced(result.setting, deadline - now, (old @spare).units)
   claim @spare == old @spare - result.setting.heat(demand.airflow)
   claim (result.ready_at else now) <= now + 168h
+  claim if demand.exposure <= 0.0 { result.is_at_rest(now) }
 
   setting = demand.setting_for(deadline - now, @spare)
   @spare -= setting.heat(demand.airflow)
@@ -125,6 +131,8 @@ pub fn Heater.pace(edit self, demand: Demand, now: Moment, deadline: Moment) -> 
 data Stretch { from: Moment, demand: Demand, setting: Setting }
 
 fn Stretch.ready_at(self) -> Moment? {
+  claim if @demand.exposure <= 0.0 { result == @from }
+
   seconds = try (@demand.hours_at(@setting) * 3_600.0).floor().to_int(0, horizon.seconds())
   @from + Duration.from_seconds(seconds)
 }
@@ -144,9 +152,13 @@ fn Stretch.repaced(self, at: Moment, deadline: Moment, heat: Heat) -> Stretch {
 // When a batch should be ready. One that's behind takes over the heat that others release, and
 // releases it in turn. Without that, a humid night's later batches would seem to need days.
 fn forecast(first: Stretch, deadline: Moment, edit releases: List<Release>) -> Moment? {
+  claim if first.demand.exposure <= 0.0 { result == first.from }
+
   var stretch = first, held: Heat = first.setting.heat(first.demand.airflow)
   while releases.find_min_by(release => release.at) is some(next)
       and stretch.wants_heat_at(releases[next].at, deadline) {
+    invariant if first.demand.exposure <= 0.0 { identical(stretch, first) }
+
     release = releases.swap_remove(next)
     held += release.heat
     stretch = stretch.repaced(release.at, deadline, held)

@@ -1,5 +1,5 @@
 // Orders the batches for the rollers, and paces each one to be ready when its roller is free.
-import ./charges { add_up, book, Charge, first_free, last_end, Opening, takes_turns }
+import ./charges { add_up, are_no_sooner, book, Charge, first_free, last_end, Opening, takes_turns }
 import ./pacing { Demand, Heater, horizon, Pace }
 import ./units { Heat, LeafWeight }
 
@@ -81,6 +81,20 @@ pub fn make(
   // Every batch is planned once.
   claim is_permutation(result.map(entry => entry.candidate), candidates)
 
+  // The partly rolled go first, in the order of their first charges.
+  claim every j in 0..result.size {
+    every i in 0..j {
+      if result[j].candidate.first_charge is some(later) {
+        result[i].candidate.first_charge is some(earlier) and earlier <= later
+      }
+    }
+  }
+
+  // A batch that needs no more drying is ready now, and gets the least air.
+  claim every entry in result {
+    if entry.candidate.demand.exposure <= 0.0 { entry.pace.is_at_rest(now) }
+  }
+
   // No two charges are on the same roller at once, whether of one batch or of two.
   claim every entry in result {
     every j in 0..entry.charges.size {
@@ -126,11 +140,9 @@ pub fn make(
   // No batch is hurried more than it needs, or late while there's air that it could have.
   claim is_well_paced(result, rollers, capacity, now)
 
-  queue = candidates.sorted_by(candidate => {
-    first_charge = candidate.first_charge
-    (first_charge is none, first_charge else "", fewest_hours(candidate.demand, capacity))
-  })
-
+  queue = candidates
+    .sorted_by(candidate => fewest_hours(candidate.demand, capacity))
+    .sorted_by(candidate => (candidate.first_charge is none, candidate.first_charge else ""))
   var entries = List<Entry>(), heater = Heater(capacity), openings = copy rollers
   for done, candidate in queue {
     invariant identical(entries.map(entry => entry.candidate), queue[..done])
@@ -139,7 +151,13 @@ pub fn make(
       openings.get(name)?.free_at == free_after(entries, rollers, name)
     }
 
-    invariant openings.size == rollers.size
+    invariant is_well_paced(entries, rollers, capacity, now)
+    invariant openings.size == rollers.size and are_no_sooner(openings, rollers)
+    invariant every entry in entries {
+      every booked in entry.charges {
+        openings.get(booked.roller) is some(next) and booked.ends_at <= next.free_at
+      }
+    }
 
     // With no roller to go to, a batch is held back.
     deadline = first_free(openings)?.1.free_at else now + horizon
@@ -149,7 +167,9 @@ pub fn make(
       none => []
     }
 
-    entries.push(Entry { candidate, pace, charges, deadline: proof_only(deadline) })
+    entry = Entry { candidate, pace, charges, deadline: proof_only(deadline) }
+    prove if not rollers.is_empty() { has_first_opening(entry, entries, rollers) }
+    entries.push(entry)
   }
 
   entries

@@ -137,6 +137,13 @@ pub fn State.withering_batch(self, id: Str) -> Batch {
 // The id of the batch's earliest charge that hasn't been withdrawn, if it's partly rolled. Ids sort
 // in the order that they were made, even if the clock has been set back.
 pub fn State.first_charge(self, id: Str) -> Text? {
+  claim if result is some(first) { @leaf_changes.row((id, first))?.roller is not none }
+  claim every change_id: Text {
+    if @leaf_changes.row((id, change_id))?.roller is not none {
+      result is some(first) and first <= change_id
+    }
+  }
+
   for row in @leaf_changes.all_with_key(it => it.charges, id) { return row.key().1 }
   none
 }
@@ -189,7 +196,23 @@ pub fn State.earlier_setting(self, id: Str, at: Moment) -> Setting {
 }
 
 pub fn State.record_change(edit self, id: Str, change_id: Str, change: LeafChange) {
+  claim if succeeds { @leaf_changes.row((id, change_id)) == change }
+  claim if succeeds {
+    @leaf_changes.differs_only_at(old @leaf_changes, (id, change_id))
+  }
+
+  claim if succeeds and (old self).is_up_to_date() { @is_up_to_date() }
+
   @leaf_changes.insert((id, change_id), change)
+  prove every other: Text {
+    if other != id {
+      identical(
+        rows_of(@leaf_changes.entries(), other),
+        rows_of((old @leaf_changes).entries(), other),
+      )
+    }
+  }
+
   @reestimate(id)
 }
 
