@@ -61,6 +61,10 @@ fn set_up_shift(name: Str) -> Customer {
   controller = connect(officer, name)
   _ = controller.reports(990)
   _ = worker.post("/batches/{batch}/leaf-changes", change_form("removed", 10, Clock.now()).finish())
+  _ = officer.put("/rollers/{name}", `{"capacity_kg":250}`)
+  charge = json.object().put("roller", name).put("weight_kg", 250).put("started_at", Clock.now())
+  _ = worker.post("/batches/{batch}/roll", charge.finish())
+  _ = worker.post("/rollers/{name}/finish", "")
   Customer {
     people: [officer, worker, controller.client],
     refused: [

@@ -58,3 +58,58 @@ test "with no rollers, batches are held back" {
   entries = make([batch("a", 10.0)], rollers_free_in([]), 500, start)
   expect timetable(entries) == ["a unplanned"] and entries[0].pace.setting == gentlest
 }
+
+type Load = Int where 1 <= it <= 600
+type Wait = Int where 0 <= it <= 4
+data Machine { waits: Wait, takes: Load? }
+data Waiting { kilograms: Load, extra_minutes: Wait }
+
+// The ticket's rule for batches that are ready, followed a minute at a time. Each roller that's
+// idle, in order of name, takes what it can from the first batch that's still owed a charge.
+fn rolled_by_the_minute(machines: [Machine], queue: [Waiting]) -> List<Text> {
+  var busy_until = machines.map(machine => Int(machine.waits)), log = List<Text>()
+  var batch_at = 0, taken = 0, turns = 0, minute = 0
+  while batch_at < queue.size {
+    for index, machine in machines {
+      waiting = queue.get(batch_at) else break
+      if busy_until[index] > minute { continue }
+      weight = min(machine.takes else 600, waiting.kilograms - taken)
+      busy_until[index] = minute + 1 + waiting.extra_minutes
+      log.push("{batch_at} r{index + 1} {minute} {busy_until[index]} {weight}.000")
+      taken += weight
+      turns += 1
+      if taken == waiting.kilograms or turns == 100 {
+        batch_at += 1
+        taken = 0
+        turns = 0
+      }
+    }
+
+    minute += 1
+  }
+
+  log
+}
+
+test "charges are planned as rollers would take them" (
+  machines: [Machine; 3],
+  queue: [Waiting; 3],
+) {
+  var rollers = Map<Text, Opening>(), batches = List<Candidate>()
+  for index, machine in machines {
+    capacity = machine.takes.map(kilograms => LeafWeight(kilograms))
+    rollers["r{index + 1}"] = Opening { free_at: start + machine.waits * 1m, capacity }
+  }
+
+  for index, waiting in queue {
+    ready = batch("{index}", 0.0, (1 + waiting.extra_minutes) * 1m)
+    batches.push(Candidate { ..ready, weight: LeafWeight(waiting.kilograms) })
+  }
+
+  planned = make(batches, rollers, 500, start).flat_map(entry => entry.charges.map(charge => {
+    (from, to) = ((charge.starts_at - start) / 1m, (charge.ends_at - start) / 1m)
+    "{entry.candidate.batch} {charge.roller} {from} {to} {charge.weight_kg}"
+  }))
+
+  expect planned == rolled_by_the_minute(machines, queue)
+}

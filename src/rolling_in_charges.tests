@@ -348,3 +348,36 @@ test "a partly rolled batch isn't planned until it has a reading" {
     expect floor.queue() == ["t1 rolling"] and floor.charges(0).size == 3
   })
 }
+
+type Share = Int where 1 <= it <= 250
+type Delay = Int where 0 <= it <= 3
+
+// A charge that's recorded this many minutes after the scale has shown half of it gone, and is
+// followed by this many more reports.
+data Turn { kilograms: Share, recorded_after: Delay, pause: Delay }
+
+test "however a trough's charges are spaced, the leaf that they take isn't moisture" (
+  turns: [Turn; 3],
+) {
+  set_time_limit(120s)
+  with_floor(floor => {
+    lot = floor.loads("t1", 880)
+    _ = lot.scale.goes_on(3, 880)
+    var left: Kilograms = 880
+    for turn in turns {
+      weight = Kilograms(turn.kilograms)
+      form = on("r1").put("weight_kg", weight).put("started_at", Clock.now())
+      _ = lot.scale.goes_on(1, left - weight.div(2, :half_even))
+      left -= weight
+      for _ in 0..turn.recorded_after { _ = lot.scale.goes_on(1, left) }
+      expect floor.rolls(lot, form).status() == 200
+      expect floor.worker.post("/rollers/r1/finish", "").status() == 204
+      for _ in 0..turn.pause { _ = lot.scale.goes_on(1, left) }
+      expect moisture_and_warnings(floor.worker) == "75.00 []"
+    }
+
+    _ = lot.scale.goes_on(3, left)
+    expect moisture_and_warnings(floor.worker) == "75.00 []"
+    expect floor.worker.get(lot.path).json_at("weight_kg") == "{left}"
+  })
+}

@@ -1,5 +1,6 @@
 // Runs the built server with as many troughs and rollers as it allows, on a foggy night when every
-// batch wants warm air. Then kills it, and checks that the plan is still whole.
+// batch wants warm air. Then kills it, and checks that the plan is still whole, and stays so
+// when the rollers are so small that every batch needs 100 charges.
 import exec
 import json { Json }
 import settings
@@ -9,13 +10,15 @@ const trough_count = 200
 const roller_count = 100
 
 type Kilowatts = Decimal(3)
+type Kilograms = Decimal(3)
 const capacity: Kilowatts = 3_000
 
 data Session is Json { token: Text }
 data Key is Json { key: Text }
 data Command is Json { warm_air_kw: Kilowatts }
 data Slot { roller: Text, starts_at: Moment, ends_at: Moment }
-data Line { rolling: Slot }
+data Charge { roller: Text, starts_at: Moment, ends_at: Moment, weight_kg: Kilograms }
+data Line { id: Text, status: Text, rolling: Slot, charges: List<Charge>, warnings: List<Text> }
 data Plan is Json { batches: List<Line> }
 
 fn start_server() -> exec.Child {
@@ -70,6 +73,42 @@ fn check_plan(plan: Plan) {
   }
 }
 
+// Each batch comes to 523.81 kg at its target, which is 99 full charges and a smaller one.
+const roller_capacity: Kilograms = 5.25
+
+fn check_charges(plan: Plan) {
+  if plan.batches.size != trough_count { panic("a batch is missing from the plan") }
+  var busy_until = Map<Text, Moment>()
+  for line in plan.batches {
+    if line.charges.size != 100 { panic("a batch doesn't have 100 charges") }
+    is_whole = line.charges.sum(charge => charge.weight_kg) == 523.81
+    if is_whole == line.warnings.has("leaf_unplanned") { panic("the charges don't add up") }
+    for charge in line.charges {
+      if charge.weight_kg > roller_capacity { panic("a charge is too large") }
+      if busy_until.put(charge.roller, charge.ends_at) is some(until) and charge.starts_at < until {
+        panic("two charges are on one roller at once")
+      }
+    }
+  }
+}
+
+// Takes a charge from the last batch in the plan, which should then be the first.
+fn roll_in_charges(officer: web.Client) {
+  limit = json.object().put("capacity_kg", roller_capacity).finish()
+  for number in 0..roller_count { put(officer, "/rollers/r{number}", limit) }
+  before = officer.get_json<Plan>("/plan")
+  check_charges(before)
+
+  id = before.batches[trough_count - 1].id
+  charge = json.object().put("roller", "r0").put("weight_kg", 5).put("started_at", Clock.now())
+  _ = officer.post("/batches/{id}/roll", :json(charge.finish()))
+  after = officer.get_json<Plan>("/plan")
+  check_charges(after)
+  if after.batches[0].id != id or after.batches[0].status != "rolling" {
+    panic("the partly rolled batch isn't first")
+  }
+}
+
 fn main() {
   url = settings.url("URL") else panic("URL isn't set")
   var server = start_server(), officer = web.Client { site: web.site(url) }
@@ -99,5 +138,6 @@ fn main() {
   _ = exec.stop(server, :kill, 0s)
   server = start_server()
   check_plan(officer.get_json<Plan>("/plan"))
+  roll_in_charges(officer)
   if exec.stop(server, :term, 10s) is not :exited(0) { panic("the server didn't stop cleanly") }
 }
