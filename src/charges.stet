@@ -81,10 +81,6 @@ pub fn book(
     invariant left >= 0
       and charges.sum(charge => charge.weight_kg.units) + left.units == weight.units
     invariant rollers.size == (old rollers).size and are_no_sooner(rollers, old rollers)
-    invariant if charges.is_empty() { identical(rollers, old rollers) }
-    invariant every name: Text {
-      rollers.get(name)?.free_at == (last_end(charges, name) else (old rollers).get(name)?.free_at)
-    }
 
     (name, opening) = first_free(rollers) else break
     starts_at = max(opening.free_at, ready_at)

@@ -193,6 +193,16 @@ fn plan_view(state: State, now: Moment) -> PlanView {
   }
 
   entries = dispatch.current_plan(state, now)
+
+  // Charges that take turns don't clash. The search is slow and unsteady without this step.
+  prove every j in 0..entries.size {
+    every i in 0..j {
+      every one in entries[i].charges {
+        every other in entries[j].charges { not clash(one, other) }
+      }
+    }
+  }
+
   var lines = entries.map(entry => {
     id = entry.candidate.batch
     line(id, state.batches.get(id) else panic("a planned batch is stored"), entry, now)

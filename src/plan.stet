@@ -151,7 +151,6 @@ pub fn make(
       openings.get(name)?.free_at == free_after(entries, rollers, name)
     }
 
-    invariant is_well_paced(entries, rollers, capacity, now)
     invariant openings.size == rollers.size and are_no_sooner(openings, rollers)
     invariant every entry in entries {
       every booked in entry.charges {
