@@ -1,6 +1,11 @@
 # Notes
 
 ## Open questions
+- **Should the charge that empties a trough have a start?** The ticket's forms give it none. So if
+  the scale reports a half-emptied trough before that charge is recorded, the loss counts as water
+  in the estimate that the rolled batch keeps, and `roller` alone takes that lower weight. README.md
+  tells workers to record it first. The alternative is an optional `started_at` with `last`, which
+  the ticket refuses.
 - **What's the status of a partly rolled batch that has no reading?** It isn't planned, so it shows
   `awaiting_reading`, which says why it has no charges. The alternative is `rolling`.
 - **Should a roll accept `"last": false`?** None of the three forms has it, so it gets 400. The
@@ -19,15 +24,14 @@
 9. No roller is planned or given more than its capacity.
 10. A batch's planned charges add up to its weight to be rolled, unless it has no charges or the
     plan warns `leaf_unplanned`.
-11. Leaf that's taken for a charge is never mistaken for moisture.
+11. Leaf that's taken for a charge is never mistaken for moisture (but see the first question).
 
 ## Other rules
 - Partly rolled batches go first, by when their first standing charges were recorded. After them,
   the batch that could be ready soonest gets the rollers and the heater first. Ties go by loading
   order.
-- A batch is planned in up to 100 charges, each of which fills the roller that's free first. So a
-  small remainder takes a whole turn, even if a larger roller comes free a moment later.
-- A partly rolled batch is ready now, at its present weight, and gets 20% fan and no warm air.
+- A small remainder takes a whole turn on a roller. A batch is split to fit a small roller that's
+  free first, even if a larger one comes free a moment later.
 - There's no shortest wither, so a batch is hurried whenever a roller would stand idle.
 - Whoever loads a batch chooses its temperature limit, up to 60 degrees.
 - Warm air is used only at full fan. A loaded trough's fan never runs below 20%, so a batch that

@@ -2,8 +2,13 @@
 // moisture when a roller is free.
 //
 // What must never happen, and what stops it:
-// - Two batches are planned on one roller at once. `overview.plan_view` claims that they aren't,
-//   and `State.rules` that a busy roller takes no other batch.
+// - Two charges are planned on one roller at once. `overview.plan_view` claims that they aren't,
+//   and `State.rules` that a busy roller takes no other charge.
+// - A roller is planned or given more than its capacity. `overview.plan_view` rules that out for
+//   the plan, and `State.rules` for every charge that a roller takes.
+// - Leaf is left out of a batch's charges, and nobody is told. `overview.plan_view` rules that out.
+// - A partly rolled batch is hurried or warmed. `State.rules` rules that out for every command, and
+//   `overview.plan_view` for the plan.
 // - Warm air is assigned beyond the heater's capacity or a batch's temperature limit. `plan.make`
 //   rules that out for a plan, and `State.rules` for every command that any route saves, and
 //   every batch that it loads.
@@ -11,7 +16,8 @@
 //   and `overview.plan_view` for the plan.
 // - Recorded leaf is mistaken for moisture. `wither.recorded_leaf_is_not_moisture` and
 //   `Gap.may_close_as` rule that out for an estimate, and `State.rules` that a saved one is stale.
-//   `batch.with_margins` allows for the callers' clocks.
+//   `batch.with_margins` allows for the callers' clocks. A charge is saved as a removal, so all of
+//   that covers it too.
 // - The scale contradicts a removal, and nobody is told. `wither.warnings_follow_history` says that
 //   an estimate flags it, and `overview.plan_view` that the plan shows the flag.
 // - A batch is late while there's air that it could have. `plan.is_well_paced` rules that out.
