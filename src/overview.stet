@@ -203,6 +203,15 @@ fn plan_view(state: State, now: Moment) -> PlanView {
     }
   }
 
+  // The planner's order is that of the stored charges. The search is slow without this step too.
+  prove every j in 0..entries.size {
+    every i in 0..j {
+      if state.first_charge(entries[j].candidate.batch) is some(later) {
+        state.first_charge(entries[i].candidate.batch) is some(earlier) and earlier <= later
+      }
+    }
+  }
+
   var lines = entries.map(entry => {
     id = entry.candidate.batch
     line(id, state.batches.get(id) else panic("a planned batch is stored"), entry, now)
