@@ -57,6 +57,9 @@ fn set_up_shift(name: Str) -> Customer {
   _ = officer.put("/troughs/{name}", `{"airflow_m3_per_minute":900}`)
   _ = worker.post("/batches/{load(worker, name)}/roll", json.object().put("roller", name).finish())
   _ = worker.post("/rollers/{name}/finish", "")
+  last = json.object().put("roller", name).put("weight_kg", 250).put("last", true)
+  _ = worker.post("/batches/{load(worker, name)}/roll", last.finish())
+  _ = worker.post("/rollers/{name}/finish", "")
   batch = load(worker, name)
   controller = connect(officer, name)
   _ = controller.reports(990)
