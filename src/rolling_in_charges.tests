@@ -381,3 +381,105 @@ test "however a trough's charges are spaced, the leaf that they take isn't moist
     expect floor.worker.get(lot.path).json_at("weight_kg") == "{left}"
   })
 }
+
+// A last charge that workers began to lift this long after minute 0.
+fn Floor.emptying(self, roller: Str, weight: Kilograms, start: Duration) -> json.Writer {
+  last_charge(roller, weight).put("started_at", @began + start)
+}
+
+// The scale shows these weights, a minute apart.
+fn Lot.shows(self, weights: [Kilograms]) {
+  for weight in weights { expect @scale.goes_on(1, weight).status() == 200 }
+}
+
+// As in "rolled at 60.00% and 550 kg".
+fn Floor.outcome(self, lot: Lot) -> Text {
+  seen = @worker.get(lot.path)
+  weight = seen.json_at("weight_kg").trim_suffix(".000")
+  "{seen.text_at("stage")} at {seen.json_at("moisture_percent")}% and {weight} kg"
+}
+
+fn Floor.change_count(self, lot: Lot) -> Int {
+  @worker.get("{lot.path}/leaf-changes").int_at("leaf_changes.size")
+}
+
+// A factory whose rollers, r1 and r2, take any weight.
+fn with_large_rollers(scene: fn(Floor)) {
+  with_floor(floor => {
+    for roller in ["r1", "r2"] { floor.sets_capacity(roller, "null") }
+    scene(floor)
+  })
+}
+
+// It's minute 16, and workers have been lifting out 550 kg at 60% since minute 10.
+fn Floor.lifts_everything(self) -> Lot {
+  lot = @loads("t1", 550)
+  _ = lot.scale.goes_on(10, 550)
+  lot.shows([440, 330, 220, 110, 0, 0])
+  lot
+}
+
+test "the lifting of a last charge with a start isn't drying, whatever the charge weighs" {
+  weight = each(Kilograms(550), Kilograms(530), Kilograms(600))
+  with_large_rollers(floor => {
+    lot = floor.lifts_everything()
+    reply = floor.rolls(lot, floor.emptying("r1", weight, 10m))
+    expect reply.status() == 200 and reply.json_at("weight_kg") == "{weight}"
+    expect floor.worker.get("/equipment").is_time_near("rollers.0.free_at", 30m)
+    expect floor.outcome(lot) == "rolled at 60.00% and 550 kg" and floor.change_count(lot) == 0
+
+    before = floor.records(lot)
+    scenarios.power_loss()
+    scenarios.start([])
+    expect floor.records(lot) == before
+    expect lot.scale.goes_on(1, 0).int_at("fan_percent") == 0
+  })
+}
+
+test "a rolled batch keeps its last weight from over two minutes before the start" {
+  (start, outcome, weighed) =
+    each((10.5m, "rolled at 60.00% and 550 kg", 8m), (7.5m, "rolled at 60.71% and 560 kg", 5m))
+  with_large_rollers(floor => {
+    lot = floor.loads("t1", 560)
+    lot.shows([560, 560, 560, 560, 560, 550, 550, 550, 500, 500, 500, 500])
+    expect floor.rolls(lot, floor.emptying("r1", 550, start)).status() == 200
+    expect floor.outcome(lot) == outcome
+    expect floor.worker.get(lot.path).is_time_near("weighed_at", weighed - 12m)
+  })
+}
+
+test "the drying between a first charge and the last still counts" {
+  with_large_rollers(floor => {
+    lot = floor.rolls_first_charge()
+    _ = lot.scale.goes_on(14, 300)
+    _ = lot.scale.goes_on(16, 290)
+    lot.shows([200, 130, 0, 0])
+    expect floor.rolls(lot, floor.emptying("r1", 290, 45m)).status() == 200
+    expect floor.outcome(lot) == "rolled at 58.62% and 290 kg" and floor.change_count(lot) == 1
+  })
+}
+
+test "a charge that was lifted along with the last still counts" {
+  with_large_rollers(floor => {
+    lot = floor.loads("t1", 550)
+    _ = lot.scale.goes_on(10, 550)
+    lot.shows([400, 300])
+    expect floor.rolls(lot, floor.charge("r1", 250, 10)).status() == 200
+    lot.shows([300, 300, 200, 0, 0])
+    expect floor.rolls(lot, floor.emptying("r2", 300, 10m)).status() == 200
+    expect floor.outcome(lot) == "rolled at 60.00% and 300 kg"
+  })
+}
+
+test "a trough that's emptied with no start keeps the estimate that it had" {
+  (action, body, stage) = each(
+    ("roll", `{"roller":"r1","weight_kg":550,"last":true}`, "rolled"),
+    ("roll", `{"roller":"r1"}`, "rolled"),
+    ("discard", "", "discarded"),
+  )
+  with_large_rollers(floor => {
+    lot = floor.lifts_everything()
+    expect floor.officer.post("{lot.path}/{action}", body).status() == 200
+    expect floor.outcome(lot) == "{stage} at 33.33% and 330 kg"
+  })
+}
