@@ -103,6 +103,11 @@ pub fn estimate_from(
     none => result is none
   }
 
+  claim if result is some(estimate) and estimate.weighed_at is some(at) {
+    (any reading in readings { reading.at == at })
+      and every change in changes { not change.started_at - 2m <= at <= change.finished_at + 2m }
+  }
+
   replayed = try wither.replay(Leaf(weight, moisture), loaded_at, with_margins(changes), readings)
   Estimate(replayed, recipe)
 }

@@ -75,6 +75,11 @@ spec fn is_estimated_from(batch: Batch, changes: [LeafChange], readings: [Readin
     }
 }
 
+// Whether the weighing that the batch's saved estimate goes by is from between these times.
+pub spec fn State.was_weighed_within(self, id: Str, from: Moment, to: Moment) -> Bool {
+  @batches.row(id) is some(batch) and batch.estimate.weighed_at is some(at) and from <= at <= to
+}
+
 // Whether each withering batch's estimate is up to date. An id that's unused has no history, so a
 // batch that's loaded under it starts with none.
 spec fn State.is_up_to_date(self) -> Bool {

@@ -20,7 +20,15 @@ data RollForm is Json { roller: Name, weight_kg: LeafWeight?, started_at: Moment
 // What a worker takes from the trough.
 type Portion = part(weight: LeafWeight, started_at: Moment) | last(LeafWeight) | all_as_estimated
 
+fn Portion.started_at(self) -> Moment? {
+  if self is :part(_, started_at) { started_at } else { none }
+}
+
 fn RollForm.portion(self) -> Portion {
+  // Any charge that's weighed may have a start, and a start is never dropped.
+  claim if @weight_kg is not none and @started_at is not none and @last != false { succeeds }
+  claim if succeeds { result.started_at() == @started_at }
+
   match (@weight_kg, @started_at, @last) {
     (some(weight), some(started_at), none) => :part(weight, started_at)
     (some(weight), none, some(true)) => :last(weight)
@@ -36,6 +44,11 @@ fn RollForm.portion(self) -> Portion {
 fn roll_batch(caller: SignedIn<Text>, request: Request, id: Str, form: RollForm) -> Response {
   portion = form.portion()
   database.write(request, caller, (state, tx) => {
+    // No charge with a start leaves its batch with a weight from while it was being lifted.
+    claim if succeeds and portion.started_at() is some(start) {
+      not state.was_weighed_within(id, start - 2m, tx.now + 2m)
+    }
+
     batch = state.withering_batch(id)
     weight = match portion {
       :part(given, _) | :last(given) => given

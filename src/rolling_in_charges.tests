@@ -483,3 +483,61 @@ test "a trough that's emptied with no start keeps the estimate that it had" {
     expect floor.outcome(lot) == "{stage} at 33.33% and 330 kg"
   })
 }
+
+type Minute = Int where 3 <= it <= 20
+type Basket = Int where 1 <= it <= 20
+type Shown = Int where 0 <= it <= 1_000
+type Work = adds | adds_wet | removes | rolls
+
+// Leaf that workers began to move at this minute.
+data Errand { work: Work, kilograms: Basket, minute: Minute }
+
+fn Floor.runs(self, lot: Lot, errand: Errand) {
+  (weight, at) = (Kilograms(errand.kilograms), @began + errand.minute * 1m)
+  if errand.work is :rolls {
+    expect @rolls(lot, @charge("r2", weight, errand.minute)).status() == 200
+    expect @worker.post("/rollers/r2/finish", "").status() == 204
+    return
+  }
+
+  kind = if errand.work is :removes { "removed" } else { "added" }
+  var form = change_form(kind, weight, at).put("finished_at", at)
+  if errand.work is :adds_wet { form = form.put("moisture_percent", 85) }
+  expect @worker.post("{lot.path}/leaf-changes", form.finish()).status() == 201
+}
+
+// The twin has the same history, but its scale stops reporting two minutes before the start.
+test "whatever the scale shows of a last charge, the batch keeps its unlifted twin's figures" (
+  start: Minute,
+  loss_per_minute: Basket,
+  errands: [Errand?; 2],
+  shown_meanwhile: [Shown; 4],
+  charge: Share,
+) {
+  set_time_limit(120s)
+  with_large_rollers(floor => {
+    (lot, twin) = (floor.loads("t1", 1000), floor.loads("t2", 1000))
+    scenarios.wait(30m)
+    cutoff = floor.began + (start - 2) * 1m
+    for turn, shown in shown_meanwhile {
+      expect lot.scale.reports_for(cutoff + turn * 3m, Kilograms(shown)).status() == 200
+    }
+
+    for either in [lot, twin] {
+      for minute in 1..=start - 2 {
+        weight = Kilograms(1000 - minute * loss_per_minute)
+        expect either.scale.reports_for(floor.began + minute * 1m - 1ms, weight).status() == 200
+      }
+
+      for errand in errands { floor.runs(either, errand else continue) }
+    }
+
+    expect floor.rolls(lot, floor.emptying("r1", Kilograms(charge), start * 1m)).status() == 200
+    (kept, unlifted) = (floor.worker.get(lot.path), floor.worker.get(twin.path))
+    for figure in ["weight_kg", "weighed_at", "moisture_percent", "drying_percent_per_hour"] {
+      expect kept.json_at(figure) == unlifted.json_at(figure)
+    }
+
+    expect floor.change_count(lot) == floor.change_count(twin)
+  })
+}

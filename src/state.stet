@@ -201,6 +201,10 @@ pub fn State.record_change(edit self, id: Str, change_id: Str, change: LeafChang
     @leaf_changes.differs_only_at(old @leaf_changes, (id, change_id))
   }
 
+  claim if succeeds {
+    not @was_weighed_within(id, change.started_at - 2m, change.finished_at + 2m)
+  }
+
   claim if succeeds and (old self).is_up_to_date() { @is_up_to_date() }
 
   @leaf_changes.insert((id, change_id), change)

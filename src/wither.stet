@@ -111,6 +111,12 @@ pub fn replay(
     }
   }
 
+  // Its last weighing is one of the readings, and wasn't taken during a change.
+  claim if result is some(wither) and wither.weighed_at is some(at) {
+    (any reading in readings { reading.at == at })
+      and every change in changes { not change.started_at <= at <= change.finished_at }
+  }
+
   events = in_order(changes, readings)
   var wither = Wither(loaded, loaded_at)
   for index, event in events {
@@ -120,6 +126,7 @@ pub fn replay(
   }
 
   proof remembers(Wither(loaded, loaded_at), events)
+  proof weighs_between_changes(Wither(loaded, loaded_at), events)
   proof has_same_history(changes, readings, events)
   wither
 }
