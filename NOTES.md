@@ -1,11 +1,6 @@
 # Notes
 
 ## Open questions
-- **Should the charge that empties a trough have a start?** The ticket's forms give it none. So if
-  the scale reports a half-emptied trough before that charge is recorded, the loss counts as water
-  in the estimate that the rolled batch keeps, and `roller` alone takes that lower weight. README.md
-  tells workers to record it first. The alternative is an optional `started_at` with `last`, which
-  the ticket refuses.
 - **What's the status of a partly rolled batch that has no reading?** It isn't planned, so it shows
   `awaiting_reading`, which says why it has no charges. The alternative is `rolling`.
 - **Should a roll accept `"last": false`?** None of the three forms has it, so it gets 400. The
@@ -24,7 +19,9 @@
 9. No roller is planned or given more than its capacity.
 10. A batch's planned charges add up to its weight to be rolled, unless it has no charges or the
     plan warns `leaf_unplanned`.
-11. Leaf that's taken for a charge is never mistaken for moisture (but see the first question).
+11. Leaf that's lifted for a charge with a recorded start is never mistaken for moisture, even if
+    that charge empties the trough.
+12. A refused roll changes nothing.
 
 ## Other rules
 - Partly rolled batches go first, by when their first standing charges were recorded. After them,
@@ -58,7 +55,8 @@
   ignored for a change neither start nor end a scale's failure, but their time counts toward its ten
   minutes. So one impossible weight just after a long change stops the warm air at once.
 - A reading from before its batch was loaded is ignored. A time over a minute in the future is
-  refused, and so is a leaf change that starts over a minute before the loading.
+  refused, and one that's less far ahead counts as now. A leaf change or a charge that starts over a
+  minute before the loading is refused too.
 - Readings with the very same time count in the order that they arrived.
 - A reading that's sent late counts with the fan and warm air that were ordered when it was taken.
 - An impossible weight doesn't contradict a removal.
@@ -68,9 +66,8 @@
   roller comes free by itself after the batch's rolling time.
 - A roll is refused first for its form, then its batch, its start, its roller (unknown, busy or too
   small), and last as an impossible change.
-- A charge that empties the trough isn't a leaf change, and leaves the batch's last estimate alone.
-- A batch that leaves its trough can't be changed. Its last estimate and its leaf changes are kept,
-  and its readings are deleted.
+- A batch that leaves its trough can't be changed. Its estimate and its leaf changes are kept, and
+  its readings are deleted.
 - A trough can't be removed while it holds a batch or draws warm air, nor a roller while it rolls.
 - A person can be added with a role up to the caller's own, and removed only by a higher role.
 - A controller's key outlasts the officer who issued it.

@@ -114,6 +114,8 @@ pub fn estimate_from(
 
 // A worker's clock and a controller's can be out in opposite ways, so a reading from just outside a
 // change may show part of it.
+pub const margin = 2 * max_skew
+
 fn with_margins(changes: [LeafChange]) -> List<LeafChange> {
   claim result.size == changes.size
   claim every i, change in changes {
@@ -125,8 +127,8 @@ fn with_margins(changes: [LeafChange]) -> List<LeafChange> {
 
   changes.map(change => LeafChange {
     ..change,
-    started_at: change.started_at - 2 * max_skew,
-    finished_at: change.finished_at + 2 * max_skew,
+    started_at: change.started_at - margin,
+    finished_at: change.finished_at + margin,
   })
 }
 

@@ -75,6 +75,16 @@ spec fn is_estimated_from(batch: Batch, changes: [LeafChange], readings: [Readin
     }
 }
 
+// Whether `batch` has the estimate that comes of all the leaf changes under this id, and just the
+// readings from before `cutoff`.
+pub spec fn State.gives_estimate_before(self, id: Str, batch: Batch, cutoff: Moment) -> Bool {
+  is_estimated_from(
+    batch,
+    rows_of(@leaf_changes.entries(), id),
+    rows_of(@readings.entries(), id).filter(reading => reading.at < cutoff),
+  )
+}
+
 // Whether the weighing that the batch's saved estimate goes by is from between these times.
 pub spec fn State.was_weighed_within(self, id: Str, from: Moment, to: Moment) -> Bool {
   @batches.row(id) is some(batch) and batch.estimate.weighed_at is some(at) and from <= at <= to

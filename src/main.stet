@@ -16,8 +16,10 @@
 //   and `overview.plan_view` for the plan.
 // - Recorded leaf is mistaken for moisture. `wither.recorded_leaf_is_not_moisture` and
 //   `Gap.may_close_as` rule that out for an estimate, and `State.rules` that a saved one is stale.
-//   `batch.with_margins` allows for the callers' clocks. A charge is saved as a removal, so all of
-//   that covers it too.
+//   `batch.with_margins` allows for the callers' clocks. A charge that leaves some leaf is saved as
+//   a removal, so all of that covers it too.
+// - Leaf that's lifted for a charge with a start is mistaken for moisture, even if it empties the
+//   trough. The claims in `rolling.roll_batch` rule that out.
 // - The scale contradicts a removal, and nobody is told. `wither.warnings_follow_history` says that
 //   an estimate flags it, and `overview.plan_view` that the plan shows the flag.
 // - A batch is late while there's air that it could have. `plan.is_well_paced` rules that out.

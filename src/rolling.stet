@@ -18,10 +18,17 @@ pub fn add_routes(edit router: http.Router<Text>) {
 data RollForm is Json { roller: Name, weight_kg: LeafWeight?, started_at: Moment?, last: Bool? }
 
 // What a worker takes from the trough.
-type Portion = part(weight: LeafWeight, started_at: Moment) | last(LeafWeight) | all_as_estimated
+type Portion =
+  | part(weight: LeafWeight, started_at: Moment)
+  | last(weight: LeafWeight, started_at: Moment?)
+  | all_as_estimated
 
 fn Portion.started_at(self) -> Moment? {
-  if self is :part(_, started_at) { started_at } else { none }
+  match self {
+    :part(_, started_at) => started_at
+    :last(_, started_at) => started_at
+    :all_as_estimated => none
+  }
 }
 
 fn RollForm.portion(self) -> Portion {
@@ -31,10 +38,10 @@ fn RollForm.portion(self) -> Portion {
 
   match (@weight_kg, @started_at, @last) {
     (some(weight), some(started_at), none) => :part(weight, started_at)
-    (some(weight), none, some(true)) => :last(weight)
+    (some(weight), started_at, some(true)) => :last(weight, started_at)
     (none, none, none) => :all_as_estimated
     else => fail error.bad_request(
-      "Send weight_kg with either started_at or last as true, or else send the roller alone."
+      "Send weight_kg with started_at, last as true or both, or else send the roller alone."
     )
   }
 }
@@ -49,22 +56,30 @@ fn roll_batch(caller: SignedIn<Text>, request: Request, id: Str, form: RollForm)
       not state.was_weighed_within(id, start - 2m, tx.now + 2m)
     }
 
+    claim if succeeds and portion is :last(_, some(start)) {
+      state.batches.row(id) is some(rolled)
+        and rolled.stage is :rolled
+        and (old state).gives_estimate_before(id, rolled, min(start, tx.now) - 2m)
+    }
+
     batch = state.withering_batch(id)
     weight = match portion {
-      :part(given, _) | :last(given) => given
+      :part(given, _) | :last(given, _) => given
       :all_as_estimated => batch.estimate.weight
     }
 
-    removal: LeafChange? = if portion is :part(_, started_at) {
+    // A last charge's removal is checked like any other, but only its start is used.
+    removal: LeafChange? = if portion.started_at() is some(started_at) {
       leaf_changes.for_charge(form.roller, weight, started_at, batch.loaded_at, tx.now)
     } else {
       none
     }
 
     charge = start_charge(edit state, form.roller, weight, batch.recipe.rolling_time(), tx.now)
-    match removal {
-      some(change) => state.record_change(id, tx.new_id(), change)
-      none => _ = state.unload(id, :rolled, tx.now)
+    if portion is :part(_, _) and removal is some(change) {
+      state.record_change(id, tx.new_id(), change)
+    } else {
+      _ = state.unload(id, :rolled, tx.now, lifted_from: removal?.started_at)
     }
 
     http.json_of(200, charge)

@@ -224,7 +224,7 @@ test "the rest of a batch waits for a roller that's free and large enough" {
   })
 }
 
-test "a roll in none of the three forms, or with an impossible removal, changes nothing" {
+test "a roll in none of its forms, or with an impossible removal, changes nothing" {
   with_floor(floor => {
     floor.sets_capacity("r1", "null")
     lot = floor.loads("t1", 550)
@@ -237,7 +237,6 @@ test "a roll in none of the three forms, or with an impossible removal, changes 
       on("r1").put("last", false),
       on("r1").put("weight_kg", 250).put("last", false),
       on("r1").put("started_at", floor.began).put("last", true),
-      floor.charge("r1", 250, 10).put("last", true),
       floor.charge("r1", 250, 10).put("last", false),
       floor.charge("r1", 0, 10),
       floor.charge("r1", 250, -2),  // That's before the loading.
@@ -481,6 +480,71 @@ test "a trough that's emptied with no start keeps the estimate that it had" {
     lot = floor.lifts_everything()
     expect floor.officer.post("{lot.path}/{action}", body).status() == 200
     expect floor.outcome(lot) == "{stage} at 33.33% and 330 kg"
+  })
+}
+
+// As in "409 roller_busy".
+fn Floor.refusal(self, lot: Lot, take form: json.Writer) -> Text {
+  before = @records(lot)
+  reply = @rolls(lot, form)
+  expect @records(lot) == before
+  "{reply.status()} {reply.text_at("error")}"
+}
+
+test "a last charge's start is checked like any other's, and a refusal changes nothing" {
+  with_floor(floor => {
+    lot = floor.lifts_everything()
+    for (form, refusal) in [
+      (on("r1").put("started_at", floor.began + 10m).put("last", true), "400 bad_request"),
+      (floor.emptying("r1", 550, 20m), "400 future_time"),
+      (floor.emptying("r9", 550, 20m), "400 future_time"),
+      (floor.emptying("r1", 550, -5m), "400 bad_request"),
+      (floor.emptying("r9", 550, 10m), "404 not_found"),
+      (floor.emptying("r1", 550, 10m), "409 over_capacity"),
+    ] {
+      expect floor.refusal(lot, copy form) == refusal
+    }
+
+    expect floor.outcome(lot) == "withering at 33.33% and 330 kg"
+    expect floor.rolls(lot, floor.emptying("r1", 250, 10m)).status() == 200
+    expect floor.outcome(lot) == "rolled at 60.00% and 550 kg"
+    expect floor.refusal(lot, floor.emptying("r1", 550, 20m)) == "409 batch_unloaded"
+  })
+}
+
+test "a last charge is refused if a leaf change needs the weights that it would ignore" {
+  with_floor(floor => {
+    lot = floor.loads("t1", 300)
+    _ = lot.scale.goes_on(15, 550)
+    removal = change_form("removed", 400, floor.began + 10m).finish()
+    expect floor.worker.post("{lot.path}/leaf-changes", removal).status() == 201
+
+    expect floor.refusal(lot, floor.emptying("r1", 251, 2.5m)) == "409 over_capacity"
+    expect floor.refusal(lot, floor.emptying("r1", 150, 2.5m)) == "409 impossible_change"
+    expect floor.rolls(lot, floor.emptying("r1", 150, 10m)).status() == 200
+    expect floor.outcome(lot) == "rolled at 60.00% and 150 kg"
+  })
+}
+
+test "a batch that's lifted from before its first reading keeps the figures of its loading" {
+  with_large_rollers(floor => {
+    lot = floor.lifts_everything()
+    expect floor.rolls(lot, floor.emptying("r1", 550, 1m)).status() == 200
+    expect floor.outcome(lot) == "rolled at 78.00% and 1000 kg"
+    expect floor.worker.get(lot.path).json_at("weighed_at") == "null"
+  })
+}
+
+test "of last charges that are recorded at once, one counts, whatever the scale reports meanwhile" {
+  with_large_rollers(floor => {
+    lot = floor.lifts_everything()
+    statuses = simulate(only: [], () => tasks.map_index(3, i => {
+      if i == 0 { return lot.scale.reports(400).status() }
+      floor.rolls(lot, floor.emptying("r{i}", 550, 10m)).status()
+    }))
+
+    expect statuses[0] == 200 and statuses[1..].sorted() == [200, 409]
+    expect floor.outcome(lot) == "rolled at 60.00% and 550 kg"
   })
 }
 

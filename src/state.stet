@@ -6,7 +6,7 @@ import server/saved_state { Tx }
 import server/store
 import ./access
 import ./air { gentlest, Setting }
-import ./batch { Batch, estimate_from, Stage }
+import ./batch { Batch, Estimate, estimate_from, margin, Stage }
 import ./command { Command }
 import ./units { Airflow, Heat, LeafWeight, Temperature }
 import ./wither { LeafChange, Reading }
@@ -152,21 +152,19 @@ fn State.is_unloaded(self, id: Str) -> Bool {
   @batches.get(id) is some(batch) and batch.stage is not :withering
 }
 
-// Call this after any change to a batch's history or recipe, or `State.rules` won't be proved.
-pub fn State.reestimate(edit self, id: Str) {
-  var batch = @withering_batch(id)
-  batch.estimate = estimate_from(
-    batch.loaded_weight,
-    batch.loaded_moisture,
-    batch.loaded_at,
-    batch.recipe,
-    history(@leaf_changes, id),
-    history(@readings, id),
-  )
+fn estimate_or_refuse(batch: Batch, changes: [LeafChange], readings: [Reading]) -> Estimate {
+  Batch { loaded_weight, loaded_moisture, loaded_at, recipe, .. } = batch
+  estimate_from(loaded_weight, loaded_moisture, loaded_at, recipe, changes, readings)
     else fail error.conflict(
       "A leaf change would empty or overload the trough. Check its weight, or give an earlier start.",
       code: "impossible_change",
     )
+}
+
+// Call this after any change to a batch's history or recipe, or `State.rules` won't be proved.
+pub fn State.reestimate(edit self, id: Str) {
+  var batch = @withering_batch(id)
+  batch.estimate = estimate_or_refuse(batch, history(@leaf_changes, id), history(@readings, id))
   @batches.put(id, batch)
 }
 
@@ -237,12 +235,24 @@ pub fn State.withdraw_change(edit self, id: Str, change_id: Str) {
   @reestimate(id)
 }
 
-// Takes a batch out of its trough. Its last estimate is kept in place of its readings.
-pub fn State.unload(edit self, id: Str, stage: Stage, now: Moment) -> Batch {
+// Takes a batch out of its trough. Its estimate is kept in place of its readings. If it's known
+// when workers began to lift it out, that leaves out the readings that could show their work.
+pub fn State.unload(
+  edit self,
+  id: Str,
+  stage: Stage,
+  now: Moment,
+  lifted_from: Moment? = none,
+) -> Batch {
   require stage is not :withering
   claim if succeeds and (old self).is_up_to_date() { @is_up_to_date() }
 
-  batch = Batch { ..@withering_batch(id), stage, unloaded_at: now }
+  var batch = Batch { ..@withering_batch(id), stage, unloaded_at: now }
+  if lifted_from is some(start) {
+    undisturbed = history(@readings, id).filter(reading => reading.at < start - margin)
+    batch.estimate = estimate_or_refuse(batch, history(@leaf_changes, id), undisturbed)
+  }
+
   @batches.put(id, batch)
   _ = @readings.remove_range(:under(id))
   prove every other: Text {
