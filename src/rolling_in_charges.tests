@@ -2,7 +2,9 @@
 import json
 import tasks
 import server/scenarios { Reply, TestClient }
-import ./scene { change_form, connect, Controller, load, moisture_and_warnings, with_factory }
+import ./scene {
+  change_form, connect, Controller, load, moisture_and_warnings, start_shift, with_factory,
+}
 import ./units { Kilograms }
 
 with scenarios
@@ -603,5 +605,23 @@ test "whatever the scale shows of a last charge, the batch keeps its unlifted tw
     }
 
     expect floor.change_count(lot) == floor.change_count(twin)
+  })
+}
+
+test "a batch is still paced for a roller's shift once the roller is given a capacity" {
+  with_factory((officer, worker) => {
+    floor = Floor { officer, worker, began: Clock.now() }
+    start_shift(officer, "r1", floor.began + 12h)
+    for body in [`{"capacity_kg":250}`, `{}`] {
+      roller = officer.put("/rollers/r1", body)
+      expect roller.is_time_near("free_at", 12h) and roller.json_at("capacity_kg") == "250.000"
+    }
+
+    lot = floor.loads("t1", 1000)
+    expect (json.decode<F64>(lot.scale.reports(1000).json_at("warm_air_kw")) - 29.8).abs() < 0.1
+
+    freed = officer.put("/rollers/r1", `{"available_from":null}`)
+    expect freed.is_time_near("free_at", 0s) and freed.json_at("capacity_kg") == "250.000"
+    expect lot.scale.goes_on(1, 1000).json_at("warm_air_kw") == "180.900"
   })
 }
