@@ -39,3 +39,20 @@ test "only an officer changes a recipe, and the rest of it stays" with scenarios
     expect worker.get(path).json_at("target_moisture_percent") == "58.00"
   })
 }
+
+test "patching a recipe changes only the field that was sent, even if others have defaults"
+    with scenarios {
+  fields = ["target_moisture_percent", "max_celsius", "rolling_minutes", "turn_every_minutes"]
+  with_factory((officer, worker) => {
+    path = "/batches/{load(worker, "t1")}"
+    for value in [25, 26] {
+      for sent in fields {
+        before = worker.get(path)
+        after = officer.patch(path, json.object().put(sent, value).finish())
+        for field in fields {
+          expect (after.json_at(field) != before.json_at(field)) == (field == sent)
+        }
+      }
+    }
+  })
+}

@@ -57,6 +57,17 @@ fn roller_view(name: Str, roller: Roller, now: Moment) -> RollerView {
 
 fn put_roller(officer: Staff<Text>, request: Request, roller: Name, form: RollerForm) -> Response {
   database.write(request, officer, (state, tx) => {
+    // The settings that were sent are saved, and nothing else about any roller changes.
+    claim if succeeds {
+      was = (old state).rollers.row(roller) else Roller {}
+      state.rollers.differs_only_at((old state).rollers, roller)
+        and state.rollers.row(roller) == Roller {
+          ..was,
+          available_from: if form.available_from is some(sent) { sent } else { was.available_from },
+          capacity: if form.capacity_kg is some(sent) { sent } else { was.capacity },
+        }
+    }
+
     var row = state.rollers.get(roller) else Roller {}
     row.available_from = form.available_from
     if form.capacity_kg is some(capacity) { row.capacity = capacity }
