@@ -22,6 +22,7 @@
 11. Leaf that's lifted for a charge with a recorded start is never mistaken for moisture, even if
     that charge empties the trough.
 12. A refused roll changes nothing.
+13. Putting a roller changes only the settings that were sent.
 
 ## Other rules
 - Partly rolled batches go first, by when their first standing charges were recorded. After them,

@@ -45,8 +45,8 @@ fn remove_trough(officer: Staff<Text>, request: Request, trough: Name) -> Respon
   })
 }
 
-// A capacity that's left out is kept, and a null removes it.
-data RollerForm is Json { available_from: Moment?, capacity_kg: LeafWeight?? }
+// A setting that's left out is kept, and a null removes it.
+data RollerForm is Json { available_from: Moment??, capacity_kg: LeafWeight?? }
 
 data RollerView { name: Text, free_at: Moment, capacity_kg: LeafWeight? }
 RollerView is Json { writes_null = true }
@@ -63,13 +63,13 @@ fn put_roller(officer: Staff<Text>, request: Request, roller: Name, form: Roller
       state.rollers.differs_only_at((old state).rollers, roller)
         and state.rollers.row(roller) == Roller {
           ..was,
-          available_from: if form.available_from is some(sent) { sent } else { was.available_from },
-          capacity: if form.capacity_kg is some(sent) { sent } else { was.capacity },
+          available_from: form.available_from else was.available_from,
+          capacity: form.capacity_kg else was.capacity,
         }
     }
 
     var row = state.rollers.get(roller) else Roller {}
-    row.available_from = form.available_from
+    if form.available_from is some(time) { row.available_from = time }
     if form.capacity_kg is some(capacity) { row.capacity = capacity }
     state.rollers.put(roller, row)
     http.json_of(200, roller_view(roller, row, tx.now))

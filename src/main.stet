@@ -24,6 +24,7 @@
 //   an estimate flags it, and `overview.plan_view` that the plan shows the flag.
 // - A batch is late while there's air that it could have. `plan.is_well_paced` rules that out.
 // - A trough holds two batches. The unique index in `BatchIndexes` refuses that.
+// - Putting a roller changes a setting that wasn't sent. `equipment.put_roller` rules that out.
 // - A worker changes the equipment or a recipe, or anyone but a trough's controller reports for it.
 //   `State.rules` refuses those, whichever route tries.
 
