@@ -1,10 +1,7 @@
 # Notes
 
 ## Open questions
-- **What's the status of a partly rolled batch that has no reading?** It isn't planned, so it shows
-  `awaiting_reading`, which says why it has no charges. The alternative is `rolling`.
-- **Should a roll accept `"last": false`?** None of the three forms has it, so it gets 400. The
-  alternative is to take it as left out, but with `roller` alone that would empty the trough.
+None.
 
 ## Rules that must always hold
 1. No two charges are planned on one roller at once, whether of one batch or of two.

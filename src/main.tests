@@ -49,6 +49,10 @@ fn set_up_shift(name: Str) -> Customer {
   manager = logged_in("manager")
   (officer, worker) = (hire(manager, "{name}-officer", "officer"), hire(manager, name, "worker"))
   _ = try_to_hire(officer, "{name}-spare", "worker")
+  passwords = json.object()
+    .put("password", "{name}-spare of the loft")
+    .put("new_password", "two leaves and a bud")
+  _ = logged_in("{name}-spare").post("/password", passwords.finish())
   _ = try_to_hire(manager, "{name}-manager", "manager")
   _ = officer.put("/troughs/{name}-old", `{"airflow_m3_per_minute":900}`)
   _ = officer.delete("/troughs/{name}-old")
@@ -60,6 +64,11 @@ fn set_up_shift(name: Str) -> Customer {
   last = json.object().put("roller", name).put("weight_kg", 250).put("last", true)
   _ = worker.post("/batches/{load(worker, name)}/roll", last.finish())
   _ = worker.post("/rollers/{name}/finish", "")
+  _ = worker.post(
+    "/batches/{load(worker, name)}/roll",
+    last.put("started_at", Clock.now()).finish(),
+  )
+  _ = worker.post("/rollers/{name}/finish", "")
   batch = load(worker, name)
   controller = connect(officer, name)
   _ = controller.reports(990)
@@ -67,6 +76,8 @@ fn set_up_shift(name: Str) -> Customer {
   _ = officer.put("/rollers/{name}", `{"capacity_kg":250}`)
   charge = json.object().put("roller", name).put("weight_kg", 250).put("started_at", Clock.now())
   _ = worker.post("/batches/{batch}/roll", charge.finish())
+  _ = worker.post("/rollers/{name}/finish", "")
+  _ = worker.post("/batches/{batch}/roll", charge.put("last", false).finish())
   _ = worker.post("/rollers/{name}/finish", "")
   Customer {
     people: [officer, worker, controller.client],

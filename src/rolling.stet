@@ -33,11 +33,11 @@ fn Portion.started_at(self) -> Moment? {
 
 fn RollForm.portion(self) -> Portion {
   // Any charge that's weighed may have a start, and a start is never dropped.
-  claim if @weight_kg is not none and @started_at is not none and @last != false { succeeds }
+  claim if @weight_kg is not none and @started_at is not none { succeeds }
   claim if succeeds { result.started_at() == @started_at }
 
   match (@weight_kg, @started_at, @last) {
-    (some(weight), some(started_at), none) => :part(weight, started_at)
+    (some(weight), some(started_at), none | some(false)) => :part(weight, started_at)
     (some(weight), started_at, some(true)) => :last(weight, started_at)
     (none, none, none) => :all_as_estimated
     else => fail error.bad_request(

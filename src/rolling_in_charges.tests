@@ -239,7 +239,7 @@ test "a roll in none of its forms, or with an impossible removal, changes nothin
       on("r1").put("last", false),
       on("r1").put("weight_kg", 250).put("last", false),
       on("r1").put("started_at", floor.began).put("last", true),
-      floor.charge("r1", 250, 10).put("last", false),
+      on("r1").put("started_at", floor.began).put("last", false),
       floor.charge("r1", 0, 10),
       floor.charge("r1", 250, -2),  // That's before the loading.
       floor.charge("r1", 250, 17),  // That's in the future.
@@ -252,6 +252,16 @@ test "a roll in none of its forms, or with an impossible removal, changes nothin
     expect refusal.status() == 409 and refusal.text_at("error") == "impossible_change"
     expect floor.records(lot) == before
     expect floor.rolls(lot, floor.charge("r1", 250, 10)).status() == 200
+  })
+}
+
+test "last may be false in a charge with a weight and a start, which leaves the rest" {
+  with_large_rollers(floor => {
+    lot = floor.loads("t1", 550)
+    _ = lot.scale.goes_on(11, 550)
+    _ = lot.scale.goes_on(4, 300)
+    expect floor.rolls(lot, floor.charge("r1", 250, 10).put("last", false)).status() == 200
+    expect floor.queue() == ["t1 rolling"] and moisture_and_warnings(floor.worker) == "60.00 []"
   })
 }
 
