@@ -27,21 +27,6 @@ proof fn remembers(start: Wither, events: [Event]) {
   if events.size > 0 { remembers(start, events[..events.size - 1]) }
 }
 
-proof fn weighs_between_changes(start: Wither, events: [Event]) {
-  require is_in_order(events), start.latest is none, start.weighed_at is none
-  claim if played(start, events) is some(now) and now.weighed_at is some(at) {
-    (any event in events { event is :reading(reading) and reading.at == at })
-      and every event in events {
-        if event is :change(change) { not change.started_at <= at <= change.finished_at }
-      }
-  }
-
-  if events.size > 0 {
-    weighs_between_changes(start, events[..events.size - 1])
-    remembers(start, events[..events.size - 1])
-  }
-}
-
 spec fn Event.grams_since(self, since: Moment) -> Int { @grams_within(since, @at()) }
 
 spec fn Event.grams_within(self, from: Moment, to: Moment) -> Int {

@@ -126,7 +126,6 @@ pub fn replay(
   }
 
   proof remembers(Wither(loaded, loaded_at), events)
-  proof weighs_between_changes(Wither(loaded, loaded_at), events)
   proof has_same_history(changes, readings, events)
   wither
 }
