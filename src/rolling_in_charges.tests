@@ -350,9 +350,13 @@ test "partly rolled batches go by when their first standing charges were recorde
   })
 }
 
+fn Floor.loads_unweighed(self, trough: Str) -> Lot {
+  Lot { path: "/batches/{load(@worker, trough)}", scale: connect(@officer, trough) }
+}
+
 test "a partly rolled batch isn't planned until it has a reading" {
   with_floor(floor => {
-    lot = Lot { path: "/batches/{load(floor.worker, "t1")}", scale: connect(floor.officer, "t1") }
+    lot = floor.loads_unweighed("t1")
     expect floor.rolls(lot, floor.charge("r1", 250, 0)).status() == 200
     expect floor.queue() == ["t1 awaiting_reading"] and floor.charges(0).is_empty()
     expect lot.scale.reports(750).int_at("fan_percent") == 20
@@ -592,7 +596,7 @@ test "whatever the scale shows of a last charge, the batch keeps its unlifted tw
 ) {
   set_time_limit(120s)
   with_large_rollers(floor => {
-    (lot, twin) = (floor.loads("t1", 1000), floor.loads("t2", 1000))
+    (lot, twin) = (floor.loads_unweighed("t1"), floor.loads_unweighed("t2"))
     scenarios.wait(30m)
     cutoff = floor.began + (start - 2) * 1m
     for turn, shown in shown_meanwhile {
@@ -600,6 +604,7 @@ test "whatever the scale shows of a last charge, the batch keeps its unlifted tw
     }
 
     for either in [lot, twin] {
+      expect either.scale.reports_for(floor.began + 10s, 1000).status() == 200
       for minute in 1..=start - 2 {
         weight = Kilograms(1000 - minute * loss_per_minute)
         expect either.scale.reports_for(floor.began + minute * 1m - 1ms, weight).status() == 200
