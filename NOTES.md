@@ -20,13 +20,19 @@ None.
     that charge empties the trough.
 12. A refused roll changes nothing.
 13. Putting a roller changes only the settings that were sent.
+14. A batch's planned charges are as even as their rollers' capacities allow.
+15. Evening changes no charge's roller or times, and no batch's place in the order, finishing time,
+    fan or warm air.
 
 ## Other rules
 - Partly rolled batches go first, by when their first standing charges were recorded. After them,
   the batch that could be ready soonest gets the rollers and the heater first. Ties go by loading
   order.
-- A small remainder takes a whole turn on a roller. A batch is split to fit a small roller that's
-  free first, even if a larger one comes free a moment later.
+- Even a gram that doesn't fit gives a batch another charge, with a whole turn on a roller. A batch
+  is split to fit a small roller that's free first, even if a larger one comes free a moment later.
+- A roller that's too small for an even share is planned full, and the batch's other charges share
+  the rest. Leftover grams go to the first charges whose rollers have room for them.
+- A batch that's warned `leaf_unplanned` has all its 100 charges full, however uneven that is.
 - There's no shortest wither, so a batch is hurried whenever a roller would stand idle.
 - Whoever loads a batch chooses its temperature limit, up to 60 degrees.
 - Warm air is used only at full fan. A loaded trough's fan never runs below 20%, so a batch that
