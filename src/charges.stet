@@ -1,5 +1,6 @@
-// Splits a batch into charges that fit the rollers, and books a roller for each.
+// Splits a batch into even charges that fit the rollers, and books a roller for each.
 import json { Json }
+import ./shares { share_evenly }
 import ./units { Kilograms, LeafWeight }
 
 const max_charges = 100
@@ -45,7 +46,8 @@ pub spec fn are_no_sooner(rollers: Map<Text, Opening>, before: Map<Text, Opening
   }
 }
 
-// Gives each charge to the roller that's free first, and moves that roller's opening past it.
+// Gives each charge to the roller that's free first, and moves that roller's opening past it. It
+// books as many as it would take if each filled its roller, and then evens out their weights.
 pub fn book(
   edit rollers: Map<Text, Opening>,
   weight: LeafWeight,
@@ -89,6 +91,17 @@ pub fn book(
     rollers[name] = Opening { ..opening, free_at: ends_at }
     charges.push(Charge { roller: name, starts_at, ends_at, weight_kg })
     left -= weight_kg
+  }
+
+  evened(charges, rollers)
+}
+
+// Shares the charges' total weight among them, as evenly as their rollers' capacities allow.
+fn evened(take charges: List<Charge>, rollers: Map<Text, Opening>) -> List<Charge> {
+  total = charges.sum(charge => charge.weight_kg.units)
+  limits = charges.map(charge => rollers.get(charge.roller)?.capacity?.units else total)
+  for index, grams in share_evenly(total, limits) {
+    charges[index].weight_kg = Kilograms.units(grams)
   }
 
   charges

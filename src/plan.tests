@@ -1,4 +1,5 @@
 import ./air { Air, gentlest }
+import ./units { Kilograms }
 
 const start = Moment.epoch()
 
@@ -64,24 +65,40 @@ type Wait = Int where 0 <= it <= 4
 data Machine { waits: Wait, takes: Load? }
 data Waiting { kilograms: Load, extra_minutes: Wait }
 
-// The ticket's rule for batches that are ready, followed a minute at a time. Each roller that's
-// idle, in order of name, takes what it can from the first batch that's still owed a charge.
+// A turn on a roller, and the grams that it has room for.
+data Turn { label: Text, room: Int }
+
+// Fills any turn that has no room for more than an even share, and starts again without it. Once
+// there's none, the rest get even shares, and the first of them a leftover gram each.
+fn shared_out(grams: Int, turns: [Turn]) -> List<Int> {
+  if turns.find_where(turn => turn.room * turns.size <= grams) is some(full) {
+    var others = shared_out(grams - turns[full].room, turns[..full] + turns[full + 1..])
+    others.insert(full, turns[full].room)
+    return others
+  }
+
+  List.filled_by(turns.size, at => grams / turns.size + if at < grams % turns.size { 1 } else { 0 })
+}
+
+// The tickets' rules for batches that are ready, followed a minute at a time. Each roller that's
+// idle, in order of name, gives a turn to the first batch whose turns can't yet hold it.
 fn rolled_by_the_minute(machines: [Machine], queue: [Waiting]) -> List<Text> {
   var busy_until = machines.map(machine => Int(machine.waits)), log = List<Text>()
-  var batch_at = 0, taken = 0, turns = 0, minute = 0
+  var batch_at = 0, turns = List<Turn>(), minute = 0
   while batch_at < queue.size {
     for index, machine in machines {
       waiting = queue.get(batch_at) else break
       if busy_until[index] > minute { continue }
-      weight = min(machine.takes else 600, waiting.kilograms - taken)
       busy_until[index] = minute + 1 + waiting.extra_minutes
-      log.push("{batch_at} r{index + 1} {minute} {busy_until[index]} {weight}.000")
-      taken += weight
-      turns += 1
-      if taken == waiting.kilograms or turns == 100 {
+      label = "{batch_at} r{index + 1} {minute} {busy_until[index]}"
+      turns.push(Turn { label, room: 1000 * (machine.takes else 600) })
+      if turns.sum(turn => turn.room) >= 1000 * waiting.kilograms or turns.size == 100 {
+        for at, grams in shared_out(1000 * waiting.kilograms, turns) {
+          log.push("{turns[at].label} {Kilograms.units(grams)}")
+        }
+
         batch_at += 1
-        taken = 0
-        turns = 0
+        turns.clear()
       }
     }
 

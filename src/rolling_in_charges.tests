@@ -64,8 +64,10 @@ test "a batch is paced for its first charge, which follows all those of the batc
     shift = json.object().put("available_from", floor.began + 12h).finish()
     expect floor.officer.put("/rollers/r1", shift).json_at("capacity_kg") == "250.000"
     for trough in ["t1", "t2"] { _ = floor.loads(trough, 1000) }
-    expect floor.charges(0) == ["250 kg on r1 at 720", "250 kg on r1 at 750", "50 kg on r1 at 780"]
-    expect floor.charges(1) == ["250 kg on r1 at 810", "250 kg on r1 at 840", "50 kg on r1 at 870"]
+    expect floor.charges(0)
+      == ["183.334 kg on r1 at 720", "183.333 kg on r1 at 750", "183.333 kg on r1 at 780"]
+    expect floor.charges(1)
+      == ["183.334 kg on r1 at 810", "183.333 kg on r1 at 840", "183.333 kg on r1 at 870"]
 
     seen = floor.worker.get("/plan")
     for line, kilowatts in [29.8, 20.6] {
@@ -73,7 +75,7 @@ test "a batch is paced for its first charge, which follows all those of the batc
     }
 
     expect seen.json_at("batches.1.rolling")
-      == seen.json_at("batches.1.charges.0").replace(`,"weight_kg":250.000`, "")
+      == seen.json_at("batches.1.charges.0").replace(`,"weight_kg":183.334`, "")
   })
 }
 
@@ -81,7 +83,8 @@ test "a ready batch is shared among the rollers by their capacities" {
   with_floor(floor => {
     floor.sets_capacity("r2", "200")
     _ = floor.loads("t1", 550)
-    expect floor.charges(0) == ["250 kg on r1 at 0", "200 kg on r2 at 0", "100 kg on r1 at 30"]
+    expect floor.charges(0)
+      == ["183.334 kg on r1 at 0", "183.333 kg on r2 at 0", "183.333 kg on r1 at 30"]
 
     floor.sets_capacity("r2", "null")
     expect floor.charges(0) == ["250 kg on r1 at 0", "300 kg on r2 at 0"]
@@ -160,7 +163,7 @@ test "lowering a capacity leaves a charge that's rolling alone" {
     (first, second) = (floor.loads("t1", 250), floor.loads("t2", 250))
     expect floor.rolls(first, on("r1")).status() == 200
     floor.sets_capacity("r1", "200")
-    expect floor.charges(0) == ["200 kg on r1 at 30", "50 kg on r1 at 60"]
+    expect floor.charges(0) == ["125 kg on r1 at 30", "125 kg on r1 at 60"]
     expect floor.rolls(second, on("r1")).text_at("error") == "roller_busy"
 
     expect floor.worker.post("/rollers/r1/finish", "").status() == 204
@@ -194,7 +197,7 @@ test "a charge is a removal that names its roller, and isn't taken for moisture"
     }
 
     expect floor.queue() == ["t1 rolling"] and moisture_and_warnings(floor.worker) == "60.00 []"
-    expect floor.charges(0) == ["250 kg on r1 at 45", "50 kg on r1 at 75"]
+    expect floor.charges(0) == ["150 kg on r1 at 45", "150 kg on r1 at 75"]
 
     listed = floor.worker.get("{lot.path}/leaf-changes")
     expect listed.int_at("leaf_changes.size") == 1
@@ -311,7 +314,7 @@ test "a partly rolled batch goes first, at its present weight, and is neither hu
     expect floor.queue() == ["t2 rolling", "t1 ready"]
     expect moisture_and_warnings(floor.worker) == "78.00 []"
     expect floor.charges(0) == ["250 kg on r1 at 35", "250 kg on r1 at 65", "250 kg on r1 at 95"]
-    expect floor.charges(1)[0] == "250 kg on r1 at 125"
+    expect floor.charges(1)[0] == "183.334 kg on r1 at 125"
 
     seen = floor.worker.get("/plan")
     expect seen.is_time_near("batches.0.ready_at", 0s)
@@ -326,8 +329,8 @@ test "withdrawing its only charge puts a batch back in its place, and doesn't fr
   with_floor(floor => {
     floor.withdraws_first_change(floor.rolls_out_of_turn())
     expect floor.queue() == ["t1 ready", "t2 hurrying"]
-    expect floor.charges(0)[0] == "250 kg on r1 at 35"
-    expect floor.charges(1).map(charge => charge.cut(' ').0) == ["250", "250", "50"]
+    expect floor.charges(0)[0] == "183.334 kg on r1 at 35"
+    expect floor.charges(1).map(charge => charge.cut(' ').0) == ["183.334", "183.333", "183.333"]
   })
 }
 

@@ -73,7 +73,7 @@ fn check_plan(plan: Plan) {
   }
 }
 
-// Each batch comes to 523.81 kg at its target, which is 99 full charges and a smaller one.
+// Each batch comes to 523.81 kg at its target, which is too much for 99 charges.
 const roller_capacity: Kilograms = 5.25
 
 fn check_charges(plan: Plan) {
@@ -83,7 +83,16 @@ fn check_charges(plan: Plan) {
     if line.charges.size != 100 { panic("a batch doesn't have 100 charges") }
     is_whole = line.charges.sum(charge => charge.weight_kg) == 523.81
     if is_whole == line.warnings.has("leaf_unplanned") { panic("the charges don't add up") }
-    for charge in line.charges {
+    for index, charge in line.charges {
+      share: Kilograms = if not is_whole {
+        roller_capacity
+      } else if index < 10 {
+        5.239
+      } else {
+        5.238
+      }
+
+      if charge.weight_kg != share { panic("the charges aren't even") }
       if charge.weight_kg > roller_capacity { panic("a charge is too large") }
       if busy_until.put(charge.roller, charge.ends_at) is some(until) and charge.starts_at < until {
         panic("two charges are on one roller at once")
