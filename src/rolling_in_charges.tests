@@ -643,3 +643,105 @@ test "a batch is still paced for a roller's shift once the roller is given a cap
     expect lot.scale.goes_on(1, 1000).json_at("warm_air_kw") == "180.900"
   })
 }
+
+// A factory whose rollers, r1 and r2, each take 250 kg.
+fn with_two_rollers(scene: fn(Floor)) {
+  with_floor(floor => {
+    floor.sets_capacity("r2", "250")
+    scene(floor)
+  })
+}
+
+test "a batch's charges are even, and are the same after a restart" {
+  with_two_rollers(floor => {
+    _ = floor.loads("t1", 550)
+    even: List<Text> = ["183.334 kg on r1 at 0", "183.333 kg on r2 at 0", "183.333 kg on r1 at 30"]
+    expect floor.charges(0) == even
+
+    scenarios.power_loss()
+    scenarios.start([])
+    expect floor.charges(0) == even
+  })
+}
+
+test "a gram too many takes another charge, and leftover grams go to the first charges" {
+  with_two_rollers(floor => {
+    lot = floor.loads("t1", 500)
+    expect floor.charges(0) == ["250 kg on r1 at 0", "250 kg on r2 at 0"]
+
+    lot.shows([500.001])
+    expect floor.charges(0)
+      == ["166.667 kg on r1 at 1", "166.667 kg on r2 at 1", "166.667 kg on r1 at 31"]
+
+    lot.shows([500.003])
+    expect floor.charges(0)
+      == ["166.668 kg on r1 at 2", "166.668 kg on r2 at 2", "166.667 kg on r1 at 32"]
+  })
+}
+
+test "a batch that fits one roller isn't spread to another that's idle" {
+  with_two_rollers(floor => {
+    _ = floor.loads("t1", 220, loaded: 400)
+    expect floor.charges(0) == ["220 kg on r1 at 0"]
+  })
+}
+
+test "each batch is evened by itself, and keeps its times and its warm air" {
+  with_floor(floor => {
+    start_shift(floor.officer, "r1", floor.began + 12h)
+    _ = floor.loads("t1", 1000)
+    _ = floor.loads("t2", 600, loaded: 600)
+    expect floor.charges(0)
+      == ["183.334 kg on r1 at 720", "183.333 kg on r1 at 750", "183.333 kg on r1 at 780"]
+    expect floor.charges(1) == ["165 kg on r1 at 810", "165 kg on r1 at 840"]
+
+    seen = floor.worker.get("/plan")
+    for line, kilowatts in [29.8, 20.6] {
+      expect (json.decode<F64>(seen.json_at("batches.{line}.warm_air_kw")) - kilowatts).abs() < 0.1
+    }
+  })
+}
+
+test "a roller that takes any weight gets an even share, or everything if it's first" {
+  with_large_rollers(floor => {
+    floor.sets_capacity("r1", "400")
+    _ = floor.loads("t1", 550)
+    expect floor.charges(0) == ["275 kg on r1 at 0", "275 kg on r2 at 0"]
+
+    floor.sets_capacity("r1", "null")
+    floor.sets_capacity("r2", "400")
+    expect floor.charges(0) == ["550 kg on r1 at 0"]
+  })
+}
+
+test "a worker may roll more or less than was planned, and what's left is evened" {
+  (rolled, share) = each((Kilograms(200), 175), (Kilograms(50), 250))
+  with_two_rollers(floor => {
+    lot = floor.loads("t1", 550)
+    _ = lot.scale.goes_on(11, 550)
+    _ = lot.scale.goes_on(4, 550 - rolled)
+    reply = floor.rolls(lot, floor.charge("r1", rolled, 10))
+    expect reply.status() == 200 and reply.json_at("weight_kg") == "{rolled}"
+
+    listed = floor.worker.get("{lot.path}/leaf-changes")
+    expect listed.json_at("leaf_changes.0.weight_kg") == "{rolled}"
+    expect floor.queue() == ["t1 rolling"] and moisture_and_warnings(floor.worker) == "60.00 []"
+    expect floor.charges(0) == ["{share} kg on r2 at 15", "{share} kg on r1 at 45"]
+  })
+}
+
+test "a wet batch's charges share what it will weigh at its target" {
+  with_floor(floor => {
+    for roller in ["r1", "r2"] { floor.sets_capacity(roller, "400") }
+    expect floor.loads_unweighed("t1").scale.reports(990).status() == 200
+
+    seen = floor.worker.get("/plan")
+    expect seen.int_at("batches.0.charges.size") == 2
+    for index, roller in ["r1", "r2"] {
+      charge = "batches.0.charges.{index}"
+      expect seen.text_at("{charge}.roller") == roller
+      expect seen.json_at("{charge}.weight_kg") == "261.905"
+      expect seen.json_at("{charge}.starts_at") == seen.json_at("batches.0.ready_at")
+    }
+  })
+}
