@@ -29,10 +29,37 @@ pub spec fn add_up(charges: [Charge], weight: LeafWeight) -> Bool {
   charges.size <= 100 and (grams == weight.units or (charges.size == 100 and grams < weight.units))
 }
 
+// Whether no charge whose roller has room is lighter than a later one, or over a gram lighter than
+// an earlier one.
+pub spec fn are_even(charges: [Charge], rollers: Map<Text, Opening>) -> Bool {
+  every i, charge in charges {
+    every j, other in charges {
+      rollers.get(charge.roller)?.capacity == charge.weight_kg
+        or other.weight_kg.units <= charge.weight_kg.units + if j < i { 1 } else { 0 }
+    }
+  }
+}
+
+// Whether these differ in nothing but their weights.
+spec fn are_same_turns(charges: [Charge], before: [Charge]) -> Bool {
+  charges.size == before.size and every i, charge in charges {
+    charge == Charge { ..before[i], weight_kg: charge.weight_kg }
+  }
+}
+
 // When the last of these charges that's on this roller ends.
 pub spec fn last_end(charges: [Charge], name: Text) -> Moment? {
   last = try charges.last()
   if last.roller == name { last.ends_at } else { last_end(charges[..charges.size - 1], name) }
+}
+
+proof fn same_turns_end_alike(charges: [Charge], before: [Charge]) {
+  require are_same_turns(charges, before)
+  claim every name: Text { last_end(charges, name) == last_end(before, name) }
+
+  if not charges.is_empty() {
+    same_turns_end_alike(charges[..charges.size - 1], before[..before.size - 1])
+  }
 }
 
 // Whether these are the same rollers as `before`, and none is free any sooner.
@@ -56,6 +83,7 @@ pub fn book(
 ) -> List<Charge> {
   require rolling_time > 0s
   claim if (old rollers).is_empty() { result.is_empty() } else { add_up(result, weight) }
+  claim are_even(result, old rollers)
   claim every j in 0..result.size {
     every i in 0..j { takes_turns(result[i], result[j]) }
   }
@@ -83,6 +111,14 @@ pub fn book(
     invariant left >= 0
       and charges.sum(charge => charge.weight_kg.units) + left.units == weight.units
     invariant rollers.size == (old rollers).size and are_no_sooner(rollers, old rollers)
+    invariant every j in 0..charges.size {
+      every i in 0..j { takes_turns(charges[i], charges[j]) }
+    }
+
+    invariant if charges.first() is some(first) {
+      first_free(old rollers) is some((_, earliest))
+        and first.starts_at == max(earliest.free_at, ready_at)
+    }
 
     (name, opening) = first_free(rollers) else break
     starts_at = max(opening.free_at, ready_at)
@@ -98,12 +134,25 @@ pub fn book(
 
 // Shares the charges' total weight among them, as evenly as their rollers' capacities allow.
 fn evened(take charges: List<Charge>, rollers: Map<Text, Opening>) -> List<Charge> {
+  proved require every charge in charges {
+    charge.weight_kg <= (rollers.get(charge.roller)?.capacity else charge.weight_kg)
+  }
+
+  claim are_even(result, rollers) and are_same_turns(result, old charges)
+  claim every name: Text { last_end(result, name) == last_end(old charges, name) }
+  claim result.sum(charge => charge.weight_kg.units)
+    == (old charges).sum(charge => charge.weight_kg.units)
+  claim every charge in result {
+    charge.weight_kg <= (rollers.get(charge.roller)?.capacity else charge.weight_kg)
+  }
+
   total = charges.sum(charge => charge.weight_kg.units)
   limits = charges.map(charge => rollers.get(charge.roller)?.capacity?.units else total)
   for index, grams in share_evenly(total, limits) {
     charges[index].weight_kg = Kilograms.units(grams)
   }
 
+  proof same_turns_end_alike(charges, old charges)
   charges
 }
 

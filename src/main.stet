@@ -7,6 +7,8 @@
 // - A roller is planned or given more than its capacity. `overview.plan_view` rules that out for
 //   the plan, and `State.rules` for every charge that a roller takes.
 // - Leaf is left out of a batch's charges, and nobody is told. `overview.plan_view` rules that out.
+// - A batch's planned charges are less even than they could be. `overview.plan_view` rules that
+//   out, and `charges.evened` that evening changes anything but their weights.
 // - A partly rolled batch is hurried or warmed. `State.rules` rules that out for every command, and
 //   `overview.plan_view` for the plan.
 // - Warm air is assigned beyond the heater's capacity or a batch's temperature limit. `plan.make`

@@ -137,6 +137,19 @@ fn plan_view(state: State, now: Moment) -> PlanView {
       }
   }
 
+  // A charge is lighter than another of its batch only if its roller is full, or by a leftover gram
+  // that went to an earlier one.
+  claim every shown in result.batches {
+    every i, light in shown.charges {
+      every j, heavy in shown.charges {
+        if light.weight_kg < heavy.weight_kg {
+          state.rollers.row(light.roller)?.capacity == light.weight_kg
+            or (j < i and heavy.weight_kg.units == light.weight_kg.units + 1)
+        }
+      }
+    }
+  }
+
   // A batch that's planned is `rolling` just while it has a standing charge. It's then ready now,
   // with 20% fan and no warm air, and behind only those whose first charges were recorded earlier.
   claim every shown in result.batches {

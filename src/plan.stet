@@ -1,5 +1,7 @@
 // Orders the batches for the rollers, and paces each one to be ready when its roller is free.
-import ./charges { add_up, are_no_sooner, book, Charge, first_free, last_end, Opening, takes_turns }
+import ./charges {
+  add_up, are_even, are_no_sooner, book, Charge, first_free, last_end, Opening, takes_turns,
+}
 import ./pacing { Demand, Heater, horizon, Pace }
 import ./units { Heat, LeafWeight }
 
@@ -132,6 +134,9 @@ pub fn make(
       add_up(entry.charges, entry.candidate.weight)
     }
   }
+
+  // Each batch's charges are as even as their rollers allow.
+  claim every entry in result { are_even(entry.charges, rollers) }
 
   // The heater isn't overdrawn, and no leaf is scorched or left in still air.
   claim result.sum(entry => entry.heat().units) <= capacity.units
