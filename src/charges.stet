@@ -115,6 +115,15 @@ pub fn book(
       every i in 0..j { takes_turns(charges[i], charges[j]) }
     }
 
+    invariant every charge in charges {
+      charge.fits(old rollers)
+        and ready_at <= charge.starts_at
+        and charge.ends_at == charge.starts_at + rolling_time
+        and rollers.get(charge.roller) is some(next)
+        and charge.ends_at <= next.free_at
+    }
+
+    invariant if charges.is_empty() { identical(rollers, old rollers) }
     invariant if charges.first() is some(first) {
       first_free(old rollers) is some((_, earliest))
         and first.starts_at == max(earliest.free_at, ready_at)
