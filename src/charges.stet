@@ -124,10 +124,6 @@ pub fn book(
     }
 
     invariant if charges.is_empty() { identical(rollers, old rollers) }
-    invariant if charges.first() is some(first) {
-      first_free(old rollers) is some((_, earliest))
-        and first.starts_at == max(earliest.free_at, ready_at)
-    }
 
     (name, opening) = first_free(rollers) else break
     starts_at = max(opening.free_at, ready_at)

@@ -194,8 +194,10 @@ pub fn command_for(state: State, trough: Str, now: Moment) -> Command {
     else return Command.unheated(gentlest.fan, now)
   (demand, planned) = (entry.candidate.demand, entry.pace.setting)
 
-  // The plan was made from this batch's row, and so has this trough's airflow.
+  // The plan was made from this batch's row.
   prove state.batches.row(id) is some(row) and identical(row, batch) and batch.trough == trough
+
+  // So it has this trough's airflow.
   prove state.troughs.row(trough)?.airflow == demand.airflow
 
   // The others can hold more than there is, just after an officer has lowered the capacity.

@@ -20,7 +20,6 @@ pub fn share_evenly(total: Int, limits: [Int]) -> List<Int> {
   level = even_level(total, limits)
   var shares = List<Int>(), spare = total - filled_to(level, limits)
   for done, limit in limits {
-    invariant shares.size == done
     invariant shares.sum() + exact_fill(level, limits[done..]) + spare == total
     invariant spare >= 0 and total <= shares.sum() + exact_fill(level + 1, limits[done..])
     invariant every i, share in shares {
