@@ -76,3 +76,75 @@ These follow the written rules, but could hurt a user.
 
 Not tried: a full disk, or the overdraw that README.md describes for a report that arrives after
 its successor, which the owner has already accepted.
+
+## 2027-01-08, a second review, of 952733f
+
+The code and the setup are those of the review above, whose cases weren't repeated. Leaf that "dries
+by its commands" is the drying model's typical leaf, whose warm air stops when a command runs out.
+
+### Bugs
+
+**1. Setting the server's clock back counts a correctly recorded leaf change twice.**
+- Input: the scale shows 1,000 kg, and 1,300 kg from minute 21. Just after that report, a worker
+  records 300 kg added, with a start 15 seconds earlier. At minute 25 the plan shows 78.00%. The
+  clock is then set back ten minutes, and reports of 1,300 kg go on, with no `measured_at`.
+- Right: still 78.00%, since the weight hasn't changed. SPEC.md says that recorded leaf is never
+  mistaken for moisture. NOTES.md allows for a clock that's set back, but only until it catches up.
+- Seen: 79.17% an hour later and after a restart, with a rate of -1.17 and no warning. With 1,000 kg
+  added it's 83.50%, also unwarned. With 300 kg removed it's 82.04%, and the plan warns
+  `leaf_change_mismatch` of a record that was right.
+
+**2. After a short outage, the finishing time is hours too early, and the batch loses its heat.**
+- Input: the report at minute 0 gets 180.9 kW, which the controller uses for its ten minutes. Its
+  next report is at minute 11, and the leaf dries by its commands throughout.
+- Right: a finish at minute 239. With no outage, or one that ends at minute 9, the plan says 238,
+  and this leaf has missed just one minute of warm air.
+- Seen: at minute 11 the moisture is right, at 77.30%, but the finish is minute 79, with no warning.
+  At minute 26 it's still 174. An outage from minute 20 to 31 gives 186, and from 60 to 71 gives 216.
+- If the roller's shift begins at minute 240, the batch gets 29.3 kW at minute 11 and 110 kW at
+  minute 30, where it needs about 180. It never catches up, and is at 59.67% when the shift begins.
+
+**3. A batch that needs no heat is held back while the plan leaves its roller idle.**
+- Input: four of the usual batches, and a fifth of 1,000 kg at 65% with a limit of 20 degrees. All
+  dry by their commands, report every two minutes, and are rolled as soon as they're ready.
+- Right: the fifth is hurried. NOTES.md says "a batch is hurried whenever a roller would stand
+  idle". At full fan it's ready at minute 380, and could be rolled without delaying any other.
+- Seen: the four are planned at minutes 238, 414, 559 and 678, so the roller has over five idle hours
+  between them. The fifth is `holding_back` at 54% fan for minute 708. It was in fact rolled at 594,
+  so that forecast was also two hours out. With eight usual batches it gets 38%, for minute 1,002.
+- The order does fit NOTES.md's "could be ready soonest", if each batch could have the whole heater.
+  So the two rules pull apart here, and one of them may need rewording.
+
+### For the owner to decide
+
+- **Should README.md still advise an early start when leaf is swapped?** From 550 kg at 60%, 300 kg
+  was taken at minutes 10 to 12, and 300 kg at 78% added at minutes 13 to 15, which gives 69.82%.
+  Starting the addition at minute 9 gave 66.35%, unwarned, and then `ready` at a true 62.32%. With
+  both starts at minute 10, it's one or the other according to which was recorded first.
+- **Should a scale that's just below zero get a command?** An emptied trough that reported -0.2 kg
+  got 400, so it wasn't told to stop its fan, and a cooler batch got 409 `trough_too_warm`. A
+  humidity of 100.3% gets 400 too, which cuts off the warm air in fog.
+- **Should one 0 kg, as a controller starts up, condemn a good scale?** After ten silent hours and a
+  recorded removal of 500 kg, true reports of 100 kg gave 62.99%. With one 0 kg before them, half an
+  hour of those reports was ignored, and the batch stayed at 78.00% with `scale_failed`.
+- **Should a silent trough's fan be assumed to have run?** After a power cut stopped the fan from
+  hour 2 to hour 5, a batch that was paced for hour 12 got 180.9 kW for an hour. Its finish was at
+  first shown as after hour 15, unwarned, though it was on time.
+- **Should fresh leaf be accepted in a partly rolled trough?** 500 kg at 80% was added to one, and
+  was at once planned for rolling with the rest, at 20% fan and unwarned.
+- **Should a worker be able to end an overrun?** If an officer has recorded one by `available_from`,
+  as README.md suggests, `POST /rollers/r1/finish` gets 204 but doesn't free the roller.
+
+### Tried, with nothing wrong
+
+- A whole night of eight like batches sharing the heater. Each turn on the roller came within eight
+  minutes of the first plan's time for it. Scales with 2 kg of noise, and one stray weight.
+- A full disk. Reports and a roll got 507, no heat or roller was given away, and the roll's retry
+  was recorded once. A second server on the same data, and a damaged, emptied or missing journal,
+  were refused at startup. One that's cut in half loses its later changes, with a line in the log.
+- Upgrading data from b011971, the first saved layout, with withering and rolled batches.
+- A key after its issuer's new password or logout, after 400 days, and after its trough was removed
+  and made again. Eight replacements at once, and troughs whose names differ only in case.
+- One idempotency key across people, logins, bodies and routes. Misspelled and repeated fields, and
+  times at +05:30.
+- 200 controllers reporting at once, with 100 rollers of 5 kg. All were answered within 2 seconds.
