@@ -156,14 +156,73 @@ fn Pile.weight(self) -> F64 { @dry + @water }
 fn Pile.moisture(self) -> F64 { 100.0 * @water / @weight() }
 
 // Workers add leaf in place of leaving under 100 kg, so that the scale's rounding stays small.
-fn Pile.work(edit self, job: Job) -> Movement {
-  adds = job.adds or @weight() - F64(job.kilograms) < 100.0
-  gain = F64(if adds { job.kilograms } else { -job.kilograms })
-  percent = if adds and job.moisture is some(own) { F64(own) } else { @moisture() }
-  @water += gain * percent / 100.0
-  @dry += gain * (100.0 - percent) / 100.0
-  sack = LeafWeight(job.kilograms)
-  if adds { :added(sack, job.moisture.map(own => Moisture(own))) } else { :removed(sack) }
+fn Job.movement(self, kilograms_left: F64) -> Movement {
+  adds = @adds or kilograms_left - F64(@kilograms) < 100.0
+  sack = LeafWeight(@kilograms)
+  if adds { :added(sack, @moisture.map(own => Moisture(own))) } else { :removed(sack) }
+}
+
+// Moves this part of a change. Leaf with no moisture of its own has this `percent`.
+fn Pile.move(edit self, movement: Movement, part: F64, percent: F64) {
+  gain = part * F64(movement.gain().units) / 1_000.0
+  wet = if movement is :added(_, some(own)) { F64(own.units) / 10_000.0 } else { percent / 100.0 }
+  @water += gain * wet
+  @dry += gain * (1.0 - wet)
+}
+
+// Returns the percentage points of moisture that it loses.
+fn Pile.dries(edit self, hourly_percent: Int, minutes: F64) -> F64 {
+  was = @moisture()
+  @water -= @weight() * F64(hourly_percent) / 6_000.0 * minutes
+  was - @moisture()
+}
+
+// Lives through the minute that ends `now` in many small steps, each with its part of the changes
+// that are under way. Returns the percentage points that dried away.
+fn Pile.lives(edit self, now: Int, hourly_percent: Int, changes: [LeafChange]) -> F64 {
+  under_way = changes.filter(each => each.finished_at >= minute(now))
+  var dried = 0.0
+  for _ in 0..200 {
+    dried += @dries(hourly_percent, 1.0 / 400.0)
+    var halfway = copy self
+    halfway.move_all(under_way, 1.0 / 400.0, @moisture())
+    @move_all(under_way, 1.0 / 200.0, halfway.moisture())
+    dried += @dries(hourly_percent, 1.0 / 400.0)
+  }
+
+  dried
+}
+
+fn Pile.move_all(edit self, changes: [LeafChange], minutes: F64, percent: F64) {
+  for each in changes {
+    @move(each.movement, minutes / F64((each.finished_at - each.started_at) / 1m), percent)
+  }
+}
+
+// Its weight, less all of every removal that's under way.
+fn Pile.unclaimed(self, now: Int, changes: [LeafChange]) -> F64 {
+  under_way = changes.filter(each => each.finished_at > minute(now))
+  @weight() + F64(under_way.sum(each => min(each.movement.gain().units, 0))) / 1_000.0
+}
+
+fn Pile.shown(self) -> ScaleWeight {
+  Kilograms.from_float(@weight(), :half_even) else panic("that's a number")
+}
+
+// Its moisture, or the nearest that the lost weight allows to what the records make of `earlier`.
+// That limit is only for leaf that was added with its own moisture.
+fn Pile.expected_moisture(self, take earlier: Pile, changes: [LeafChange]) -> F64 {
+  if not changes.any(each => each.movement is :added(_, some(_))) { return @moisture() }
+  var least = earlier.weight()
+  for each in changes {
+    earlier.move(each.movement, 1.0, earlier.moisture())
+    least = min(least, earlier.weight())
+  }
+
+  lost = F64((earlier.shown() - @shown()).units) / 1_000.0
+  if lost >= least { return @moisture() }
+  limit = 100.0 * lost / (least - lost)
+  @moisture().clamp(earlier.moisture() - limit, earlier.moisture() + limit)
 }
 
 // The percentage of its weight that the leaf loses in an hour.
@@ -174,13 +233,12 @@ fn follow_pile(jobs: [Job], loss: HourlyLoss, reports_every: Pause, shown_meanwh
 
   // The percentage points that had dried away at each weighing, by its minute.
   var dried = 0.0, weighings: List<(Int, F64)> = [(0, 0.0)]
+  var last_weighed = pile, changes_weighed = 0
   for now in 1..=90 {
-    (was, lost) = (pile.moisture(), pile.weight() * F64(loss) / 6_000.0)
-    pile.water -= lost
-    dried += was - pile.moisture()
+    dried += pile.lives(now, loss, changes)
     if changes.size < jobs.size and now == jobs[..changes.size + 1].sum(job => Int(job.after)) {
       job = jobs[changes.size]
-      changes.push(change(now, now + job.lasts, pile.work(job)))
+      changes.push(change(now, now + job.lasts, job.movement(pile.unclaimed(now, changes))))
     }
 
     if now % reports_every != 0 { continue }
@@ -189,11 +247,18 @@ fn follow_pile(jobs: [Job], loss: HourlyLoss, reports_every: Pause, shown_meanwh
       continue
     }
 
-    shown = Kilograms.from_float(pile.weight(), :half_even) else panic("that's a number")
-    readings.push(reading(now, shown))
+    readings.push(reading(now, pile.shown()))
     weighings.push((now, dried))
     wither = wither_of(changes.reversed(), readings.reversed())
-    expect (F64(wither.leaf.moisture().units) / 100.0 - pile.moisture()).abs() < 0.01
+    expected = pile.expected_moisture(last_weighed, changes[changes_weighed..])
+    expect (F64(wither.leaf.moisture().units) / 100.0 - expected).abs() < 0.01
+    pile = Pile {
+      dry: pile.weight() * (1.0 - expected / 100.0),
+      water: pile.weight() * expected / 100.0,
+    }
+
+    last_weighed = pile
+    changes_weighed = changes.size
 
     rate = wither.curve.percent_per_hour() else continue
     (then, dried_then) = weighings.last_where(((at, _)) => now - at >= 60) else (0, 0.0)
@@ -229,12 +294,36 @@ test "the first weighing after hours without one finds the leaf's moisture" (
 ) {
   var pile = Pile {}, changes = List<LeafChange>(), now = 0
   for job in jobs {
-    changes.push(change(now, now, pile.work(job)))
+    movement = job.movement(pile.weight())
+    changes.push(change(now, now, movement))
+    pile.move(movement, 1.0, pile.moisture())
     for _ in 0..10 * job.after { pile.water -= pile.weight() * F64(loss) / 6_000.0 }
     now += 10 * job.after
   }
 
-  shown = Kilograms.from_float(pile.weight(), :half_even) else panic("that's a number")
-  wither = wither_of(changes, [reading(now, shown)])
+  wither = wither_of(changes, [reading(now, pile.shown())])
   expect (F64(wither.leaf.moisture().units) / 100.0 - pile.moisture()).abs() < 0.01
+}
+
+// Full warm air takes about 18% of the leaf's weight in an hour.
+type BriskLoss = Int where 0 <= it <= 20
+
+test "leaf that's moved steadily leaves a batch as wet as if it had been left alone" (
+  jobs: [Job; 4],
+  loss: BriskLoss,
+) {
+  var pile = Pile {}, untouched = Pile {}, changes = List<LeafChange>()
+  for now in 1..=100 {
+    _ = pile.lives(now, loss, changes)
+    _ = untouched.lives(now, loss, [])
+    if changes.size < jobs.size and now == jobs[..changes.size + 1].sum(job => Int(job.after)) {
+      job = Job { ..jobs[changes.size], moisture: none }
+      changes.push(change(now, now + 4 * job.lasts, job.movement(pile.unclaimed(now, changes))))
+    }
+  }
+
+  wither = wither_of(changes, [reading(0, 1000), reading(100, pile.shown())])
+  expect (F64(wither.leaf.moisture().units) / 100.0 - untouched.moisture()).abs() < 0.01
+  rate = wither.curve.percent_per_hour() else panic("it has two weighings")
+  expect (rate * 100.0 / 60.0 - (78.0 - untouched.moisture())).abs() < 0.002
 }
