@@ -8,6 +8,7 @@ None.
 2. Warm air is never assigned beyond the heater's capacity.
 3. Warm air is never assigned beyond a batch's temperature limit.
 4. Leaf that workers add or remove is never mistaken for a change in moisture once it's recorded.
+   If it's moved steadily and recorded truly, that holds even while the batch dries.
 5. A trough holds one batch at a time.
 6. Only an officer changes the equipment or a batch's limits, and only a trough's own controller
    reports for it.
@@ -43,9 +44,14 @@ None.
   and so does a batch's first charge. Until the commands in force fit the new capacity, no warm air
   is assigned.
 - Leaf that's added with no moisture counts as being as wet as the batch.
-- Between two weighings, leaf is taken to lose a steady share of its weight, which says how wet it
-  was at each leaf change. If that would take over 63% an hour, the loss all counts as having come
-  after the changes. The drying rate counts only the spells between the changes.
+- Between two weighings, the leaf in a trough is taken to be well mixed and to lose a steady share
+  of its weight, which says how wet it was as it was moved. If that would take over 63% an hour, or
+  steady work would have emptied the trough, the loss all counts as having come after the changes.
+  The drying rate leaves out what mixing did.
+- That loss follows the air that was ordered instead, if the batch's drying so far predicts it from
+  that air to within 25%, and no more than 2% worse than from air that stayed as it began.
+- Whether a leaf change would empty or overload its trough is judged with whole changes, in the
+  order of their starts.
 - A trough whose newest reading is ten minutes old is planned with no warm air. Its finishing time
   counts from now at its last known moisture, and the plan warns of it. The same goes after the
   server's clock is set back, until it passes that reading's time again.

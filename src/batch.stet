@@ -4,7 +4,7 @@ import ./command
 import ./leaf { Leaf }
 import ./reported_time { max_skew }
 import ./units { LeafWeight, Minutes, Moisture, Percent, Temperature }
-import ./wither { LeafChange, Reading, Wither }
+import ./wither { Handling, LeafChange, Reading, Wither }
 
 // How a batch is to be treated.
 pub data Recipe {
@@ -116,19 +116,24 @@ pub fn estimate_from(
 // change may show part of it.
 pub const margin = 2 * max_skew
 
-fn with_margins(changes: [LeafChange]) -> List<LeafChange> {
+fn with_margins(changes: [LeafChange]) -> List<Handling> {
   claim result.size == changes.size
   claim every i, change in changes {
     result.get(i) is some(wider)
       and wider.movement == change.movement
-      and wider.started_at == change.started_at - 2m
-      and wider.finished_at == change.finished_at + 2m
+      and wider.from == change.started_at - 2m
+      and wider.until == change.finished_at + 2m
   }
 
-  changes.map(change => LeafChange {
-    ..change,
-    started_at: change.started_at - margin,
-    finished_at: change.finished_at + margin,
+  changes.map(change => {
+    LeafChange { movement, started_at, finished_at, .. } = change
+    Handling {
+      movement,
+      started_at,
+      finished_at,
+      from: started_at - margin,
+      until: finished_at + margin,
+    }
   })
 }
 

@@ -29,25 +29,33 @@ pub fn Dried.new() -> Dried { Dried {} }
 pub fn Dried.plus(self, before: Leaf, after: Leaf) -> Dried {
   proved require before.dry_micrograms == after.dry_micrograms
 
-  (was, is_now) = (percent_water(before), percent_water(after))
+  @plus_fall(percent_water(before), percent_water(after))
+}
+
+// Adds a spell in which water alone took the moisture from one percentage to another.
+pub fn Dried.plus_fall(self, was: F64, is_now: F64) -> Dried {
   Dried {
     log_water: @log_water + (log_water(was) - log_water(is_now)),
     percent: @percent + (was - is_now),
   }
 }
 
+// Air of one drying power, and how long it blew.
+pub data Blow { power: F64, time: Duration }
+
 // A batch's drying over time.
-pub type Curve { points: List<Point> = [], exposure_since_weighing: F64 = 0.0 }
+pub type Curve { points: List<Point> = [], pub readonly air_since_weighing: List<Blow> = [] }
 
 pub fn Curve.new() -> Curve { Curve {} }
 
 pub fn Curve.add_exposure(edit self, power: F64, time: Duration) {
-  @exposure_since_weighing += power * hours(time)
+  @air_since_weighing.push(Blow { power, time })
 }
 
 // Notes a weighing, and how far the leaf has dried since the one before.
 pub fn Curve.add_weighing(edit self, at: Moment, dried: Dried) {
-  exposure = replace(edit @exposure_since_weighing, 0.0)
+  exposure = @air_since_weighing.sum(blow => blow.power * hours(blow.time))
+  @air_since_weighing.clear()
 
   // The first one only starts the curve, since the load may have been weighed on another scale.
   last = @points.last() else return @points.push(Point { at })
@@ -74,11 +82,16 @@ pub fn Curve.exposure_needed(self, leaf: Leaf, target: Moisture) -> F64 {
   (log_water(percent_water(leaf)) - log_water(F64(target.units) / 100.0)) / @response()
 }
 
+// How far `dried` is from what this exposure should have done, as a share of that.
+pub fn Curve.misfit(self, dried: Dried, exposure: F64) -> F64 {
+  (dried.log_water / (@response() * exposure) - 1.0).abs()
+}
+
 // This is always above 0. Leaf that has gained water, as in a mist, counts as not having dried.
 fn Curve.response(self) -> F64 {
   last = @points.last() else return typical_response
-  first =
-    @points.last_where(point => last.exposure - point.exposure >= learning_exposure) else @points[0]
+  old_enough = @points.partition_point(point => last.exposure - point.exposure >= learning_exposure)
+  first = @points[..old_enough].last() else @points[0]
   lost = max(last.log_water_lost - first.log_water_lost, 0.0)
   (lost + typical_response * typical_exposure) / (last.exposure - first.exposure + typical_exposure)
 }

@@ -21,6 +21,15 @@ pub fn Leaf.new(weight: LeafWeight, moisture: Moisture) -> Leaf {
   Leaf { weight, dry_micrograms: dry_micrograms_in(weight, moisture) }
 }
 
+// The leaf that a scale shows, if it has this `dry_share`, or none if no leaf could.
+pub fn Leaf.with_dry_share(shown: ScaleWeight, share: Int) -> Leaf? {
+  claim if result is some(leaf) { leaf.weight == shown and leaf.dry_share() == share }
+
+  weight = try LeafWeight.of(shown)
+  dry_micrograms = weight.units * share
+  if is_possible(weight, dry_micrograms) { Leaf { weight, dry_micrograms } } else { none }
+}
+
 // The dry matter in each gram of leaf, in micrograms.
 pub fn Leaf.dry_share(self) -> Int { @dry_micrograms / @weight.units }
 

@@ -1,7 +1,7 @@
 // The lemmas that carry the claims on each step of an estimate over to a whole history.
 part of wither
 
-proof fn has_same_history(changes: [LeafChange], readings: [Reading], events: [Event]) {
+proof fn has_same_history(changes: [Handling], readings: [Reading], events: [Event]) {
   require is_made_of(events, changes, readings)
   claim every change in changes { events.has(:change(change)) }
   claim every reading in readings { events.has(:reading(reading)) }
@@ -18,7 +18,7 @@ proof fn remembers(start: Wither, events: [Event]) {
   claim if played(start, events) is some(now) {
     (if now.latest is some(latest) { events.has(:reading(latest)) }) and every event in events {
       match event {
-        :change(change) => now.is_handled(change.finished_at)
+        :change(change) => now.is_handled(change.until)
         :reading(reading) => now.latest is some(newest) and reading.at <= newest.at
       }
     }
@@ -47,13 +47,13 @@ spec fn Event.is_only_work(
   @at() < since or match self {
     :change(change) => change.movement.is_between(driest, wettest)
     :reading(reading) => (any event in earlier {
-      event is :change(change) and reading.at <= change.finished_at
+      event is :change(change) and reading.at <= change.until
     }) or reading.weight.units == then.weight.units + earlier.sum(event => event.grams_since(since))
   }
 }
 
 proof fn only_work_in_order(
-  changes: [LeafChange],
+  changes: [Handling],
   readings: [Reading],
   events: [Event],
   then: Leaf,
@@ -66,7 +66,7 @@ proof fn only_work_in_order(
     reading.at < since or shows_only_work(reading, then, since, changes)
   })
       and (every change in changes {
-        change.started_at < since or change.movement.is_between(driest, wettest)
+        change.from < since or change.movement.is_between(driest, wettest)
       }) {
     every i in 0..events.size {
       events[i].is_only_work(events[..i], then, since, driest, wettest)
@@ -85,7 +85,7 @@ proof fn only_work_in_order(
 }
 
 proof fn earlier_changes_add_up(
-  changes: [LeafChange],
+  changes: [Handling],
   readings: [Reading],
   events: [Event],
   since: Moment,

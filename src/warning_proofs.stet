@@ -14,7 +14,7 @@ spec fn last_usable(start: Wither, events: [Event]) -> Reading? {
   usable_ending(start, events) else last_usable(start, events[..events.size - 1])
 }
 
-spec fn changes_since_usable(start: Wither, events: [Event]) -> [LeafChange] {
+spec fn changes_since_usable(start: Wither, events: [Event]) -> [Handling] {
   if events.size == 0 or usable_ending(start, events) is not none { return [] }
   earlier = changes_since_usable(start, events[..events.size - 1])
   if events[events.size - 1] is :change(change) { earlier + [change] } else { earlier }
@@ -42,7 +42,7 @@ spec fn is_contradiction(start: Wither, events: [Event], index: Int) -> Bool {
 pub proof fn warnings_follow_history(
   loaded: Leaf,
   loaded_at: Moment,
-  changes: [LeafChange],
+  changes: [Handling],
   readings: [Reading],
 ) {
   claim if replay(loaded, loaded_at, changes, readings) is some(now) {
@@ -62,14 +62,14 @@ pub proof fn warnings_follow_history(
 pub proof fn newest_weight_is_used_or_flagged(
   loaded: Leaf,
   loaded_at: Moment,
-  changes: [LeafChange],
+  changes: [Handling],
   readings: [Reading],
 ) {
   claim if replay(loaded, loaded_at, changes, readings) is some(now)
       and now.latest is some(newest) {
     now.has_impossible_weight
       or now.weighed_at == newest.at
-      or any change in changes { change.started_at <= newest.at <= change.finished_at }
+      or any change in changes { change.from <= newest.at <= change.until }
   }
 
   if replay(loaded, loaded_at, changes, readings) is not none {
@@ -109,12 +109,12 @@ proof fn finds_contradictions(start: Wither, events: [Event]) {
 proof fn accounts_for_newest(start: Wither, events: [Event]) {
   require is_in_order(events), start.latest is none, start.handled_until is none
   claim if played(start, events) is some(now) and now.handled_until is some(until) {
-    any event in events { event is :change(change) and change.finished_at == until }
+    any event in events { event is :change(change) and change.until == until }
   }
 
   claim if played(start, events) is some(now) and now.latest is some(newest) {
     now.has_impossible_weight or now.weighed_at == newest.at or any event in events {
-      event is :change(change) and change.started_at <= newest.at <= change.finished_at
+      event is :change(change) and change.from <= newest.at <= change.until
     }
   }
 

@@ -3,11 +3,11 @@
 // A worker usually records a change after the scale has already shown it. So an estimate is always
 // worked out afresh from the whole history, in the order that things happened and not the order
 // that they were reported.
-part gap_proofs, replay_proofs, warning_proofs
+part gap_proofs, replay_proofs, steady_work, warning_proofs
 
 import ./air { Air, Setting }
 import ./command { Command }
-import ./drying { Curve, Dried, hours }
+import ./drying { Blow, Curve, Dried, hours }
 import ./leaf { Leaf }
 import ./units { Kilograms, LeafWeight, Moisture, ScaleWeight }
 
@@ -53,24 +53,33 @@ pub data LeafChange {
   roller: Text? = none,
 } where started_at <= finished_at
 
+// A leaf change as it's replayed. A reading between `from` and `until` may show any part of it.
+pub data Handling {
+  movement: Movement,
+  started_at: Moment,
+  finished_at: Moment,
+  from: Moment,
+  until: Moment,
+}
+
 // What these changes would leave of the leaf, if it lost no water meanwhile.
-spec fn as_recorded(leaf: Leaf, changes: [LeafChange]) -> Leaf? {
+spec fn as_recorded(leaf: Leaf, changes: [Handling]) -> Leaf? {
   last = changes.last() else return leaf
   last.movement.applied_to(try as_recorded(leaf, changes[..changes.size - 1]))
 }
 
 // The least that it would weigh along the way, in grams.
-spec fn lightest(leaf: Leaf, changes: [LeafChange]) -> Int {
+spec fn lightest(leaf: Leaf, changes: [Handling]) -> Int {
   if changes.size == 0 { return leaf.weight.units }
   min(lightest(leaf, changes[..changes.size - 1]), as_recorded(leaf, changes)?.weight.units else 0)
 }
 
 // Whether the two differ in moisture by no more than they differ in weight, as a share of `grams`,
-// give or take `rounding` parts per million. So 1 kg in 500 can account for 0.2 percentage points.
-spec fn is_explained_by_water(one: Leaf, other: Leaf, grams: Int, rounding: Int) -> Bool {
+// give or take a part per million. So 1 kg in 500 can account for 0.2 percentage points.
+spec fn is_explained_by_water(one: Leaf, other: Leaf, grams: Int) -> Bool {
   opaque
 
-  ((one.dry_share() - other.dry_share()).abs() - rounding) * grams
+  ((one.dry_share() - other.dry_share()).abs() - 1) * grams
     <= 1_000_000 * (one.weight.units - other.weight.units).abs()
 }
 
@@ -98,7 +107,7 @@ pub fn Wither.new(loaded: Leaf, loaded_at: Moment) -> Wither {
 pub fn replay(
   loaded: Leaf,
   loaded_at: Moment,
-  changes: [LeafChange],
+  changes: [Handling],
   readings: [Reading],
 ) -> Wither? {
   claim identical(result, played(Wither(loaded, loaded_at), in_order(changes, readings)))
@@ -114,7 +123,7 @@ pub fn replay(
   // Its last weighing is one of the readings, and wasn't taken during a change.
   claim if result is some(wither) and wither.weighed_at is some(at) {
     (any reading in readings { reading.at == at })
-      and every change in changes { not change.started_at <= at <= change.finished_at }
+      and every change in changes { not change.from <= at <= change.until }
   }
 
   events = in_order(changes, readings)
@@ -136,7 +145,7 @@ pub fn replay(
 pub proof fn recorded_leaf_is_not_moisture(
   loaded: Leaf,
   loaded_at: Moment,
-  changes: [LeafChange],
+  changes: [Handling],
   readings: [Reading],
   since: Moment,
   driest: Moisture,
@@ -152,7 +161,7 @@ pub proof fn recorded_leaf_is_not_moisture(
       })
       and driest <= then.leaf.moisture() <= wettest
       and (every change in changes {
-        change.started_at < since or change.movement.is_between(driest, wettest)
+        change.from < since or change.movement.is_between(driest, wettest)
       }) {
     driest <= now.leaf.moisture() <= wettest
   }
@@ -167,20 +176,15 @@ pub proof fn recorded_leaf_is_not_moisture(
 }
 
 // Whether the reading was taken during a change, or shows what the changes since then left.
-spec fn shows_only_work(
-  reading: Reading,
-  then: Leaf,
-  since: Moment,
-  changes: [LeafChange],
-) -> Bool {
-  (any change in changes { change.started_at <= reading.at <= change.finished_at })
+spec fn shows_only_work(reading: Reading, then: Leaf, since: Moment, changes: [Handling]) -> Bool {
+  (any change in changes { change.from <= reading.at <= change.until })
     or reading.weight.units
       == then.weight.units + changes.sum(change => change.grams_within(since, reading.at))
 }
 
 // What this adds to the trough, if it starts within these times.
-spec fn LeafChange.grams_within(self, from: Moment, to: Moment) -> Int {
-  if not from <= @started_at <= to { return 0 }
+spec fn Handling.grams_within(self, from: Moment, to: Moment) -> Int {
+  if not from <= @from <= to { return 0 }
   match @movement {
     :added(weight, _) => weight.units
     :removed(weight) => -weight.units
@@ -191,11 +195,11 @@ spec fn Movement.is_between(self, driest: Moisture, wettest: Moisture) -> Bool {
   if self is :added(_, some(given)) { driest <= given <= wettest }
 }
 
-type Event = change(LeafChange) | reading(Reading)
+type Event = change(Handling) | reading(Reading)
 
 fn Event.at(self) -> Moment {
   match self {
-    :change(change) => change.started_at
+    :change(change) => change.from
     :reading(reading) => reading.at
   }
 }
@@ -213,14 +217,14 @@ spec fn is_in_order(events: [Event]) -> Bool {
   }
 }
 
-spec fn is_made_of(events: [Event], changes: [LeafChange], readings: [Reading]) -> Bool {
+spec fn is_made_of(events: [Event], changes: [Handling], readings: [Reading]) -> Bool {
   is_permutation(
     events,
     changes.map(each => Event.change(each)) + readings.map(each => Event.reading(each)),
   )
 }
 
-fn in_order(changes: [LeafChange], readings: [Reading]) -> List<Event> {
+fn in_order(changes: [Handling], readings: [Reading]) -> List<Event> {
   claim is_made_of(result, changes, readings)
   claim is_in_order(result)
 
@@ -235,9 +239,9 @@ spec fn played(start: Wither, events: [Event]) -> Wither? {
 }
 
 // A change waits for the next weighing, and says nothing of the scale.
-spec fn Wither.has_noted(self, change: LeafChange, before: Wither) -> Bool {
+spec fn Wither.has_noted(self, change: Handling, before: Wither) -> Bool {
   @gap.changes == before.gap.changes + [change]
-    and (@handled_until == before.handled_until or @handled_until == change.finished_at)
+    and (@handled_until == before.handled_until or @handled_until == change.until)
     and @weighed_at == before.weighed_at
     and @has_impossible_weight == before.has_impossible_weight
     and @has_contradicted_removal == before.has_contradicted_removal
@@ -264,7 +268,7 @@ fn Wither.after(take self, event: Event) -> Wither? {
   claim if result is some(next) {
     match event {
       :change(change) => next.latest == old @latest
-        and next.is_handled(change.finished_at)
+        and next.is_handled(change.until)
         and change.movement.applied_to(old @leaf) == next.leaf
       :reading(reading) => next.latest == reading
         and if (old self).is_handled(reading.at) or reading.weight == (old @leaf).weight {
@@ -290,7 +294,7 @@ fn Wither.after(take self, event: Event) -> Wither? {
 }
 
 // Returns false if the change is impossible.
-fn Wither.apply_change(edit self, change: LeafChange) -> Bool {
+fn Wither.apply_change(edit self, change: Handling) -> Bool {
   // Only leaf that's said to have a moisture of its own can change the batch's.
   claim change.movement is :added(_, some(_)) or @leaf.moisture() == (old @leaf).moisture()
 
@@ -304,13 +308,13 @@ fn Wither.apply_change(edit self, change: LeafChange) -> Bool {
 
   claim if result {
     every at: Moment {
-      @is_handled(at) == (at <= change.finished_at or (old self).is_handled(at))
+      @is_handled(at) == (at <= change.until or (old self).is_handled(at))
     }
   }
 
   @leaf = change.movement.applied_to(@leaf) else return false
   @gap.changes.push(change)
-  if not @is_handled(change.finished_at) { @handled_until = change.finished_at }
+  if not @is_handled(change.until) { @handled_until = change.until }
   true
 }
 
@@ -375,31 +379,27 @@ fn Wither.weighed_by(self, reading: Reading) -> (Leaf, Dried)? {
   if is_suspect and as_it_stands is none { return none }
 
   if reading.weight != @leaf.weight and not @gap.changes.is_empty() {
-    if @gap.closed_by(reading, @leaf.weight - reading.weight) is some(spread) { return spread }
+    if @gap.closed_by(reading, @leaf, @curve) is some(spread) { return spread }
   }
 
   // If the loss can't be spread over the gap, it all counts as having come after the changes.
   leaf = try as_it_stands
   spec least = lightest(@gap.leaf, @gap.changes) - (@leaf.weight.units - leaf.weight.units).abs()
-  prove if least > 0 {
-    is_explained_by_water(leaf, @leaf, least, 3 * @gap.changes.size + 1)
-  } by {
-    drying_is_explained(@leaf, leaf, @leaf, least, 3 * @gap.changes.size)
+  prove if least > 0 { is_explained_by_water(leaf, @leaf, least) } by {
+    drying_is_explained(@leaf, leaf, least)
   }
 
   (leaf, Dried().plus(@leaf, leaf))
 }
 
 // The time since the leaf's weight was last known, the leaf as it was then, and the changes since.
-data Gap { from: Moment, leaf: Leaf, changes: List<LeafChange> = [] }
+data Gap { from: Moment, leaf: Leaf, changes: List<Handling> = [] }
 
 // What a weighing may make of the leaf, when the gap's changes alone would leave `recorded`. Only
 // the weight that they don't account for can move the moisture, however much leaf they moved.
 spec fn Gap.may_close_as(self, leaf: Leaf, recorded: Leaf) -> Bool {
   least = lightest(@leaf, @changes) - (recorded.weight.units - leaf.weight.units).abs()
-  (if least > 0 {
-    is_explained_by_water(leaf, recorded, least, 3 * @changes.size + 1)
-  })
+  (if least > 0 { is_explained_by_water(leaf, recorded, least) })
     // Lost weight never makes it wetter, unless leaf was added with a moisture of its own.
     and (if leaf.weight <= recorded.weight
         and (every change in @changes { change.movement is not :added(_, some(_)) }) {
@@ -411,81 +411,58 @@ spec fn Gap.may_close_as(self, leaf: Leaf, recorded: Leaf) -> Bool {
     })
 }
 
-// The leaf at `reading` and how far it has dried, given that it has `lost` this much water over the
-// gap. Some of that went before each change, so the leaf that was moved was drier than when it was
-// last weighed. That matters if the controller was off for hours.
-fn Gap.closed_by(self, reading: Reading, lost: Kilograms) -> (Leaf, Dried)? {
+// The leaf at `reading` and how far it has dried, when the gap's changes alone would leave
+// `recorded`. The leaf that was moved was drier than when it was last weighed, which matters if the
+// work was slow or the controller was off for hours.
+fn Gap.closed_by(self, reading: Reading, recorded: Leaf, curve: Curve) -> (Leaf, Dried)? {
   claim if result is some((leaf, _)) { leaf.weight == reading.weight }
-  claim if result is some((leaf, _))
-      and as_recorded(@leaf, @changes) is some(recorded)
-      and lost == recorded.weight - reading.weight {
+  claim if result is some((leaf, _)) and as_recorded(@leaf, @changes) == recorded {
     @may_close_as(leaf, recorded)
   }
 
-  losses = try @spread(lost, reading)
-  var leaf = @leaf, dried = Dried()
+  Contents { dry_percent, dried, .. } = try @contents_at(reading, curve)
+  lost = recorded.weight.units - reading.weight.units
+  least = @lightest_grams() - lost.abs()
+
+  // If all the leaf came with its own moisture, the dry matter doesn't depend on when it dried.
+  if @changes.all(change => change.movement is :added(_, some(_))) {
+    leaf = try recorded.weighed(reading.weight)
+    prove if least > 0 and as_recorded(@leaf, @changes) == recorded {
+      is_explained_by_water(leaf, recorded, least)
+    } by {
+      drying_is_explained(recorded, leaf, least)
+    }
+
+    return (leaf, dried)
+  }
+
+  var rise = (try (dry_percent * 10_000.0).round().to_int()) - recorded.dry_share()
+  is_mixed = @changes.any(change => change.movement is :added(_, some(_)))
+  if lost >= 0 and rise < 0 and not is_mixed { return none }
+
+  // The records mix overlapping changes one after another, and steady work mixes them together. A
+  // few lost grams mustn't make the moisture jump from the one answer to the other.
+  if least > 0 {
+    most = 1_000_000 * lost.abs() / least
+    rise = rise.clamp(-most, most)
+    prove rise.abs() * least <= 1_000_000 * lost.abs()
+  }
+
+  (try Leaf.with_dry_share(reading.weight, recorded.dry_share() + rise), dried)
+}
+
+fn Gap.lightest_grams(self) -> Int {
+  claim if as_recorded(@leaf, @changes) is not none { result == lightest(@leaf, @changes) }
+
+  var grams = @leaf.weight.units, least = grams
   for index, change in @changes {
-    invariant @is_on_track(lost, losses, index, leaf)
+    invariant if as_recorded(@leaf, @changes[..index]) is some(leaf) {
+      grams == leaf.weight.units and least == lightest(@leaf, @changes[..index])
+    }
 
-    drier = try leaf.weighed(try ScaleWeight.of(leaf.weight - losses[index]))
-    proof stays_on_track(self, lost, losses, index, leaf, drier)
-    dried = dried.plus(leaf, drier)
-    leaf = try change.movement.applied_to(drier)
+    grams += change.movement.gain().units
+    least = min(least, grams)
   }
 
-  closed = try leaf.weighed(reading.weight)
-  proof ends_on_track(self, lost, losses, leaf, closed)
-  (closed, dried.plus(leaf, closed))
-}
-
-// The water that was lost before each change, and after the last.
-fn Gap.spread(self, lost: Kilograms, reading: Reading) -> List<Kilograms>? {
-  claim if result is some(losses) { losses.size == @changes.size + 1 and is_split(lost, losses) }
-
-  lost.split_by_weights(@dried_at(try @steady_rate(reading), reading.at).micrograms_moved)
-}
-
-// No leaf dries faster than this, which takes 63% of its weight in an hour. A weight that would
-// need more is a fault of the scale, and mustn't decide how wet the moved leaf was.
-const fastest_rate = 1.0
-
-// The rate of drying that would bring the leaf to this reading, if it held throughout the gap.
-fn Gap.steady_rate(self, reading: Reading) -> F64? {
-  shown = F64(reading.weight.units)
-  var low = -fastest_rate, high = fastest_rate
-  if not @dried_at(high, reading.at).grams_left < shown < @dried_at(low, reading.at).grams_left {
-    return none
-  }
-
-  for _ in 0..30 {
-    rate = (low + high) / 2.0
-    if @dried_at(rate, reading.at).grams_left > shown { low = rate } else { high = rate }
-  }
-
-  (low + high) / 2.0
-}
-
-// The water that's lost or gained before each change and after the last, and the final weight.
-data Trial { micrograms_moved: List<Int>, grams_left: F64 }
-
-// What comes of the leaf by `end`, if it's always losing `rate` times its weight an hour.
-fn Gap.dried_at(self, rate: F64, end: Moment) -> Trial {
-  claim result.micrograms_moved.size == @changes.size + 1
-
-  var trial = Trial { micrograms_moved: [], grams_left: F64(@leaf.weight.units) }, from = @from
-  for change in @changes {
-    until = max(change.started_at, from)  // A worker's clock can put a change before the loading.
-    trial.dry(rate, until - from)
-    trial.grams_left = max(trial.grams_left + F64(change.movement.gain().units), 0.0)
-    from = until
-  }
-
-  trial.dry(rate, end - from)
-  trial
-}
-
-fn Trial.dry(edit self, rate: F64, time: Duration) {
-  left = @grams_left * (-rate * hours(time)).exp()
-  @micrograms_moved.push(((@grams_left - left).abs() * 1e6).to_int_clamped(0, 1 << 50))
-  @grams_left = left
+  least
 }

@@ -9,11 +9,12 @@ fn reading(at: Int, weight: ScaleWeight) -> Reading {
   }
 }
 
-fn change(from: Int, to: Int, movement: Movement) -> LeafChange {
-  LeafChange { movement, started_at: minute(from), finished_at: minute(to) }
+fn change(from: Int, to: Int, movement: Movement) -> Handling {
+  (started_at, finished_at) = (minute(from), minute(to))
+  Handling { movement, started_at, finished_at, from: started_at, until: finished_at }
 }
 
-fn wither_of(changes: [LeafChange], readings: [Reading]) -> Wither {
+fn wither_of(changes: [Handling], readings: [Reading]) -> Wither {
   replay(Leaf(1000, 78), minute(0), changes, readings) else panic("these changes are possible")
 }
 
@@ -39,8 +40,8 @@ test "a short change doesn't end a longer one that's still going on" {
 }
 
 test "water that's lost during a change is counted at the next reading" {
-  // Of the 60 kg, 15.6 went in the first ten minutes. So 108.3 kg of dry matter is left.
-  expect wither_of([change(10, 70, :removed(500))], [reading(71, 440)]).leaf.moisture() == 75.40
+  // By the records the trough held 778 kg on average as it dried, so 60 kg is 7.7% of the leaf.
+  expect wither_of([change(10, 70, :removed(500))], [reading(71, 440)]).leaf.moisture() == 76.16
 }
 
 test "leaf that's moved at the end of an outage had dried by then" {
@@ -77,6 +78,11 @@ test "a removal isn't taken to explain a scale that has failed" {
   failed: List<Reading> = each([reading(240, 0.2)], [reading(1, 100), reading(240, 100)])
   wither = wither_of([change(235, 235, :removed(300))], failed)
   expect wither.leaf.moisture() == 78 and wither.has_impossible_weight
+}
+
+test "a weight under a twentieth of the records is flagged, though a slow removal could explain it" {
+  wither = wither_of([change(60, 90, :removed(699))], [reading(59, 753), reading(91, 2)])
+  expect wither.leaf.moisture() == 70.78 and wither.has_impossible_weight
 }
 
 test "more leaf can't be removed than there was at the time" {
@@ -126,7 +132,7 @@ type Sack = Int where 1 <= it <= 400
 data Visit { adds: Bool, kilograms: Sack, shown_meanwhile: ScaleWeight }
 
 test "leaf that doesn't dry keeps its moisture, whatever workers move" (visits: List<Visit>) {
-  var kilograms = 880, changes = List<LeafChange>(), readings: List<Reading> = [reading(0, 880)]
+  var kilograms = 880, changes = List<Handling>(), readings: List<Reading> = [reading(0, 880)]
   for index, visit in visits {
     after = kilograms + if visit.adds { visit.kilograms } else { -visit.kilograms }
     if not 0 < after <= 100_000 { continue }  // Such a change is refused, as tested above.
@@ -179,7 +185,7 @@ fn Pile.dries(edit self, hourly_percent: Int, minutes: F64) -> F64 {
 
 // Lives through the minute that ends `now` in many small steps, each with its part of the changes
 // that are under way. Returns the percentage points that dried away.
-fn Pile.lives(edit self, now: Int, hourly_percent: Int, changes: [LeafChange]) -> F64 {
+fn Pile.lives(edit self, now: Int, hourly_percent: Int, changes: [Handling]) -> F64 {
   under_way = changes.filter(each => each.finished_at >= minute(now))
   var dried = 0.0
   for _ in 0..200 {
@@ -193,14 +199,14 @@ fn Pile.lives(edit self, now: Int, hourly_percent: Int, changes: [LeafChange]) -
   dried
 }
 
-fn Pile.move_all(edit self, changes: [LeafChange], minutes: F64, percent: F64) {
+fn Pile.move_all(edit self, changes: [Handling], minutes: F64, percent: F64) {
   for each in changes {
     @move(each.movement, minutes / F64((each.finished_at - each.started_at) / 1m), percent)
   }
 }
 
 // Its weight, less all of every removal that's under way.
-fn Pile.unclaimed(self, now: Int, changes: [LeafChange]) -> F64 {
+fn Pile.unclaimed(self, now: Int, changes: [Handling]) -> F64 {
   under_way = changes.filter(each => each.finished_at > minute(now))
   @weight() + F64(under_way.sum(each => min(each.movement.gain().units, 0))) / 1_000.0
 }
@@ -211,7 +217,7 @@ fn Pile.shown(self) -> ScaleWeight {
 
 // Its moisture, or the nearest that the lost weight allows to what the records make of `earlier`.
 // That limit is only for leaf that was added with its own moisture.
-fn Pile.expected_moisture(self, take earlier: Pile, changes: [LeafChange]) -> F64 {
+fn Pile.expected_moisture(self, take earlier: Pile, changes: [Handling]) -> F64 {
   if not changes.any(each => each.movement is :added(_, some(_))) { return @moisture() }
   var least = earlier.weight()
   for each in changes {
@@ -229,7 +235,7 @@ fn Pile.expected_moisture(self, take earlier: Pile, changes: [LeafChange]) -> F6
 type HourlyLoss = Int where 0 <= it <= 6
 
 fn follow_pile(jobs: [Job], loss: HourlyLoss, reports_every: Pause, shown_meanwhile: ScaleWeight) {
-  var pile = Pile {}, changes = List<LeafChange>(), readings: List<Reading> = [reading(0, 1000)]
+  var pile = Pile {}, changes = List<Handling>(), readings: List<Reading> = [reading(0, 1000)]
 
   // The percentage points that had dried away at each weighing, by its minute.
   var dried = 0.0, weighings: List<(Int, F64)> = [(0, 0.0)]
@@ -292,7 +298,7 @@ test "the first weighing after hours without one finds the leaf's moisture" (
   jobs: [Job; 4],
   loss: HourlyLoss,
 ) {
-  var pile = Pile {}, changes = List<LeafChange>(), now = 0
+  var pile = Pile {}, changes = List<Handling>(), now = 0
   for job in jobs {
     movement = job.movement(pile.weight())
     changes.push(change(now, now, movement))
@@ -312,7 +318,7 @@ test "leaf that's moved steadily leaves a batch as wet as if it had been left al
   jobs: [Job; 4],
   loss: BriskLoss,
 ) {
-  var pile = Pile {}, untouched = Pile {}, changes = List<LeafChange>()
+  var pile = Pile {}, untouched = Pile {}, changes = List<Handling>()
   for now in 1..=100 {
     _ = pile.lives(now, loss, changes)
     _ = untouched.lives(now, loss, [])
@@ -326,4 +332,71 @@ test "leaf that's moved steadily leaves a batch as wet as if it had been left al
   expect (F64(wither.leaf.moisture().units) / 100.0 - untouched.moisture()).abs() < 0.01
   rate = wither.curve.percent_per_hour() else panic("it has two weighings")
   expect (rate * 100.0 / 60.0 - (78.0 - untouched.moisture())).abs() < 0.002
+}
+
+type WorkMinute = Int where 1 <= it <= 30
+type Load = Int where 1 <= it <= 700
+type PercentOfTypical = Int where 50 <= it <= 150
+
+table Draft | setting: Setting {
+  resting   | Setting { fan: 20 }
+  blowing   | Setting { fan: 100 }
+  mild      | Setting { fan: 100, warming: 3 }
+  warm      | Setting { fan: 100, warming: 10 }
+}
+
+// The leaf dries by the air that it's given, and workers start to move some at minute 50.
+fn move_in_changing_air(
+  adds: Bool,
+  load: Load,
+  lasts: WorkMinute,
+  drafts: [Draft; 2],
+  air_changes_after: WorkMinute,
+  response: PercentOfTypical,
+) {
+  movement: Movement = if adds {
+    :added(LeafWeight(load), none)
+  } else {
+    :removed(LeafWeight(load))
+  }
+
+  var pile = Pile {}, readings: List<Reading> = [reading(0, 1000)]
+  for now in 1..=81 {
+    setting = drafts[if now <= 50 + air_changes_after { 0 } else { 1 }].setting
+    taken = Reading {
+      ..reading(now, 0),
+      setting: if now <= 20 { Draft.warm.setting } else { setting },
+    }
+
+    kept_in_half_a_minute =
+      (-F64(response) / 120_000.0 * taken.air.drying_power(taken.setting)).exp()
+    pile.water *= kept_in_half_a_minute
+    if 50 < now <= 50 + lasts { pile.move(movement, 1.0 / F64(lasts), pile.moisture()) }
+    pile.water *= kept_in_half_a_minute
+    readings.push(Reading { ..taken, weight: pile.shown() })
+  }
+
+  wither = wither_of([change(50, 50 + lasts, movement)], readings)
+  expect (F64(wither.leaf.moisture().units) / 100.0 - pile.moisture()).abs() < 0.2
+}
+
+test "leaf that's moved steadily isn't moisture, though its air changes partway" (
+  adds: Bool,
+  load: Load,
+  lasts: WorkMinute,
+  drafts: [Draft; 2],
+  air_changes_after: WorkMinute,
+  response: PercentOfTypical,
+) {
+  move_in_changing_air(adds, load, lasts, drafts, air_changes_after, response)
+}
+
+test "warm air that stops near the end of a removal counts, though the weight hardly shows it" {
+  move_in_changing_air(false, 666, 21, [:warm, :blowing], 19, 133)
+}
+
+test "leaf that's mixed into a nearly empty trough doesn't show in the drying rate" {
+  removal = Job { after: 2, lasts: 2, adds: false, kilograms: 400, moisture: none }
+  addition = Job { after: 2, lasts: 1, adds: true, kilograms: 400, moisture: 50 }
+  follow_pile([removal, removal, Job { ..removal, kilograms: 90 }, addition], 5, 2, 0)
 }
