@@ -57,7 +57,9 @@ test "each batch is at its target when its turn on the roller comes" with scenar
           "removed",
           kilograms((troughs[1].dry + troughs[1].water) / 2.0),
           Clock.now() + 4m,
-        ).finish()
+        )
+          .put("finished_at", Clock.now() + 5m)
+          .finish()
       }
 
       if minute == 270 {

@@ -62,7 +62,7 @@ test "weights that are only ignored for a leaf change don't stop the warm air" {
     _ = controller.reports(1000)
     _ = controller.goes_on(24, 1000)
     _ = controller.goes_on(16, 900)
-    removal = change_form("removed", 100, loaded_at + 10m).finish()
+    removal = change_form("removed", 100, loaded_at + 10m).put("finished_at", Clock.now()).finish()
     expect worker.post("/batches/{id}/leaf-changes", removal).status() == 201
 
     for minutes in [1, 2] {

@@ -25,6 +25,13 @@ data ChangeForm is Json {
   finished_at: Moment?,
 }
 
+// How long after its start a change may be recorded, and still be taken to have finished just now.
+const longest_without_finish = 15m
+
+fn ChangeForm.lacks_finish(self, now: Moment) -> Bool {
+  @finished_at is none and now - @started_at > longest_without_finish
+}
+
 fn ChangeForm.to_change(self, loaded_at: Moment, now: Moment) -> LeafChange {
   started_at = reported_time.resolve(@started_at, now)
   finished_at = reported_time.resolve(@finished_at, now)
@@ -91,6 +98,10 @@ fn change_view(id: Str, change: LeafChange) -> ChangeView {
 fn record_change(caller: SignedIn<Text>, request: Request, id: Str, form: ChangeForm) -> Response {
   database.write(request, caller, (state, tx) => {
     change = form.to_change(state.withering_batch(id).loaded_at, tx.now)
+    error.check(
+      not form.lacks_finish(tx.now),
+      "That change started over 15 minutes ago, so send its finished_at.",
+    )
     change_id = tx.new_id()
     state.record_change(id, change_id, change)
     http.json_of(201, change_view(change_id, change))

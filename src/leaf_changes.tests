@@ -1,5 +1,6 @@
-import server/scenarios { wait }
+import server/scenarios { TestClient, wait }
 import ./scene { change_form, connect, load, with_factory }
+import ./test_rig { with_rig }
 
 test "recording a removal late corrects the estimate, and withdrawing it undoes that"
     with scenarios {
@@ -7,7 +8,8 @@ test "recording a removal late corrects the estimate, and withdrawing it undoes 
     (controller, batch) = (connect(officer, "t1"), "/batches/{load(worker, "t1")}")
     _ = controller.reports(880)
     wait(3m)
-    removal = change_form("removed", 440, Clock.now()).finish()
+    removal =
+      change_form("removed", 440, Clock.now()).put("finished_at", Clock.now() + 15m).finish()
     for weight in [700, 440, 440] {
       wait(5m)
       _ = controller.reports(units.Kilograms(weight))
@@ -117,4 +119,55 @@ test "recorded leaf isn't moisture, by any clocks that are within a minute of th
 test "the two clocks may be a minute out in opposite ways" with scenarios {
   skew = each(-60, 60)
   record_by_clocks(Work { kind: each(Kind.all), seconds: 30, shown: [900, 800] }, skew, -skew)
+}
+
+// Runs `scene` at this minute, with 300 kg taken at minute 10. It gets that time and the batch's
+// path.
+fn after_removal(minute: Int, scene: fn(TestClient, Moment, Str)) {
+  with_rig(rig => {
+    rig.reports()
+    _ = rig.controller.goes_on(10, 1000)
+    _ = rig.controller.goes_on(minute - 10, 700)
+    scene(rig.worker, rig.loaded_at + 10m, rig.batch)
+  })
+}
+
+test "a change that started over 15 minutes ago needs a finish" with scenarios {
+  after_removal(30, (worker, start, batch) => {
+    refusal = worker.post("{batch}/leaf-changes", change_form("removed", 300, start).finish())
+    expect refusal.status() == 400 and refusal.contains("finished_at")
+    expect worker.get("{batch}/leaf-changes").int_at("leaf_changes.size") == 0
+
+    finished = change_form("removed", 300, start).put("finished_at", start + 1m)
+    expect worker.post("{batch}/leaf-changes", finished.finish()).status() == 201
+    expect worker.get(batch).json_at("moisture_percent") == "78.00"
+  })
+}
+
+test "a more recent change needs no finish" with scenarios {
+  after_removal(24, (worker, start, batch) => {
+    expect worker.post("{batch}/leaf-changes", change_form("removed", 300, start).finish()).status()
+      == 201
+  })
+}
+
+test "a roll needs no finish, however long ago it started" with scenarios {
+  after_removal(30, (worker, start, batch) => {
+    charge = json.object().put("roller", "r1").put("weight_kg", 300).put("started_at", start)
+    expect worker.post("{batch}/roll", charge.put("last", each(false, true)).finish()).status()
+      == 200
+  })
+}
+
+test "a finish is needed from just after 15 minutes" {
+  started_at = Moment.epoch()
+  form = ChangeForm {
+    kind: each(Kind.all),
+    weight_kg: 1,
+    moisture_percent: none,
+    started_at,
+    finished_at: none,
+  }
+
+  expect not form.lacks_finish(started_at + 15m) and form.lacks_finish(started_at + 15m + 1ms)
 }
