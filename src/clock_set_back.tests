@@ -32,3 +32,37 @@ test "setting the clock back doesn't count a change twice" {
     expect moisture_and_warnings(rig.worker) == "78.00 []"
   })
 }
+
+type Weight = Int where 300 <= it <= 2_000 and it != 1_000
+type Lull = Int where 0 <= it <= 8
+type Second = Int where -300 <= it <= 1_200
+
+// After a lull, which may end with a report, the clock is set to this second of the wither.
+data Setback { lull: Lull, reports_first: Bool, to: Second }
+
+test "however the clock is set back, recorded leaf isn't moisture, and weighing resumes" (
+  weight: Weight,
+  is_weighed_first: Bool,
+  lull_before_change: Lull,
+  setbacks: [Setback; 2],
+) {
+  set_time_limit(120s)
+  with_rig(rig => {
+    wait(20m, jumps: 1)
+    if is_weighed_first { rig.reports() }
+    wait(lull_before_change * 1m)
+    rig.has_just_changed_to(Kilograms(weight))
+    for setback in setbacks {
+      wait(setback.lull * 1m)
+      if setback.reports_first { _ = rig.controller.reports(Kilograms(weight)) }
+      move_clock(rig.loaded_at + setback.to * 1s - Clock.now())
+      expect rig.controller.goes_on(2, Kilograms(weight)).status() == 200
+      expect rig.planned("moisture_percent") == 78.0
+    }
+
+    wait(1h, jumps: 1)
+    _ = rig.controller.reports(Kilograms(weight))
+    expect moisture_and_warnings(rig.worker) == "78.00 []"
+    expect rig.worker.get(rig.batch).is_time_near("weighed_at", 0s)
+  })
+}
