@@ -61,9 +61,10 @@ None.
 - A weight that would mean a moisture outside 1% to 99% is ignored, and the plan warns of it.
   Drying before a leaf change can explain a weight, unless it's under a twentieth of the weight on
   record or the scale's last weight was impossible.
-- A weight is usable unless it's ignored for that reason or for a leaf change. Weights that are
-  ignored for a change neither start nor end a scale's failure, but their time counts toward its ten
-  minutes. So one impossible weight just after a long change stops the warm air at once.
+- A weight is usable unless it's ignored for that reason, for a leaf change or for a clock that's
+  behind. Weights that are ignored for the last two neither start nor end a scale's failure, but
+  their time counts toward its ten minutes. So one impossible weight just after a long change stops
+  the warm air at once.
 - A reading from before its batch was loaded is ignored. A time over a minute in the future is
   refused, and one that's less far ahead counts as now. A leaf change or a charge that starts over a
   minute before the loading is refused too.

@@ -104,7 +104,7 @@ pub fn estimate_from(
   }
 
   claim if result is some(estimate) and estimate.weighed_at is some(at) {
-    (any reading in readings { reading.at == at })
+    (any reading in readings { reading.at == at and not reading.is_mistimed })
       and every change in changes { not change.started_at - 2m <= at <= change.finished_at + 2m }
   }
 

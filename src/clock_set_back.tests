@@ -66,3 +66,25 @@ test "however the clock is set back, recorded leaf isn't moisture, and weighing 
     expect rig.worker.get(rig.batch).is_time_near("weighed_at", 0s)
   })
 }
+
+test "a weight from before a change's finish is ignored for good, and its report gets warm air" {
+  with_rig(rig => {
+    rig.reports()
+    wait(20m)
+    change = rig.has_just_changed_to(1300)
+    move_clock(-10m)
+    expect rig.controller.reports(1300).json_at("warm_air_kw") == "180.900"
+    expect rig.worker.delete(change).status() == 204
+    expect moisture_and_warnings(rig.worker) == "78.00 []"
+  })
+}
+
+test "a weight that has its own time still counts while the clock is behind" {
+  with_rig(rig => {
+    wait(20m)
+    rig.has_just_changed_to(1300)
+    move_clock(-10m)
+    _ = rig.controller.reports_for(rig.loaded_at + 5m, 880)
+    expect moisture_and_warnings(rig.worker) == "75.00 []"
+  })
+}

@@ -100,6 +100,7 @@ fn report(
         air: Air { temperature: form.air_celsius, humidity: form.humidity_percent },
         setting: last_command?.setting_at(at) else state.earlier_setting(id, at),
         last_command,
+        is_mistimed: form.measured_at is none and state.is_clock_behind(id, tx.now),
       }
 
       state.record_reading(id, tx.new_id(), reading)

@@ -46,9 +46,9 @@ spec fn Event.is_only_work(
 
   @at() < since or match self {
     :change(change) => change.movement.is_between(driest, wettest)
-    :reading(reading) => (any event in earlier {
-      event is :change(change) and reading.at <= change.until
-    }) or reading.weight.units == then.weight.units + earlier.sum(event => event.grams_since(since))
+    :reading(reading) => reading.is_mistimed
+      or (any event in earlier { event is :change(change) and reading.at <= change.until })
+      or reading.weight.units == then.weight.units + earlier.sum(event => event.grams_since(since))
   }
 }
 

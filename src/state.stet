@@ -184,6 +184,13 @@ pub fn State.record_reading(edit self, id: Str, reading_id: Str, reading: Readin
   @reestimate(id)
 }
 
+// Whether the clock has been set back to before the batch's newest reading, or the finish of one of
+// its leaf changes.
+pub fn State.is_clock_behind(self, id: Str, now: Moment) -> Bool {
+  now < (@batches.get(id)?.estimate.latest?.at else now)
+    or history(@leaf_changes, id).any(change => now < change.finished_at)
+}
+
 // How a batch's trough was running at a time before its latest command.
 pub fn State.earlier_setting(self, id: Str, at: Moment) -> Setting {
   for row in @readings.all().under(id).reversed() {

@@ -1,12 +1,12 @@
 // What an estimate says of the scale and of the removals, in terms of the batch's whole history.
 part of wither
 
-// The last event, if it's a reading that was ignored neither for a change nor as impossible.
+// The last event, if it's a reading that was ignored neither for its time nor as impossible.
 spec fn usable_ending(start: Wither, events: [Event]) -> Reading? {
   :reading(reading) = try events.last() else return none
   before = try played(start, events[..events.size - 1])
   after = try played(start, events)
-  if before.is_handled(reading.at) or after.has_impossible_weight { none } else { reading }
+  if before.ignores(reading) or after.has_impossible_weight { none } else { reading }
 }
 
 spec fn last_usable(start: Wither, events: [Event]) -> Reading? {
@@ -57,8 +57,8 @@ pub proof fn warnings_follow_history(
   }
 }
 
-// A batch never goes unweighed unnoticed. Unless its newest reading was taken during a change, that
-// reading is either flagged as impossible or is the batch's last weighing.
+// A batch never goes unweighed unnoticed. Unless its newest reading is mistimed or was taken during
+// a change, that reading is either flagged as impossible or is the batch's last weighing.
 pub proof fn newest_weight_is_used_or_flagged(
   loaded: Leaf,
   loaded_at: Moment,
@@ -69,6 +69,7 @@ pub proof fn newest_weight_is_used_or_flagged(
       and now.latest is some(newest) {
     now.has_impossible_weight
       or now.weighed_at == newest.at
+      or newest.is_mistimed
       or any change in changes { change.from <= newest.at <= change.until }
   }
 
@@ -113,9 +114,12 @@ proof fn accounts_for_newest(start: Wither, events: [Event]) {
   }
 
   claim if played(start, events) is some(now) and now.latest is some(newest) {
-    now.has_impossible_weight or now.weighed_at == newest.at or any event in events {
-      event is :change(change) and change.from <= newest.at <= change.until
-    }
+    now.has_impossible_weight
+      or now.weighed_at == newest.at
+      or newest.is_mistimed
+      or any event in events {
+        event is :change(change) and change.from <= newest.at <= change.until
+      }
   }
 
   if events.size > 0 { accounts_for_newest(start, events[..events.size - 1]) }

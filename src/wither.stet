@@ -19,6 +19,8 @@ pub data Reading {
   air: Air,
   setting: Setting,
   last_command: Command? = none,
+  // Whether `at` may put it before things that came first, so that its weight can't be used.
+  is_mistimed: Bool = false,
 }
 
 pub type Movement = added(weight: LeafWeight, moisture: Moisture?) | removed(LeafWeight)
@@ -120,9 +122,9 @@ pub fn replay(
     }
   }
 
-  // Its last weighing is one of the readings, and wasn't taken during a change.
+  // Its last weighing is one of the readings, and was neither mistimed nor taken during a change.
   claim if result is some(wither) and wither.weighed_at is some(at) {
-    (any reading in readings { reading.at == at })
+    (any reading in readings { reading.at == at and not reading.is_mistimed })
       and every change in changes { not change.from <= at <= change.until }
   }
 
@@ -175,9 +177,11 @@ pub proof fn recorded_leaf_is_not_moisture(
   }
 }
 
-// Whether the reading was taken during a change, or shows what the changes since then left.
+// Whether the reading is mistimed or was taken during a change, or shows what the changes since
+// then left.
 spec fn shows_only_work(reading: Reading, then: Leaf, since: Moment, changes: [Handling]) -> Bool {
-  (any change in changes { change.from <= reading.at <= change.until })
+  reading.is_mistimed
+    or (any change in changes { change.from <= reading.at <= change.until })
     or reading.weight.units
       == then.weight.units + changes.sum(change => change.grams_within(since, reading.at))
 }
@@ -250,7 +254,7 @@ spec fn Wither.has_noted(self, change: Handling, before: Wither) -> Bool {
 // A usable weight is held against the records and then replaces them. Any other leaves them alone.
 spec fn Wither.has_judged(self, reading: Reading, before: Wither) -> Bool {
   @handled_until == before.handled_until
-    and if before.is_handled(reading.at) or @has_impossible_weight {
+    and if before.ignores(reading) or @has_impossible_weight {
       @leaf == before.leaf
         and @gap.changes == before.gap.changes
         and @weighed_at == before.weighed_at
@@ -271,7 +275,7 @@ fn Wither.after(take self, event: Event) -> Wither? {
         and next.is_handled(change.until)
         and change.movement.applied_to(old @leaf) == next.leaf
       :reading(reading) => next.latest == reading
-        and if (old self).is_handled(reading.at) or reading.weight == (old @leaf).weight {
+        and if (old self).ignores(reading) or reading.weight == (old @leaf).weight {
           next.leaf == old @leaf
         }
     }
@@ -320,9 +324,11 @@ fn Wither.apply_change(edit self, change: Handling) -> Bool {
 
 fn Wither.is_handled(self, at: Moment) -> Bool { @handled_until is some(until) and at <= until }
 
+fn Wither.ignores(self, reading: Reading) -> Bool { reading.is_mistimed or @is_handled(reading.at) }
+
 fn Wither.apply_reading(edit self, reading: Reading) {
   // Neither a weight from the middle of a change nor the weight that it left is taken for drying.
-  claim if (old self).is_handled(reading.at) or reading.weight == (old @leaf).weight {
+  claim if (old self).ignores(reading) or reading.weight == (old @leaf).weight {
     @leaf == old @leaf
   }
 
@@ -332,15 +338,12 @@ fn Wither.apply_reading(edit self, reading: Reading) {
   claim (old @gap).may_close_as(@leaf, old @leaf)
 
   // Any other weight counts, unless water can't explain it.
-  claim if not (old self).is_handled(reading.at)
-      and (old @leaf).weighed(reading.weight) is not none {
+  claim if not (old self).ignores(reading) and (old @leaf).weighed(reading.weight) is not none {
     @leaf.weight == reading.weight and @gap.changes.is_empty() and not @has_impossible_weight
   }
 
-  // A weight that's ignored for a change neither condemns the scale nor clears it.
-  claim if (old self).is_handled(reading.at) {
-    @has_impossible_weight == old @has_impossible_weight
-  }
+  // A weight that's ignored for its time neither condemns the scale nor clears it.
+  claim if (old self).ignores(reading) { @has_impossible_weight == old @has_impossible_weight }
 
   // The air dries the leaf whether or not its weight can be trusted.
   if @latest is some(previous) {
@@ -348,7 +351,7 @@ fn Wither.apply_reading(edit self, reading: Reading) {
   }
 
   @latest = reading
-  if @is_handled(reading.at) { return }
+  if @ignores(reading) { return }
   weighed = @weighed_by(reading)
   @has_impossible_weight = weighed is none
   (leaf, dried) = weighed else return
