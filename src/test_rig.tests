@@ -75,3 +75,8 @@ pub fn Rig.records(self, kind: Str, weight: Kilograms, from: Int, to: Int) {
 pub fn Rig.planned(self, field: Str) -> F64 {
   json.decode<F64>(@worker.get("/plan").json_at("batches.0.{field}"))
 }
+
+pub fn Rig.finishing_minute(self) -> F64 {
+  ready_at = json.decode<Moment>(@worker.get("/plan").json_at("batches.0.ready_at"))
+  (ready_at - @loaded_at).float_seconds() / 60.0
+}
