@@ -3,6 +3,7 @@ import json
 import server/scenarios
 import ./scene { start_shift }
 import ./test_rig { Rig, with_rig }
+import ./units { Kilograms }
 
 with scenarios
 
@@ -30,4 +31,41 @@ test "a short outage doesn't cost a batch the heat that it needs for its shift" 
     rig.runs(229)
     expect (rig.true_moisture() - 58.0).abs() <= 0.2
   })
+}
+
+type Silence = Int where 1 <= it <= 25
+type Lag = Int where 0 <= it <= 12
+type ShiftHour = Int where 0 <= it <= 40
+
+// After a silence, the controller sends the weight of `lag` minutes ago, which may be from before
+// the loading. The heater and the roller's shift decide the air that it's then given.
+data Report { silence: Silence, lag: Lag, capacity: u8, shift: ShiftHour }
+
+test "typical leaf gets its true finish, whatever it was told and whenever it reported" (
+  reports: [Report; 4],
+) {
+  set_time_limit(120s)
+  with_rig(rig => {
+    rig.reports()
+    var weights: List<Kilograms> = [rig.weight()]
+    for report in reports[..] + [Report { silence: 1, lag: 0, capacity: 200, shift: 0 }] {
+      for _ in 0..report.silence {
+        rig.dries()
+        weights.push(rig.weight())
+      }
+
+      _ = rig.officer.put("/heater", json.object().put("capacity_kw", report.capacity).finish())
+      start_shift(rig.officer, "r1", rig.loaded_at + report.shift * 1h)
+      weight = weights.get(weights.size - 1 - report.lag) else 0
+      _ = rig.obeys(rig.controller.reports_for(Clock.now() - report.lag * 1m, weight))
+    }
+
+    expect (rig.finishing_minute() - F64(weights.size - 1) - rig.minutes_needed()).abs() <= 1.0
+  })
+}
+
+// The usual batch takes 238.5 minutes of full warm air, and its water falls exponentially.
+fn Rig.minutes_needed(self) -> F64 {
+  at_target = @dry * 58.0 / 42.0
+  238.5 * (@water / at_target).ln() / (780.0 / at_target).ln()
 }
