@@ -24,6 +24,7 @@ None.
 14. A batch's planned charges are as even as their rollers' capacities allow.
 15. Evening changes no charge's roller or times, and no batch's place in the order, finishing time,
     fan or warm air.
+16. A batch's drying is judged by the air that was ordered for it.
 
 ## Other rules
 - Partly rolled batches go first, by when their first standing charges were recorded. After them,
@@ -65,11 +66,14 @@ None.
   behind. Weights that are ignored for the last two neither start nor end a scale's failure, but
   their time counts toward its ten minutes. So one impossible weight just after a long change stops
   the warm air at once.
-- A reading from before its batch was loaded is ignored. A time over a minute in the future is
-  refused, and one that's less far ahead counts as now. A leaf change or a charge that starts over a
-  minute before the loading is refused too.
+- A reading from before its batch was loaded is ignored, though it counts toward the quota once the
+  batch has another. A time over a minute in the future is refused, and one that's less far ahead
+  counts as now. A leaf change or a charge that starts over a minute before the loading is refused
+  too.
 - Readings with the very same time count in the order that they arrived.
-- A reading that's sent late counts with the fan and warm air that were ordered when it was taken.
+- Each part of the time between two readings counts with the fan and warm air that were ordered for
+  it, however late they were sent, and with the later reading's intake air. Once a command has run
+  out, that's its fan alone.
 - An impossible weight doesn't contradict a removal.
 - Any request is refused if a leaf change would then empty its trough, or take it past 100,000 kg.
   The message suggests checking the change's weight and giving an earlier start.

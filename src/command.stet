@@ -14,6 +14,8 @@ pub fn Command.unheated(fan: FanSpeed, now: Moment) -> Command {
   Command { setting: Setting { fan }, heat: 0, warmed_to: none, valid_until: now + lifetime }
 }
 
+pub fn Command.given_at(self) -> Moment { @valid_until - lifetime }
+
 pub fn Command.watts_at(self, at: Moment) -> Int {
   if at < @valid_until { @heat.units } else { 0 }
 }
@@ -28,11 +30,4 @@ pub fn Command.books_what_it_draws(self, airflow: Airflow) -> Bool {
   drawn = airflow * @setting.fan * grams_per_cubic_meter * @setting.warming.units
     * millijoules_per_gram_degree
   (@heat.units - 1) * per_watt < drawn <= @heat.units * per_watt
-}
-
-// How a controller whose last command was this one is running its trough. It's none for a time
-// before the command was given.
-pub fn Command.setting_at(self, at: Moment) -> Setting? {
-  if at < @valid_until - lifetime { return none }
-  if at < @valid_until { @setting } else { Setting { fan: @setting.fan } }
 }

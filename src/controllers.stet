@@ -91,16 +91,17 @@ fn report(
     access.require_controller(tx, trough)
     at = reported_time.resolve(form.measured_at, tx.now)
 
-    // A reading from before the loading is of an empty trough, or of the batch before.
-    if state.batch_in(trough) is some((id, batch)) and at >= batch.loaded_at {
-      last_command = state.commands.get(trough)
+    // A weight from before the loading is of an empty trough, or of the batch before. But once the
+    // batch has had a command, every report has to be kept for the one that it replaces.
+    if state.batch_in(trough) is some((id, batch))
+        and (at >= batch.loaded_at or batch.estimate.latest is not none) {
       reading = Reading {
         at,
         weight: form.weight_kg,
         air: Air { temperature: form.air_celsius, humidity: form.humidity_percent },
-        setting: last_command?.setting_at(at) else state.earlier_setting(id, at),
-        last_command,
-        is_mistimed: form.measured_at is none and state.is_clock_behind(id, tx.now),
+        last_command: state.commands.get(trough),
+        is_mistimed: at < batch.loaded_at
+          or (form.measured_at is none and state.is_clock_behind(id, tx.now)),
       }
 
       state.record_reading(id, tx.new_id(), reading)

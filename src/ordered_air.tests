@@ -69,3 +69,15 @@ fn Rig.minutes_needed(self) -> F64 {
   at_target = @dry * 58.0 / 42.0
   238.5 * (@water / at_target).ln() / (780.0 / at_target).ln()
 }
+
+test "the air that's ordered while the clock is behind still counts" {
+  minutes = each(10, 40)
+  with_rig(rig => {
+    rig.reports()
+    rig.runs(25)
+    scenarios.move_clock(minutes * -1m)
+    rig.reports()
+    rig.runs(minutes + 1)
+    expect (rig.finishing_minute() - 26.0 - rig.minutes_needed()).abs() <= 1.0
+  })
+}

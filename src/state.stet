@@ -5,7 +5,6 @@ import error
 import server/saved_state { Tx }
 import server/store
 import ./access
-import ./air { gentlest, Setting }
 import ./batch { Batch, Estimate, estimate_from, margin, Stage }
 import ./command { Command }
 import ./units { Airflow, Heat, LeafWeight, Temperature }
@@ -189,15 +188,6 @@ pub fn State.record_reading(edit self, id: Str, reading_id: Str, reading: Readin
 pub fn State.is_clock_behind(self, id: Str, now: Moment) -> Bool {
   now < (@batches.get(id)?.estimate.latest?.at else now)
     or history(@leaf_changes, id).any(change => now < change.finished_at)
-}
-
-// How a batch's trough was running at a time before its latest command.
-pub fn State.earlier_setting(self, id: Str, at: Moment) -> Setting {
-  for row in @readings.all().under(id).reversed() {
-    if row.value().last_command?.setting_at(at) is some(setting) { return setting }
-  }
-
-  gentlest  // That was before the first command that the batch knows of.
 }
 
 pub fn State.record_change(edit self, id: Str, change_id: Str, change: LeafChange) {

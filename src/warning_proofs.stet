@@ -46,14 +46,14 @@ pub proof fn warnings_follow_history(
   readings: [Reading],
 ) {
   claim if replay(loaded, loaded_at, changes, readings) is some(now) {
-    (start, events) = (Wither(loaded, loaded_at), in_order(changes, readings))
+    (start, events) = (Wither(loaded, loaded_at, readings), in_order(changes, readings))
     now.has_contradicted_removal == (any i in 0..events.size { is_contradiction(start, events, i) })
       and now.weighed_at == last_usable(start, events)?.at
   }
 
   if replay(loaded, loaded_at, changes, readings) is not none {
-    keeps_records(Wither(loaded, loaded_at), in_order(changes, readings))
-    finds_contradictions(Wither(loaded, loaded_at), in_order(changes, readings))
+    keeps_records(Wither(loaded, loaded_at, readings), in_order(changes, readings))
+    finds_contradictions(Wither(loaded, loaded_at, readings), in_order(changes, readings))
   }
 }
 
@@ -74,7 +74,7 @@ pub proof fn newest_weight_is_used_or_flagged(
   }
 
   if replay(loaded, loaded_at, changes, readings) is not none {
-    accounts_for_newest(Wither(loaded, loaded_at), in_order(changes, readings))
+    accounts_for_newest(Wither(loaded, loaded_at, readings), in_order(changes, readings))
   }
 }
 

@@ -5,19 +5,21 @@
 // that they were reported.
 part gap_proofs, replay_proofs, steady_work, warning_proofs
 
-import ./air { Air, Setting }
+import ./air { Air, gentlest, Setting }
 import ./command { Command }
 import ./drying { Blow, Curve, Dried, hours }
 import ./leaf { Leaf }
+import ./orders { Orders }
 import ./units { Kilograms, LeafWeight, Moisture, ScaleWeight }
 
-// What a controller measured, and the setting that it had at the time. `last_command` is the one
-// that its report replaced, which is kept to give the setting of any reading that's sent late.
+// What a controller measured. `last_command` is the one that its report replaced, so a batch's
+// readings say what air was ordered for it.
 pub data Reading {
   at: Moment,
   weight: ScaleWeight,
   air: Air,
-  setting: Setting,
+  // This counts only for time that no command covers, as in readings that an early release saved.
+  setting: Setting = gentlest,
   last_command: Command? = none,
   // Whether `at` may put it before things that came first, so that its weight can't be used.
   is_mistimed: Bool = false,
@@ -98,21 +100,25 @@ pub type Wither {
   // Until this time workers were moving leaf, so the scale could show any part of their work.
   handled_until: Moment? = none,
   gap: Gap,
+  // The air that was ordered, from the latest reading on.
+  orders: Orders,
 }
   claim as_recorded(@gap.leaf, @gap.changes) == @leaf
 
-pub fn Wither.new(loaded: Leaf, loaded_at: Moment) -> Wither {
-  Wither { leaf: loaded, gap: Gap { from: loaded_at, leaf: loaded } }
+pub fn Wither.new(loaded: Leaf, loaded_at: Moment, readings: [Reading]) -> Wither {
+  orders = Orders(readings.filter_map(reading => reading.last_command))
+  Wither { leaf: loaded, gap: Gap { from: loaded_at, leaf: loaded }, orders }
 }
 
-// Returns none if a change would have emptied the trough or overloaded its scale.
+// Returns none if a change would have emptied the trough or overloaded its scale. `readings` are in
+// the order that they arrived.
 pub fn replay(
   loaded: Leaf,
   loaded_at: Moment,
   changes: [Handling],
   readings: [Reading],
 ) -> Wither? {
-  claim identical(result, played(Wither(loaded, loaded_at), in_order(changes, readings)))
+  claim identical(result, played(Wither(loaded, loaded_at, readings), in_order(changes, readings)))
 
   // The air that a batch is paced by is the newest that was reported.
   claim if result is some(wither) {
@@ -129,14 +135,14 @@ pub fn replay(
   }
 
   events = in_order(changes, readings)
-  var wither = Wither(loaded, loaded_at)
+  var wither = Wither(loaded, loaded_at, readings)
   for index, event in events {
-    invariant identical(played(Wither(loaded, loaded_at), events[..index]), some(wither))
+    invariant identical(played(Wither(loaded, loaded_at, readings), events[..index]), some(wither))
 
     wither = try wither.after(event)
   }
 
-  proof remembers(Wither(loaded, loaded_at), events)
+  proof remembers(Wither(loaded, loaded_at, readings), events)
   proof has_same_history(changes, readings, events)
   wither
 }
@@ -155,7 +161,7 @@ pub proof fn recorded_leaf_is_not_moisture(
 ) {
   claim if replay(loaded, loaded_at, changes, readings) is some(now)
       and played(
-        Wither(loaded, loaded_at),
+        Wither(loaded, loaded_at, readings),
         in_order(changes, readings).filter(event => event.at() < since),
       ) is some(then)
       and (every reading in readings {
@@ -169,7 +175,7 @@ pub proof fn recorded_leaf_is_not_moisture(
   }
 
   if replay(loaded, loaded_at, changes, readings) is not none {
-    (start, events) = (Wither(loaded, loaded_at), in_order(changes, readings))
+    (start, events) = (Wither(loaded, loaded_at, readings), in_order(changes, readings))
     if played(start, events.filter(event => event.at() < since)) is some(then) {
       only_work_in_order(changes, readings, events, then.leaf, since, driest, wettest)
       work_keeps_moisture(start, events, since, driest, wettest)
@@ -346,10 +352,7 @@ fn Wither.apply_reading(edit self, reading: Reading) {
   claim if (old self).ignores(reading) { @has_impossible_weight == old @has_impossible_weight }
 
   // The air dries the leaf whether or not its weight can be trusted.
-  if @latest is some(previous) {
-    @curve.add_exposure(reading.air.drying_power(reading.setting), reading.at - previous.at)
-  }
-
+  @expose_until(reading)
   @latest = reading
   if @ignores(reading) { return }
   weighed = @weighed_by(reading)
@@ -360,6 +363,18 @@ fn Wither.apply_reading(edit self, reading: Reading) {
   @leaf = leaf
   @weighed_at = reading.at
   @gap = Gap { from: reading.at, leaf }
+}
+
+// Counts each part of the time up to this reading with the air that was ordered for it.
+fn Wither.expose_until(edit self, reading: Reading) {
+  unknown_until = min(@orders.known_from else reading.at, reading.at)
+  if @latest is some(previous) and previous.at < unknown_until {
+    @curve.add_exposure(reading.air.drying_power(reading.setting), unknown_until - previous.at)
+  }
+
+  while @orders.take_before(reading.at) is some((setting, time)) {
+    @curve.add_exposure(reading.air.drying_power(setting), time)
+  }
 }
 
 // How far a weight may be above what a removal's record leaves.
