@@ -400,3 +400,26 @@ test "leaf that's mixed into a nearly empty trough doesn't show in the drying ra
   addition = Job { after: 2, lasts: 1, adds: true, kilograms: 400, moisture: 50 }
   follow_pile([removal, removal, Job { ..removal, kilograms: 90 }, addition], 5, 2, 0)
 }
+
+// All that a batch's rate, finish and settings go by.
+fn Wither.outlook(self) -> (Moisture, F64?, F64) {
+  (@leaf.moisture(), @curve.percent_per_hour(), @curve.exposure_needed(@leaf, 58))
+}
+
+type Shortfall = Int where 11 <= it <= 1_000
+type Lateness = Int where 1 <= it <= 6
+
+test "what the scale showed while leaf was being spread has no bearing on its drying" (
+  spreading: [(Shortfall, Lateness); 5],
+  minutes_since: u8,
+) {
+  var early = List<Reading>(), spread_at = 0
+  for (shortfall, minutes) in spreading {
+    early.push(reading(spread_at, ScaleWeight(1_000 - shortfall)))
+    spread_at += minutes
+  }
+
+  later =
+    List.filled_by(Int(minutes_since) + 1, n => reading(spread_at + n, ScaleWeight(1_000 - n)))
+  expect wither_of([], later + early).outlook() == wither_of([], later).outlook()
+}
