@@ -102,12 +102,19 @@ pub type Wither {
   gap: Gap,
   // The air that was ordered, from the latest reading on.
   orders: Orders,
+  // This is none once all the leaf that was loaded is taken to be in the trough.
+  spreading: Spreading?,
 }
   claim as_recorded(@gap.leaf, @gap.changes) == @leaf
 
 pub fn Wither.new(loaded: Leaf, loaded_at: Moment, readings: [Reading]) -> Wither {
   orders = Orders(readings.filter_map(reading => reading.last_command))
-  Wither { leaf: loaded, gap: Gap { from: loaded_at, leaf: loaded }, orders }
+  Wither {
+    leaf: loaded,
+    gap: Gap { from: loaded_at, leaf: loaded },
+    orders,
+    spreading: Spreading { until: loaded_at + longest_spreading },
+  }
 }
 
 // Returns none if a change would have emptied the trough or overloaded its scale. `readings` are in
@@ -324,6 +331,7 @@ fn Wither.apply_change(edit self, change: Handling) -> Bool {
 
   @leaf = change.movement.applied_to(@leaf) else return false
   @gap.changes.push(change)
+  @spreading = none
   if not @is_handled(change.until) { @handled_until = change.until }
   true
 }
@@ -359,6 +367,7 @@ fn Wither.apply_reading(edit self, reading: Reading) {
   @has_impossible_weight = weighed is none
   (leaf, dried) = weighed else return
   if @contradicts_removal(reading.weight) { @has_contradicted_removal = true }
+  @allow_for_spreading(reading)
   @curve.add_weighing(reading.at, dried)
   @leaf = leaf
   @weighed_at = reading.at
@@ -374,6 +383,24 @@ fn Wither.expose_until(edit self, reading: Reading) {
 
   while @orders.take_before(reading.at) is some((setting, time)) {
     @curve.add_exposure(reading.air.drying_power(setting), time)
+  }
+}
+
+const longest_spreading = 30m
+
+// How long the loaded leaf may still be arriving, and the heaviest usable weight so far.
+data Spreading { until: Moment, heaviest: ScaleWeight = 0 }
+
+// A first weight that's over 1% short means that leaf was still being spread. Drying is then
+// measured afresh from each usable weight that's the heaviest yet.
+fn Wither.allow_for_spreading(edit self, reading: Reading) {
+  Spreading { until, heaviest } = @spreading else return
+  began_whole = @weighed_at is none and reading.weight.units * 100 >= @leaf.weight.units * 99
+  if began_whole or reading.at > until {
+    @spreading = none
+  } else if reading.weight > heaviest {
+    @spreading = Spreading { until, heaviest: reading.weight }
+    @curve = Curve()
   }
 }
 

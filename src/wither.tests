@@ -423,3 +423,28 @@ test "what the scale showed while leaf was being spread has no bearing on its dr
     List.filled_by(Int(minutes_since) + 1, n => reading(spread_at + n, ScaleWeight(1_000 - n)))
   expect wither_of([], later + early).outlook() == wither_of([], later).outlook()
 }
+
+// Whether the first of these readings has any bearing on the batch's drying.
+fn counts_first(readings: [Reading], changes: [Handling] = []) -> Bool {
+  wither_of(changes, readings).outlook() != wither_of(changes, readings[1..]).outlook()
+}
+
+test "leaf is taken to be spreading only if its first usable weight is over 1% short" {
+  expect counts_first([reading(0, 990), reading(10, 1000)])
+  expect not counts_first([reading(0, 989.999), reading(10, 1000)])
+  expect counts_first([reading(0, 1000), reading(5, 900), reading(10, 1010)])
+}
+
+test "spreading ends at the earliest of the heaviest weights in the first 30 minutes" {
+  expect not counts_first([reading(10, 900), reading(30, 1000)])
+  expect counts_first([reading(10, 900), Reading { ..reading(30, 1000), at: minute(30) + 1ms }])
+  expect counts_first([reading(31, 900), reading(40, 1000)])
+  expect counts_first([reading(0, 950), reading(5, 900), reading(10, 950)])
+}
+
+test "spreading ends at any leaf change" {
+  changes = [change(5, 6, :added(100, none))]
+  expect counts_first([reading(0, 900), reading(10, 990)], changes)
+  expect counts_first([reading(10, 900), reading(20, 1000)], changes)
+  expect not counts_first([reading(0, 900), reading(4, 1000), reading(10, 1090)], changes)
+}
