@@ -1,5 +1,5 @@
-import server/scenarios { wait }
-import ./scene { connect, load, start_shift, with_factory }
+import server/scenarios { TestClient, wait }
+import ./scene { connect, load, load_form, start_shift, with_factory }
 
 test "the plan lists the batches in rolling order, with their finishing times" with scenarios {
   with_factory((officer, worker) => {
@@ -48,5 +48,56 @@ test "a roller that's out of service for good doesn't break the plan" with scena
     _ = load(worker, "t1")
     expect connect(officer, "t1").reports(1000).int_at("fan_percent") == 20
     expect officer.get("/plan").json_at("batches.0.rolling") == "null"
+  })
+}
+
+// Expects these troughs in order, each with this time within `slack` of its own, counted from now.
+fn expect_times(officer: TestClient, field: Str, slack: Duration, expected: [(Str, Duration)]) {
+  seen = officer.get("/plan")
+  for index, (trough, time) in expected {
+    expect seen.text_at("batches.{index}.trough") == trough
+    at = json.decode<Moment>(seen.json_at("batches.{index}.{field}"))
+    expect (at - Clock.now() - time).abs() <= slack
+  }
+}
+
+test "a batch that needs no heat isn't held back behind those that wait for it" with scenarios {
+  with_factory((officer, worker) => {
+    for n in 1..=4 { _ = load(worker, "t{n}") }
+    _ = officer.put("/troughs/t5", `{"airflow_m3_per_minute":900}`)
+    _ = worker.post("/batches", load_form("t5", max_celsius: 20).replace("78", "65"))
+    for n in 1..=4 { _ = connect(officer, "t{n}").reports(1000) }
+    reply = connect(officer, "t5").reports(1000)
+    expect reply.int_at("fan_percent") == 100 and reply.json_at("warm_air_kw") == "0.000"
+
+    expect_times(officer, "charges.0.starts_at", 1m, [
+      ("t1", 238m),
+      ("t5", 380m),
+      ("t2", 414m),
+      ("t3", 559m),
+      ("t4", 678m),
+    ])
+    expect officer.get("/plan").text_at("batches.1.status") == "hurrying"
+  })
+}
+
+test "a batch in dry air goes ahead of one in damp air that waits for the heater" with scenarios {
+  with_factory((officer, worker) => {
+    _ = officer.put("/heater", `{"capacity_kw":150}`)
+    for (trough, limit, celsius, humidity) in [
+      ("t1", 30, 20, 95),
+      ("t2", 30, 20, 95),
+      ("t3", 24, 24, 60),
+    ] {
+      _ = worker.post("/batches", load_form(trough, limit))
+      form = json.object()
+        .put("weight_kg", 1000)
+        .put("air_celsius", celsius)
+        .put("humidity_percent", humidity)
+      _ = connect(officer, trough).client.post("/troughs/{trough}/readings", form.finish())
+    }
+
+    expect_times(officer, "ready_at", 3m, [("t1", 5.8h), ("t3", 7.9h), ("t2", 11.2h)])
+    expect officer.get("/plan").int_at("batches.1.fan_percent") == 100
   })
 }
