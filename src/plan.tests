@@ -1,5 +1,5 @@
 import ./air { Air, gentlest }
-import ./units { Kilograms }
+import ./units { Celsius, Kilograms, Percent }
 
 const start = Moment.epoch()
 
@@ -129,4 +129,61 @@ test "charges are planned as rollers would take them" (
   }))
 
   expect planned == rolled_by_the_minute(machines, queue)
+}
+
+type Hours = Int where 0 <= it <= 24
+type Degrees = Int where 20 <= it <= 32
+type Dampness = Int where 50 <= it <= 100
+type Draft = Int where 300 <= it <= 1_500
+data Loaded { hours: Hours, limit: Degrees, humidity: Dampness, airflow: Draft }
+
+fn Loaded.candidate(self, name: Str) -> Candidate {
+  var candidate = batch(name, F64(@hours), 30m)
+  candidate.demand.air.humidity = Percent(@humidity)
+  candidate.demand.limit = Celsius(@limit)
+  candidate.demand.airflow = @airflow
+  candidate
+}
+
+// Whether any roller has begun its shift by then, and has no charge.
+fn has_idle_roller(entries: [Entry], rollers: Map<Text, Opening>, at: Moment) -> Bool {
+  charges = entries.flat_map(entry => entry.charges)
+  rollers.any((name, opening) => {
+    opening.free_at <= at
+      and not charges.any(
+        charge => charge.roller == name and charge.starts_at <= at < charge.ends_at
+      )
+  })
+}
+
+test "no batch is held back while a roller that it could have been ready for is idle" (
+  troughs: [Loaded; 6],
+  shifts: [Hours?; 2],
+  kilowatts: u8,
+) {
+  rollers = rollers_free_in(shifts.filter_map(shift => shift.map(hours => hours * 30m)))
+  batches = List.filled_by(troughs.size, index => troughs[index].candidate("{index}"))
+  entries = make(batches, rollers, Heat(Int(kilowatts)), start)
+
+  var heater = Heater(Heat(Int(kilowatts)))
+  for index, entry in entries {
+    deadline = first_opening(entries[..index], rollers) else return
+    var hurried = copy heater
+    _ = heater.pace(entry.candidate.demand, start, deadline)
+    soonest = hurried.pace(entry.candidate.demand, start, start).ready_at else continue
+    turn = entry.charges.first()?.starts_at else panic("it has a roller and could be ready")
+
+    // Warm air isn't used to gain five minutes or less.
+    for minute in 6..(turn - soonest) / 1m {
+      expect not has_idle_roller(entries, rollers, soonest + minute * 1m)
+    }
+  }
+}
+
+fn first_opening(earlier: [Entry], take rollers: Map<Text, Opening>) -> Moment? {
+  for charge in earlier.flat_map(entry => entry.charges) {
+    rollers[charge.roller] = Opening { free_at: charge.ends_at }
+  }
+
+  first_free(rollers)?.1.free_at
 }
