@@ -25,11 +25,12 @@ None.
 15. Evening changes no charge's roller or times, and no batch's place in the order, finishing time,
     fan or warm air.
 16. A batch's drying is judged by the air that was ordered for it.
+17. No batch is held back while the plan leaves a roller idle that it could have been ready for.
 
 ## Other rules
 - Partly rolled batches go first, by when their first standing charges were recorded. After them,
-  the batch that could be ready soonest gets the rollers and the heater first. Ties go by loading
-  order.
+  each next place for the rollers and the heater goes to the batch that could be ready soonest with
+  the heat that those ahead of it leave, both now and as they finish. Ties go by loading order.
 - Even a gram that doesn't fit gives a batch another charge, with a whole turn on a roller. A batch
   is split to fit a small roller that's free first, even if a larger one comes free a moment later.
 - A roller that's too small for an even share is planned full, and the batch's other charges share
@@ -57,8 +58,8 @@ None.
   counts from now at its last known moisture, and the plan warns of it. The same goes after the
   server's clock is set back, until it passes that reading's time again.
 - A batch is planned once it has a reading. It has no finishing time or roller if it wouldn't be
-  ready in a week. A roller that won't be free within a week is left out, and with no rollers every
-  batch is held back.
+  ready in a week. A roller that won't be free within a week is left out, and with no rollers a
+  batch is paced to take a week, even if that needs warm air.
 - A weight that would mean a moisture outside 1% to 99% is ignored, and the plan warns of it.
   Drying before a leaf change can explain a weight, unless it's under a twentieth of the weight on
   record or the scale's last weight was impossible.

@@ -106,10 +106,32 @@ pub spec fn Pace.is_at_rest(self, now: Moment) -> Bool {
 // Heat that comes free later, when a batch has finished with it.
 data Release { at: Moment, heat: Heat }
 
-// The heat that the batches paced so far have left for the rest.
+// The heat that the batches paced so far have left for the rest. The earliest release is first.
 pub type Heater { pub readonly spare: Heat, releases: List<Release> = [] }
 
 pub fn Heater.new(capacity: Heat) -> Heater { Heater { spare: capacity } }
+
+// How soon a batch could be ready with all the heat that's left, both now and as it's released.
+// This is infinite if it would never dry.
+pub fn Heater.fewest_hours(self, demand: Demand, now: Moment) -> F64 {
+  Demand { exposure, air, limit, airflow } = demand
+  if exposure <= 0.0 { return 0.0 }
+
+  // As in `forecast`, spare heat that's too little to use now isn't counted on later.
+  var setting = air.strongest(limit, airflow, @spare)
+  var held: Heat = setting.heat(airflow), needed = exposure, from = now
+  for release in @releases {
+    if air.temperature + setting.warming >= limit { break }
+    done = air.drying_power(setting) * hours(release.at - from)
+    if done >= needed { break }
+    needed -= done
+    held += release.heat
+    from = release.at
+    setting = air.strongest(limit, airflow, held)
+  }
+
+  hours(from - now) + needed / air.drying_power(setting)
+}
 
 // Paces a batch to be ready at `deadline`, and sets aside the heat that this takes.
 pub fn Heater.pace(edit self, demand: Demand, now: Moment, deadline: Moment) -> Pace {
@@ -123,6 +145,7 @@ pub fn Heater.pace(edit self, demand: Demand, now: Moment, deadline: Moment) -> 
   @spare -= setting.heat(demand.airflow)
   first = Stretch { from: now, demand, setting }
   ready_at = forecast(first, deadline, edit @releases)
+  @releases.sort_by(release => release.at)
   is_too_late = ready_at is some(at) and at > now + horizon
   Pace { setting, ready_at: if is_too_late { none } else { ready_at } }
 }

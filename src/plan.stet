@@ -72,8 +72,8 @@ pub spec fn is_well_paced(
 }
 
 // Returns the batches in the order that they get a roller and the heater. The partly rolled go
-// first, by their first charges, and then those that could be ready soonest. Ties keep their order.
-// `rollers` is in order of name.
+// first, by their first charges, and each next place goes to the one that could be ready soonest
+// with the heat that's left. Ties keep their order. `rollers` is in order of name.
 pub fn make(
   candidates: [Candidate],
   rollers: Map<Text, Opening>,
@@ -145,11 +145,12 @@ pub fn make(
   // No batch is hurried more than it needs, or late while there's air that it could have.
   claim is_well_paced(result, rollers, capacity, now)
 
-  queue = candidates
-    .sorted_by(candidate => fewest_hours(candidate.demand, capacity))
-    .sorted_by(candidate => (candidate.first_charge is none, candidate.first_charge else ""))
+  var queue = candidates.sorted_by(
+    candidate => (candidate.first_charge is none, candidate.first_charge else "")
+  )
   var entries = List<Entry>(), heater = Heater(capacity), openings = copy rollers
-  for done, candidate in queue {
+  for done in 0..candidates.size {
+    invariant is_permutation(queue, candidates) and has_partly_rolled_first(queue)
     invariant identical(entries.map(entry => entry.candidate), queue[..done])
     invariant entries.sum(entry => entry.heat().units) + heater.spare.units == capacity.units
     invariant every name: Text {
@@ -163,7 +164,10 @@ pub fn make(
       }
     }
 
-    // With no roller to go to, a batch is held back.
+    bring_forward_soonest(edit queue, done, heater, now)
+    candidate = queue[done]
+
+    // With no roller to go to, a batch is paced to take a week.
     deadline = first_free(openings)?.1.free_at else now + horizon
     pace = heater.pace(candidate.demand, now, deadline)
     charges = match pace.ready_at {
@@ -179,6 +183,25 @@ pub fn make(
   entries
 }
 
-fn fewest_hours(demand: Demand, capacity: Heat) -> F64 {
-  demand.hours_at(demand.air.strongest(demand.limit, demand.airflow, capacity))
+spec fn has_partly_rolled_first(queue: [Candidate]) -> Bool {
+  every j in 0..queue.size {
+    every i in 0..j {
+      if queue[j].first_charge is some(later) {
+        queue[i].first_charge is some(earlier) and earlier <= later
+      }
+    }
+  }
+}
+
+// Gives this place to the batch from there on that could be ready soonest, unless a partly rolled
+// one has it. The rest keep their order.
+fn bring_forward_soonest(edit queue: List<Candidate>, place: Int, heater: Heater, now: Moment) {
+  require 0 <= place < queue.size
+  claim is_permutation(queue, old queue) and identical(queue[..place], (old queue)[..place])
+  claim if has_partly_rolled_first(old queue) { has_partly_rolled_first(queue) }
+
+  if queue[place].first_charge is not none { return }
+  soonest = queue[place..].find_min_by(candidate => heater.fewest_hours(candidate.demand, now))
+    else panic("there's a batch in this place")
+  for index in reverse place..place + soonest { queue.swap(index, index + 1) }
 }

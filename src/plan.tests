@@ -156,11 +156,7 @@ fn has_idle_roller(entries: [Entry], rollers: Map<Text, Opening>, at: Moment) ->
   })
 }
 
-test "no batch is held back while a roller that it could have been ready for is idle" (
-  troughs: [Loaded; 6],
-  shifts: [Hours?; 2],
-  kilowatts: u8,
-) {
+fn check_idle_rollers(troughs: [Loaded], shifts: [Hours?], kilowatts: u8) {
   rollers = rollers_free_in(shifts.filter_map(shift => shift.map(hours => hours * 30m)))
   batches = List.filled_by(troughs.size, index => troughs[index].candidate("{index}"))
   entries = make(batches, rollers, Heat(Int(kilowatts)), start)
@@ -186,4 +182,28 @@ fn first_opening(earlier: [Entry], take rollers: Map<Text, Opening>) -> Moment? 
   }
 
   first_free(rollers)?.1.free_at
+}
+
+test "no batch is held back while a roller that it could have been ready for is idle" (
+  troughs: [Loaded; 6],
+  shifts: [Hours?; 2],
+  kilowatts: u8,
+) {
+  check_idle_rollers(troughs, shifts, kilowatts)
+}
+
+test "a batch doesn't win its place by a few watts that its forecast won't use" {
+  troughs = [
+    Loaded { hours: 2, limit: 20, humidity: 99, airflow: 300 },
+    Loaded { hours: 1, limit: 21, humidity: 100, airflow: 1226 },
+    Loaded { hours: 14, limit: 21, humidity: 87, airflow: 301 },
+    Loaded { hours: 4, limit: 21, humidity: 93, airflow: 1000 },
+  ]
+  check_idle_rollers(troughs, [0], 4)
+}
+
+test "like batches keep their loading order when a later one goes ahead of them" {
+  batches = [batch("c", 10.0), batch("b", 10.0), batch("a", 10.0), batch("dry", 5.0)]
+  entries = make(batches, rollers_free_in([0s]), each(0, 200), start)
+  expect entries.map(entry => entry.candidate.batch) == ["dry", "c", "b", "a"]
 }

@@ -131,6 +131,7 @@ fn main() {
   // Each trough is drier than the one before, so in the first round every report upsets the plan.
   var given = List.filled(trough_count, Kilowatts(0))
   for _ in 0..2 {
+    began = Clock.monotonic()
     for number, controller in controllers {
       reading = json.object()
         .put("weight_kg", 1000 - number)
@@ -140,6 +141,8 @@ fn main() {
         controller.post_json<Command>("/troughs/t{number}/readings", reading.finish()).warm_air_kw
       if given.sum() > capacity { panic("the heater is overdrawn") }
     }
+
+    if Clock.monotonic() - began >= 20s { panic("a round of reports is too slow") }
   }
 
   if given.sum() < capacity - 1 { panic("heat is going unused") }
