@@ -27,6 +27,23 @@ proof fn remembers(start: Wither, events: [Event]) {
   if events.size > 0 { remembers(start, events[..events.size - 1]) }
 }
 
+proof fn weighs_outside_changes(start: Wither, events: [Event]) {
+  require is_in_order(events), start.latest is none, start.weighed_at is none
+  claim if played(start, events)?.weighed_at is some(at) {
+    (any event in events {
+      event is :reading(reading) and reading.at == at and not reading.is_mistimed
+    })
+      and every event in events {
+        if event is :change(change) { not change.from <= at <= change.until }
+      }
+  }
+
+  if events.size > 0 {
+    weighs_outside_changes(start, events[..events.size - 1])
+    remembers(start, events[..events.size - 1])
+  }
+}
+
 spec fn Event.grams_since(self, since: Moment) -> Int { @grams_within(since, @at()) }
 
 spec fn Event.grams_within(self, from: Moment, to: Moment) -> Int {

@@ -66,6 +66,7 @@ pub proof fn newest_weight_is_used_or_flagged(
   readings: [Reading],
 ) {
   claim if replay(loaded, loaded_at, changes, readings) is some(now)
+      and Wither(loaded, loaded_at, readings) returns _
       and now.latest is some(newest) {
     now.has_impossible_weight
       or now.weighed_at == newest.at

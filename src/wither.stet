@@ -151,6 +151,7 @@ pub fn replay(
 
   proof remembers(Wither(loaded, loaded_at, readings), events)
   proof has_same_history(changes, readings, events)
+  proof weighs_outside_changes(Wither(loaded, loaded_at, readings), events)
   wither
 }
 
