@@ -1,7 +1,10 @@
 # Notes
 
 ## Open questions
-None.
+- When does the water go during a slow change? The ticket's first case needs an even loss over time,
+  and its second needs the loss to follow the air, which stops partway in both. The program uses
+  whichever fits the weight, as the rules below say. If real leaf always follows its air, the even
+  loss could be dropped.
 
 ## Rules that must always hold
 1. No two charges are planned on one roller at once, whether of one batch or of two.

@@ -19,12 +19,18 @@
 // - Recorded leaf is mistaken for moisture. `wither.recorded_leaf_is_not_moisture` and
 //   `Gap.may_close_as` rule that out for an estimate, and `State.rules` that a saved one is stale.
 //   `batch.with_margins` allows for the callers' clocks. A charge that leaves some leaf is saved as
-//   a removal, so all of that covers it too.
+//   a removal, so all of that covers it too. `Reading.is_mistimed` allows for the server's clock.
+// - Leaf that's moved steadily is mistaken for moisture while its batch dries. `Gap.contents_at`
+//   tells them apart, and wither.tests checks it against simulated leaf.
+// - A batch's drying is judged by air that wasn't ordered for it. A replay takes its air from
+//   `Orders`, and ordered_air.tests checks the finish that comes of that.
 // - Leaf that's lifted for a charge with a start is mistaken for moisture, even if it empties the
 //   trough. The claims in `rolling.roll_batch` rule that out.
 // - The scale contradicts a removal, and nobody is told. `wither.warnings_follow_history` says that
 //   an estimate flags it, and `overview.plan_view` that the plan shows the flag.
 // - A batch is late while there's air that it could have. `plan.is_well_paced` rules that out.
+// - A batch is held back while a roller that it could be ready for is idle. `plan.make` gives each
+//   place to the batch that could be ready soonest, and plan.tests searches for such a roller.
 // - A trough holds two batches. The unique index in `BatchIndexes` refuses that.
 // - Putting a roller changes a setting that wasn't sent. `equipment.put_roller` rules that out.
 // - A worker changes the equipment or a recipe, or anyone but a trough's controller reports for it.
