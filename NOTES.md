@@ -1,34 +1,24 @@
 # Notes
 
-## Open questions
-- When does the water go during a slow change? The ticket's first case needs an even loss over time,
-  and its second needs the loss to follow the air, which stops partway in both. The program uses
-  whichever fits the weight, as the rules below say. If real leaf always follows its air, the even
-  loss could be dropped.
-
 ## Rules that must always hold
 1. No two charges are planned on one roller at once, whether of one batch or of two.
-2. Warm air is never assigned beyond the heater's capacity.
-3. Warm air is never assigned beyond a batch's temperature limit.
-4. Leaf that workers add or remove is never mistaken for a change in moisture once it's recorded.
-   If it's moved steadily and recorded truly, that holds even while the batch dries.
-5. A trough holds one batch at a time.
-6. Only an officer changes the equipment or a batch's limits, and only a trough's own controller
-   reports for it.
-7. No warm air is assigned to a batch whose scale has failed.
-8. A removal that the scale contradicts by more than 5% is always warned of in the plan.
-9. No roller is planned or given more than its capacity.
-10. A batch's planned charges add up to its weight to be rolled, unless it has no charges or the
-    plan warns `leaf_unplanned`.
-11. Leaf that's lifted for a charge with a recorded start is never mistaken for moisture, even if
-    that charge empties the trough.
-12. A refused roll changes nothing.
-13. Putting a roller changes only the settings that were sent.
-14. A batch's planned charges are as even as their rollers' capacities allow.
-15. Evening changes no charge's roller or times, and no batch's place in the order, finishing time,
-    fan or warm air.
-16. A batch's drying is judged by the air that was ordered for it.
-17. No batch is held back while the plan leaves a roller idle that it could have been ready for.
+2. No roller is planned or given more than its capacity.
+3. A batch's planned charges add up to its weight to be rolled, unless it has no charges or the
+   plan warns `leaf_unplanned`. They're as even as their rollers' capacities allow.
+4. Leaf that workers add, remove or lift for a charge is never mistaken for a change in moisture
+   once it's recorded with its start, even if that charge empties the trough. If it's moved steadily
+   and recorded truly, that holds even while the batch dries.
+5. Warm air is never assigned beyond the heater's capacity or a batch's temperature limit, or to a
+   batch whose scale has failed.
+6. A batch's drying is judged by the air that was ordered for it.
+7. No batch is held back while the plan leaves a roller idle that it could have been ready for.
+8. The plan always warns if the first usable weight after a removal is more than 5% above what the
+   records leave.
+9. A trough holds one batch at a time.
+10. Only an officer changes the equipment or a batch's limits, and only a trough's own controller
+    reports for it.
+11. A refused roll changes nothing.
+12. Putting a roller changes only the settings that were sent.
 
 ## Other rules
 - Partly rolled batches go first, by when their first standing charges were recorded. After them,
@@ -53,8 +43,9 @@
   of its weight, which says how wet it was as it was moved. If that would take over 63% an hour, or
   steady work would have emptied the trough, the loss all counts as having come after the changes.
   The drying rate leaves out what mixing did.
-- That loss follows the air that was ordered instead, if the batch's drying so far predicts it from
-  that air to within 25%, and no more than 2% worse than from air that stayed as it began.
+- That loss follows the air that was ordered, if the batch's drying so far predicts it from that
+  air to within 25%, and no more than 2% worse than from air that stayed as it began. Otherwise it's
+  even over time.
 - Whether a leaf change would empty or overload its trough is judged with whole changes, in the
   order of their starts.
 - A trough whose newest reading is ten minutes old is planned with no warm air. Its finishing time
