@@ -1,12 +1,12 @@
 import tasks
 import server/scenarios
-import ./scene { load, load_form, with_factory }
+import ./scene { load, Load, try_to_load, with_factory }
 
 test "a trough takes another batch only once it's empty" with scenarios {
   with_factory((officer, worker) => {
     first = load(worker, "t1")
-    expect worker.post("/batches", load_form("t1")).text_at("error") == "trough_in_use"
-    expect worker.post("/batches", load_form("t9")).status() == 404
+    expect try_to_load(worker, Load { trough: "t1" }).text_at("error") == "trough_in_use"
+    expect try_to_load(worker, Load { trough: "t9" }).status() == 404
     expect officer.delete("/troughs/t1").text_at("error") == "trough_in_use"
 
     expect officer.post("/batches/{first}/discard", "").text_at("stage") == "discarded"
@@ -23,7 +23,7 @@ test "when two workers load one trough at once, only one succeeds" with scenario
   with_factory((_, worker) => {
     statuses = simulate(
       only: [],
-      () => tasks.map_index(2, _ => worker.post("/batches", load_form("t1")).status()),
+      () => tasks.map_index(2, _ => try_to_load(worker, Load { trough: "t1" }).status()),
     )
     expect statuses.sorted() == [201, 409]
   })

@@ -1,35 +1,34 @@
 // Reports that come while the server's clock is behind what it has already recorded.
 import server/scenarios { move_clock, power_loss, start, wait }
-import ./scene { change_form, moisture_and_warnings }
+import ./scene { change_form }
 import ./test_rig { Rig, with_rig }
 import ./units { Kilograms }
 
 with scenarios
 
-// Records the change from 1,000 kg to `weight`, which took the last 15 seconds. Returns its path.
+// Records the change from 1,000 kg to `weight`, which took the last 15 seconds. Returns its id.
 fn Rig.has_just_changed_to(self, weight: Kilograms) -> ignorable Text {
   kind = if weight > 1000 { "added" } else { "removed" }
-  form = change_form(kind, (weight - 1000).abs(), Clock.now() - 15s).finish()
-  "{@batch}/leaf-changes/{@worker.post("{@batch}/leaf-changes", form).text_at("id")}"
+  @tries_change(change_form(kind, (weight - 1000).abs(), Clock.now() - 15s)).text_at("id")
 }
 
 test "setting the clock back doesn't count a change twice" {
   weight = each(Kilograms(1300), Kilograms(700))
   with_rig(rig => {
     rig.reports()
-    _ = rig.controller.goes_on(20, 1000)
-    _ = rig.controller.goes_on(1, weight)
+    rig.controller.goes_on(20, 1000)
+    rig.controller.goes_on(1, weight)
     rig.has_just_changed_to(weight)
-    _ = rig.controller.goes_on(4, weight)
+    rig.controller.goes_on(4, weight)
 
     move_clock(-10m)
     expect rig.controller.goes_on(1, weight).int_at("fan_percent") == 100
-    _ = rig.controller.goes_on(59, weight)
-    expect moisture_and_warnings(rig.worker) == "78.00 []"
+    rig.controller.goes_on(59, weight)
+    expect rig.moisture_and_warnings() == "78.00 []"
 
     power_loss()
     start([])
-    expect moisture_and_warnings(rig.worker) == "78.00 []"
+    expect rig.moisture_and_warnings() == "78.00 []"
   })
 }
 
@@ -57,13 +56,13 @@ test "however the clock is set back, recorded leaf isn't moisture, and weighing 
       if setback.reports_first { _ = rig.controller.reports(Kilograms(weight)) }
       move_clock(rig.loaded_at + setback.to * 1s - Clock.now())
       expect rig.controller.goes_on(2, Kilograms(weight)).status() == 200
-      expect rig.planned("moisture_percent") == 78.0
+      expect rig.planned().moisture_percent == 78
     }
 
     wait(1h, jumps: 1)
     _ = rig.controller.reports(Kilograms(weight))
-    expect moisture_and_warnings(rig.worker) == "78.00 []"
-    expect rig.worker.get(rig.batch).is_time_near("weighed_at", 0s)
+    expect rig.moisture_and_warnings() == "78.00 []"
+    expect rig.batch().is_time_near("weighed_at", 0s)
   })
 }
 
@@ -74,8 +73,8 @@ test "a weight from before a change's finish is ignored for good, and its report
     change = rig.has_just_changed_to(1300)
     move_clock(-10m)
     expect rig.controller.reports(1300).json_at("warm_air_kw") == "180.900"
-    expect rig.worker.delete(change).status() == 204
-    expect moisture_and_warnings(rig.worker) == "78.00 []"
+    rig.withdraws(change)
+    expect rig.moisture_and_warnings() == "78.00 []"
   })
 }
 
@@ -84,7 +83,7 @@ test "a weight that has its own time still counts while the clock is behind" {
     wait(20m)
     rig.has_just_changed_to(1300)
     move_clock(-10m)
-    _ = rig.controller.reports_for(rig.loaded_at + 5m, 880)
-    expect moisture_and_warnings(rig.worker) == "75.00 []"
+    _ = rig.controller.reports_for(rig.at(5), 880)
+    expect rig.moisture_and_warnings() == "75.00 []"
   })
 }

@@ -1,5 +1,7 @@
 import server/scenarios { TestClient, move_clock, power_loss, start, wait }
-import ./scene { connect, Controller, hire, load, reading_form, start_shift, with_factory }
+import ./scene {
+  connect, Controller, hire, load, Load, reading_form, start_shift, try_to_load, with_factory,
+}
 import ./units { Airflow }
 
 test "readings give a batch its moisture and its drying rate" with scenarios {
@@ -219,12 +221,12 @@ test "any readings get a command, and a plan" (reports: [Report; 6]) with scenar
 test "a batch isn't loaded while the last one's warm air is too hot for it" with scenarios {
   with_rivals((officer, first, _) => {
     _ = officer.post("/batches/{batch_id(officer, "t1")}/discard", "")
-    form = scene.load_form("t1", max_celsius: 22)
-    refusal = officer.post("/batches", form)
+    form = Load { trough: "t1", max_celsius: 22 }
+    refusal = try_to_load(officer, form)
     expect refusal.status() == 409 and refusal.text_at("error") == "trough_too_warm"
 
     expect kilowatts(first, 0) == "0.000"
-    expect officer.post("/batches", form).status() == 201
+    expect try_to_load(officer, form).status() == 201
     expect first.reports(1000).json_at("warm_to_celsius") == "22.00"
   })
 }
@@ -273,13 +275,13 @@ fn Real.report(edit self, intake: Degrees, watts_free: Int) {
 // A batch is refused just if the air that's on is too hot for it, and then only until a report.
 fn Real.reload(edit self, officer: TestClient, limit: Degrees) {
   _ = officer.post("/batches/{batch_id(officer, @controller.trough)}/discard", "")
-  form = scene.load_form(@controller.trough, limit)
+  form = Load { trough: @controller.trough, max_celsius: limit }
   if @watts() > 0 and @told.warm_to_celsius is some(stated) and stated > Celsius(limit) {
-    expect officer.post("/batches", form).status() == 409
+    expect try_to_load(officer, form).status() == 409
     @told = json.decode<CommandView>(@controller.reports(0).body)
   }
 
-  expect officer.post("/batches", form).status() == 201
+  expect try_to_load(officer, form).status() == 201
   @limit = limit
 }
 

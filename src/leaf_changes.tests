@@ -128,7 +128,7 @@ fn after_removal(minute: Int, scene: fn(TestClient, Moment, Str)) {
     rig.reports()
     _ = rig.controller.goes_on(10, 1000)
     _ = rig.controller.goes_on(minute - 10, 700)
-    scene(rig.worker, rig.loaded_at + 10m, rig.batch)
+    scene(rig.worker, rig.loaded_at + 10m, rig.path())
   })
 }
 

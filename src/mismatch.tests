@@ -2,81 +2,63 @@
 import random
 import server/rules
 import server/saved_state
-import server/scenarios { TestClient, power_loss, start, wait }
-import ./scene { change_form, connect, Controller, load, moisture_and_warnings, with_factory }
+import server/scenarios { power_loss, start, wait }
+import ./scene { change_form }
 import ./state { database }
+import ./test_rig { Rig, with_rig }
 import ./units { Kilograms }
 
 with scenarios
 
-// A batch in t1, and those who tend it.
-data Loft { worker: TestClient, controller: Controller, batch: Text, loaded_at: Moment }
-
-fn with_loft(scene: fn(Loft)) {
-  with_factory((officer, worker) => {
-    (controller, batch) = (connect(officer, "t1"), "/batches/{load(worker, "t1")}")
-    scene(Loft { worker, controller, batch, loaded_at: Clock.now() })
-  })
-}
-
 // The scale shows 1,000 kg until minute 19, and then `weight` until this minute.
-fn Loft.drops_to(self, weight: Kilograms, until: Int) {
+fn Rig.drops_to(self, weight: Kilograms, until: Int) {
   _ = @controller.reports(1000)
-  _ = @controller.goes_on(19, 1000)
-  _ = @controller.goes_on(until - 19, weight)
+  @controller.goes_on(19, 1000)
+  @controller.goes_on(until - 19, weight)
 }
 
-// Records a change between these minutes, and returns the record's path.
-fn Loft.records(self, kind: Str, weight: Kilograms, from: Int, to: Int) -> Text {
-  form = change_form(kind, weight, @loaded_at + from * 1m).put("finished_at", @loaded_at + to * 1m)
-  reply = @worker.post("{@batch}/leaf-changes", form.finish())
-  expect reply.status() == 201
-  "{@batch}/leaf-changes/{reply.text_at("id")}"
-}
-
-fn Loft.is_warned(self) -> Bool { @worker.get("/plan").contains("leaf_change_mismatch") }
+fn Rig.is_warned(self) -> Bool { @planned().warnings.has("leaf_change_mismatch") }
 
 test "a removal with a late start is warned of until its record is put right" {
-  with_loft(loft => {
-    loft.drops_to(700, until: 30)
-    late = loft.records("removed", 300, 25, 30)
+  with_rig(rig => {
+    rig.drops_to(700, until: 30)
+    late = rig.records("removed", 300, 25, 30)
     for minutes in [3, 57] {
-      expect loft.controller.goes_on(minutes, 700).json_at("warm_air_kw") == "180.900"
-      expect moisture_and_warnings(loft.worker) == `82.04 ["leaf_change_mismatch"]`
+      expect rig.controller.goes_on(minutes, 700).json_at("warm_air_kw") == "180.900"
+      expect rig.moisture_and_warnings() == `82.04 ["leaf_change_mismatch"]`
     }
 
     power_loss()
     start([])
-    expect moisture_and_warnings(loft.worker) == `82.04 ["leaf_change_mismatch"]`
+    expect rig.moisture_and_warnings() == `82.04 ["leaf_change_mismatch"]`
 
-    expect loft.worker.delete(late).status() == 204
-    _ = loft.records("removed", 300, 19, 20)
-    expect moisture_and_warnings(loft.worker) == "78.00 []"
+    rig.withdraws(late)
+    rig.records("removed", 300, 19, 20)
+    expect rig.moisture_and_warnings() == "78.00 []"
   })
 }
 
 test "a weight that's just 5% above the records gives no warning, and a gram more does" {
   weight = each(Kilograms(840), Kilograms(840.001))
-  with_loft(loft => {
-    loft.drops_to(weight, until: 21)
-    _ = loft.records("removed", 200, 20, 21)
-    _ = loft.controller.goes_on(9, weight)
-    expect loft.worker.get("/plan").json_at("batches.0.warnings")
+  with_rig(rig => {
+    rig.drops_to(weight, until: 21)
+    rig.records("removed", 200, 20, 21)
+    rig.controller.goes_on(9, weight)
+    expect rig.worker.get("/plan").json_at("batches.0.warnings")
       == if weight == 840 { "[]" } else { `["leaf_change_mismatch"]` }
   })
 }
 
 test "a late record that would empty the trough is refused, and one that nearly would is warned of" {
-  with_loft(loft => {
-    loft.drops_to(505, until: 33)
-    too_much = change_form("removed", 505, loft.loaded_at + 25m).finish()
-    refusal = loft.worker.post("{loft.batch}/leaf-changes", too_much)
+  with_rig(rig => {
+    rig.drops_to(505, until: 33)
+    refusal = rig.tries_change(change_form("removed", 505, rig.at(25)))
     expect refusal.text_at("error") == "impossible_change"
     expect refusal.contains("Check its weight") and refusal.contains("give an earlier start")
 
     // The records leave 10 kg, so 505 kg would be over 99% water, and isn't usable.
-    _ = loft.records("removed", 495, 25, 30)
-    expect moisture_and_warnings(loft.worker) == `56.44 ["impossible_weight","scale_failed"]`
+    rig.records("removed", 495, 25, 30)
+    expect rig.moisture_and_warnings() == `56.44 ["impossible_weight","scale_failed"]`
   })
 }
 
@@ -138,37 +120,37 @@ test "the warning follows the readings and records as they stand, in whatever or
   for index, spell in spells { arrivals.append(spell.news(from: 15 * index)) }
   rng.shuffle(edit arrivals)
 
-  with_loft(loft => {
+  with_rig(rig => {
     wait(1h, jumps: 1)
-    var records = List<Work>(), paths = List<Text>(), weighings = List<Weighing>()
+    var records = List<Work>(), ids = List<Text>(), weighings = List<Weighing>()
     for news in arrivals {
       match news {
         :weighing(weighing) => {
-          at = loft.loaded_at + weighing.at * 1m
-          expect loft.controller.reports_for(at, Kilograms(weighing.weight)).status() == 200
+          at = rig.at(weighing.at)
+          expect rig.controller.reports_for(at, Kilograms(weighing.weight)).status() == 200
           weighings.push(weighing)
         }
         :work(work) => {
           kind = if work.gain > 0 { "added" } else { "removed" }
-          paths.push(loft.records(kind, Kilograms(work.gain.abs()), work.from, work.to))
+          ids.push(rig.records(kind, Kilograms(work.gain.abs()), work.from, work.to))
           records.push(work)
         }
       }
 
-      expect loft.is_warned() == should_warn(records, weighings)
+      expect rig.is_warned() == should_warn(records, weighings)
     }
 
-    for index, path in paths {
-      expect loft.worker.delete(path).status() == 204
-      expect loft.is_warned() == should_warn(records[index + 1..], weighings)
+    for index, id in ids {
+      rig.withdraws(id)
+      expect rig.is_warned() == should_warn(records[index + 1..], weighings)
     }
   })
 }
 
 test "a removal that an earlier release saved is warned of before the next report" {
-  with_loft(loft => {
-    loft.drops_to(700, until: 33)
-    _ = loft.records("removed", 300, 25, 30)
+  with_rig(rig => {
+    rig.drops_to(700, until: 33)
+    rig.records("removed", 300, 25, 30)
 
     // That release saved no flag, which reads as false.
     scenarios.kill()
@@ -186,6 +168,6 @@ test "a removal that an earlier release saved is warned of before the next repor
     })
 
     start([])
-    expect moisture_and_warnings(loft.worker) == `82.04 ["leaf_change_mismatch"]`
+    expect rig.moisture_and_warnings() == `82.04 ["leaf_change_mismatch"]`
   })
 }

@@ -1,7 +1,6 @@
 // A batch's drying is judged by the air that was ordered for it, however its reports came.
-import json
 import server/scenarios
-import ./scene { start_shift }
+import ./scene { set_heater, start_shift }
 import ./test_rig { Rig, with_rig }
 import ./units { Kilograms }
 
@@ -26,7 +25,7 @@ test "an outage delays the finish by just the warm air that was missed" {
 
 test "a short outage doesn't cost a batch the heat that it needs for its shift" {
   with_rig(rig => {
-    start_shift(rig.officer, "r1", rig.loaded_at + 240m)
+    start_shift(rig.officer, "r1", rig.at(240))
     expect rig.resumes_at(11) > 175.0
     rig.runs(229)
     expect (rig.true_moisture() - 58.0).abs() <= 0.2
@@ -54,7 +53,7 @@ test "typical leaf gets its true finish, whatever it was told and whenever it re
         weights.push(rig.weight())
       }
 
-      _ = rig.officer.put("/heater", json.object().put("capacity_kw", report.capacity).finish())
+      set_heater(rig.officer, report.capacity)
       start_shift(rig.officer, "r1", rig.loaded_at + report.shift * 1h)
       weight = weights.get(weights.size - 1 - report.lag) else 0
       _ = rig.obeys(rig.controller.reports_for(Clock.now() - report.lag * 1m, weight))

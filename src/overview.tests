@@ -1,5 +1,5 @@
 import server/scenarios { TestClient, wait }
-import ./scene { connect, load, load_form, start_shift, with_factory }
+import ./scene { connect, load, Load, start_shift, try_to_load, with_factory }
 
 test "the plan lists the batches in rolling order, with their finishing times" with scenarios {
   with_factory((officer, worker) => {
@@ -65,7 +65,7 @@ test "a batch that needs no heat isn't held back behind those that wait for it" 
   with_factory((officer, worker) => {
     for n in 1..=4 { _ = load(worker, "t{n}") }
     _ = officer.put("/troughs/t5", `{"airflow_m3_per_minute":900}`)
-    _ = worker.post("/batches", load_form("t5", max_celsius: 20).replace("78", "65"))
+    _ = try_to_load(worker, Load { trough: "t5", moisture_percent: 65, max_celsius: 20 })
     for n in 1..=4 { _ = connect(officer, "t{n}").reports(1000) }
     reply = connect(officer, "t5").reports(1000)
     expect reply.int_at("fan_percent") == 100 and reply.json_at("warm_air_kw") == "0.000"
@@ -89,7 +89,7 @@ test "a batch in dry air goes ahead of one in damp air that waits for the heater
       ("t2", 30, 20, 95),
       ("t3", 24, 24, 60),
     ] {
-      _ = worker.post("/batches", load_form(trough, limit))
+      _ = try_to_load(worker, Load { trough, max_celsius: limit })
       form = json.object()
         .put("weight_kg", 1000)
         .put("air_celsius", celsius)

@@ -1,8 +1,8 @@
 // Helpers for the tests that run the real server on a simulated network, disk and clock.
-import json
+import json { Json }
 import server/scenarios { Reply, TestClient, anonymous, as_user, wait }
 import ./main
-import ./units { Kilograms }
+import ./units { Celsius, Kilograms, Kilowatts, Percent }
 
 pub fn with_server(scene: fn()) {
   scenarios.run(
@@ -42,20 +42,32 @@ pub fn with_factory(scene: fn(TestClient, TestClient)) {
   })
 }
 
-// 1,000 kg of leaf, to go from 78% to 58% in air of up to `max_celsius`.
-pub fn load_form(trough: Str, max_celsius: Int = 30) -> Text {
-  json.object()
-    .put("trough", trough)
-    .put("weight_kg", 1000)
-    .put("moisture_percent", 78)
-    .put("target_moisture_percent", 58)
-    .put("max_celsius", max_celsius)
-    .finish()
+pub fn set_heater(officer: TestClient, kilowatts: Int) {
+  form = json.object().put("capacity_kw", kilowatts).finish()
+  expect officer.put("/heater", form).status() == 200
 }
 
-// Returns the batch's id.
+pub fn start_shift(officer: TestClient, roller: Str, at: Moment) {
+  form = json.object().put("available_from", at).finish()
+  expect officer.put("/rollers/{roller}", form).status() == 200
+}
+
+// The form that loads a batch. Its defaults make the *usual* one.
+pub data Load is Json {
+  trough: Text = "t1",
+  weight_kg: Int = 1000,
+  moisture_percent: Int = 78,
+  target_moisture_percent: Int = 58,
+  max_celsius: Int = 30,
+}
+
+pub fn try_to_load(worker: TestClient, form: Load) -> Reply {
+  worker.post("/batches", json.encode(form))
+}
+
+// Loads the usual batch, and returns its id. A test that needs its controller too uses a `Rig`.
 pub fn load(worker: TestClient, trough: Str) -> Text {
-  worker.post("/batches", load_form(trough)).text_at("id")
+  try_to_load(worker, Load { trough }).text_at("id")
 }
 
 pub data Controller { trough: Text, client: TestClient }
@@ -65,21 +77,29 @@ pub fn connect(officer: TestClient, trough: Str) -> Controller {
   Controller { trough, client: as_user(trough).with_header("authorization", "Bearer {key}") }
 }
 
-// A reading in air of 20 degrees and 80% humidity.
-pub fn reading_form(weight: Kilograms) -> json.Writer {
-  json.object().put("weight_kg", weight).put("air_celsius", 20).put("humidity_percent", 80)
+pub fn reading_form(
+  weight: Kilograms,
+  celsius: Celsius = 20,
+  humidity: Percent = 80,
+) -> json.Writer {
+  json.object()
+    .put("weight_kg", weight)
+    .put("air_celsius", celsius)
+    .put("humidity_percent", humidity)
 }
 
-pub fn Controller.reports(self, weight: Kilograms) -> Reply {
-  @client.post("/troughs/{@trough}/readings", reading_form(weight).finish())
+pub fn Controller.sends(self, take form: json.Writer) -> Reply {
+  @client.post("/troughs/{@trough}/readings", form.finish())
 }
+
+pub fn Controller.reports(self, weight: Kilograms) -> Reply { @sends(reading_form(weight)) }
 
 pub fn Controller.reports_for(self, at: Moment, weight: Kilograms) -> Reply {
-  @client.post("/troughs/{@trough}/readings", reading_form(weight).put("measured_at", at).finish())
+  @sends(reading_form(weight).put("measured_at", at))
 }
 
 // Reports after each of the next `minutes`, and returns the last reply.
-pub fn Controller.goes_on(self, minutes: Int, weight: Kilograms) -> Reply {
+pub fn Controller.goes_on(self, minutes: Int, weight: Kilograms) -> ignorable Reply {
   for _ in 1..minutes {
     wait(1m)
     expect @reports(weight).status() == 200
@@ -93,13 +113,30 @@ pub fn change_form(kind: Str, weight: Kilograms, started_at: Moment) -> json.Wri
   json.object().put("kind", kind).put("weight_kg", weight).put("started_at", started_at)
 }
 
+// The plan as a client reads it. These aren't the server's types, so a renamed field fails a test.
+pub data SeenPlan is Json { warm_air_kw: Kilowatts, batches: List<SeenLine> }
+
+pub data SeenLine {
+  id: Text,
+  trough: Text,
+  status: Text,
+  moisture_percent: Percent,
+  drying_percent_per_hour: Percent?,
+  fan_percent: Int?,
+  warm_air_kw: Kilowatts?,
+  ready_at: Moment?,
+  rolling: SeenSlot?,
+  charges: List<SeenCharge>,
+  warnings: List<Text>,
+}
+
+pub data SeenSlot { roller: Text, starts_at: Moment, ends_at: Moment }
+pub data SeenCharge { roller: Text, starts_at: Moment, ends_at: Moment, weight_kg: Kilograms }
+
+pub fn read_plan(client: TestClient) -> SeenPlan { json.decode<SeenPlan>(client.get("/plan").body) }
+
 // What the plan shows for its first batch, as in `78.00 ["impossible_weight"]`.
 pub fn moisture_and_warnings(client: TestClient) -> Text {
   seen = client.get("/plan")
   "{seen.json_at("batches.0.moisture_percent")} {seen.json_at("batches.0.warnings")}"
-}
-
-pub fn start_shift(officer: TestClient, roller: Str, at: Moment) {
-  form = json.object().put("available_from", at).finish()
-  expect officer.put("/rollers/{roller}", form).status() == 200
 }

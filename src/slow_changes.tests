@@ -20,20 +20,20 @@ test "leaf that's moved for half an hour under warm air isn't taken for moisture
       rig.reports()
       if minute == 40 and kind == "rolled" {
         charge = json.object().put("roller", "r1").put("weight_kg", 750)
-        form = charge.put("started_at", rig.loaded_at + 10m).finish()
-        expect rig.worker.post("{rig.batch}/roll", form).status() == 200
+        form = charge.put("started_at", rig.at(10)).finish()
+        expect rig.worker.post("{rig.path()}/roll", form).status() == 200
       } else if minute == 40 {
         rig.records(kind, 750, 10, 40)
       } else if minute == 43 {
         expect "{rig.weight()}" == weights[0]
-        expect (rig.planned("moisture_percent") - 74.97).abs() <= 0.2
-        expect 3.9 <= rig.planned("drying_percent_per_hour") <= 4.6
+        expect (rig.planned().moisture_percent - 74.97).abs() <= 0.2
+        expect 3.9 <= rig.drying_rate() <= 4.6
       }
     }
 
     expect "{rig.weight()}" == weights[1]
-    expect (rig.planned("moisture_percent") - 70.29).abs() <= 0.2
-    expect rig.worker.get("/plan").json_at("batches.0.warnings") == "[]"
+    expect (rig.planned().moisture_percent - 70.29).abs() <= 0.2
+    expect rig.planned().warnings.is_empty()
   })
 }
 
@@ -48,7 +48,7 @@ test "after a slow removal, a batch is at its target when the plan says that it'
     }
 
     rig.records("removed", 700, 60, 90)
-    while rig.worker.get("/plan").text_at("batches.0.status") != "ready" { rig.runs(1) }
+    while rig.planned().status != "ready" { rig.runs(1) }
     expect (rig.true_moisture() - 58.0).abs() <= 0.3
   })
 }

@@ -16,7 +16,7 @@ test "leaf that's still being spread isn't water gained" with scenarios {
     for minute in (1000 - first_weight) / 100..=60 {
       expect 37.0 <= rig.reports() <= 40.0
       if minute == 30 {
-        expect 1.3 <= rig.planned("drying_percent_per_hour") <= 1.5
+        expect 1.3 <= rig.drying_rate() <= 1.5
         expect (rig.finishing_minute() - 720.0).abs() <= 5.0
       }
 

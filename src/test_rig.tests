@@ -1,30 +1,102 @@
-// A simulated trough on the real server, whose leaf's true moisture is known.
+// A loaded trough on the real server, with its controller and the people who tend it.
+//
+// A test either tells the controller what its scale shows, or lets the rig's simulated leaf dry,
+// whose true moisture is then known.
 import json
 import server/scenarios { Reply, TestClient, wait }
 import ./air { Air, Setting }
-import ./scene { change_form, connect, Controller, load, with_factory }
-import ./units { Celsius, Kilograms }
+import ./scene {
+  change_form, connect, Controller, Load, read_plan, SeenLine, try_to_load, with_factory,
+}
+import ./units { Celsius, Kilograms, Percent }
 
-// The usual batch in t1. `batch` is its path, and `dry` and `water` are its true kilograms.
+// `dry` and `water` are the simulated leaf's kilograms, and `told` is the air that it's in.
 pub data Rig {
   officer: TestClient,
   worker: TestClient,
   controller: Controller,
-  batch: Text,
+  id: Text,
   loaded_at: Moment,
-  dry: F64 = 220.0,
-  water: F64 = 780.0,
+  dry: F64,
+  water: F64,
   told: Setting = Setting { fan: 20 },
   minutes_since_told: Int = 0,
 }
 
-pub fn with_rig(scene: fn(edit Rig)) {
+// The batch has no reading yet.
+pub fn Rig.new(officer: TestClient, worker: TestClient, load: Load) -> Rig {
+  (controller, id) = (connect(officer, load.trough), try_to_load(worker, load).text_at("id"))
+  water = F64(load.weight_kg * load.moisture_percent) / 100.0
+  dry = F64(load.weight_kg) - water
+  Rig { officer, worker, controller, id, loaded_at: Clock.now(), dry, water }
+}
+
+pub fn with_rig(load: Load = Load {}, scene: fn(edit Rig)) {
   with_factory((officer, worker) => {
-    (controller, batch) = (connect(officer, "t1"), "/batches/{load(worker, "t1")}")
-    var rig = Rig { officer, worker, controller, batch, loaded_at: Clock.now() }
+    var rig = Rig(officer, worker, load)
     scene(edit rig)
   })
 }
+
+// Minutes count from the loading.
+pub fn Rig.at(self, minute: Int) -> Moment { @loaded_at + minute * 1m }
+
+pub fn Rig.path(self) -> Text { "/batches/{@id}" }
+
+// What workers record.
+
+pub fn Rig.tries_change(self, take form: json.Writer) -> Reply {
+  @worker.post("{@path()}/leaf-changes", form.finish())
+}
+
+// Records a leaf change between these minutes, and returns its id.
+pub fn Rig.records(
+  self,
+  kind: Str,
+  weight: Kilograms,
+  from: Int,
+  to: Int,
+  moisture: Int? = none,
+) -> ignorable Text {
+  var form = change_form(kind, weight, @at(from)).put("finished_at", @at(to))
+  if moisture is some(percent) { form = form.put("moisture_percent", percent) }
+  reply = @tries_change(form)
+  expect reply.status() == 201
+  reply.text_at("id")
+}
+
+pub fn Rig.withdraws(self, change: Str) {
+  expect @worker.delete("{@path()}/leaf-changes/{change}").status() == 204
+}
+
+// What the server shows.
+
+pub fn Rig.batch(self) -> Reply { @worker.get(@path()) }
+
+pub fn Rig.changes(self) -> Reply { @worker.get("{@path()}/leaf-changes") }
+
+pub fn Rig.change_count(self) -> Int { @changes().int_at("leaf_changes.size") }
+
+// The batch's line of the plan.
+pub fn Rig.planned(self) -> SeenLine {
+  read_plan(@worker).batches.first_where(line => line.id == @id) else panic("it's still withering")
+}
+
+// As in `78.00 ["impossible_weight"]`.
+pub fn Rig.moisture_and_warnings(self) -> Text {
+  line = @planned()
+  "{line.moisture_percent} {json.encode(line.warnings)}"
+}
+
+pub fn Rig.drying_rate(self) -> Percent {
+  @planned().drying_percent_per_hour else panic("its weighings span five minutes")
+}
+
+pub fn Rig.ready_at(self) -> Moment { @planned().ready_at else panic("it has a finishing time") }
+
+pub fn Rig.finishing_minute(self) -> F64 { (@ready_at() - @loaded_at).float_seconds() / 60.0 }
+
+// The simulated leaf.
 
 pub fn Rig.true_moisture(self) -> F64 { 100.0 * @water / (@dry + @water) }
 
@@ -63,20 +135,4 @@ pub fn Rig.runs(edit self, minutes: Int) {
     @dries()
     @reports()
   }
-}
-
-// Records a leaf change between these minutes.
-pub fn Rig.records(self, kind: Str, weight: Kilograms, from: Int, to: Int) {
-  form = change_form(kind, weight, @loaded_at + from * 1m).put("finished_at", @loaded_at + to * 1m)
-  expect @worker.post("{@batch}/leaf-changes", form.finish()).status() == 201
-}
-
-// A number in the batch's line of the plan.
-pub fn Rig.planned(self, field: Str) -> F64 {
-  json.decode<F64>(@worker.get("/plan").json_at("batches.0.{field}"))
-}
-
-pub fn Rig.finishing_minute(self) -> F64 {
-  ready_at = json.decode<Moment>(@worker.get("/plan").json_at("batches.0.ready_at"))
-  (ready_at - @loaded_at).float_seconds() / 60.0
 }
