@@ -1,87 +1,79 @@
 // What happens to a batch whose scale fails while its controller goes on reporting.
-import json
-import server/scenarios { TestClient, wait }
-import ./scene { change_form, connect, Controller, load, moisture_and_warnings, with_factory }
+import server/scenarios { wait }
+import ./scene { Load, logged_in, read_plan }
+import ./test_rig { Rig, with_rig }
 import ./units
 
 with scenarios
 
 // Runs `scene` at minute 10, with a batch in t1 whose scale has shown nothing since minute 1.
-fn with_failed_scale(scene: fn(TestClient, Controller)) {
-  with_factory((officer, worker) => {
-    (controller, _) = (connect(officer, "t1"), load(worker, "t1"))
-    _ = controller.reports(1000)
-    expect controller.goes_on(9, 0).json_at("warm_air_kw") == "180.900"
-    expect moisture_and_warnings(officer) == `78.00 ["impossible_weight"]`
+fn with_failed_scale(scene: fn(Rig)) {
+  with_rig(rig => {
+    rig.controller.begins_with(1000)
+    expect rig.controller.goes_on(9, 0).json_at("warm_air_kw") == "180.900"
+    expect rig.moisture_and_warnings() == `78.00 ["impossible_weight"]`
 
-    reply = controller.goes_on(1, 0)
+    reply = rig.controller.goes_on(1, 0)
     expect reply.json_at("warm_air_kw") == "0.000" and reply.json_at("warm_to_celsius") == "null"
     expect reply.int_at("fan_percent") == 100
-    scene(officer, controller)
+    scene(rig)
   })
 }
 
 test "ten minutes after its last usable weight, a batch is planned with no warm air" {
-  with_failed_scale((officer, _) => {
-    expect moisture_and_warnings(officer) == `78.00 ["impossible_weight","scale_failed"]`
-    seen = officer.get("/plan")
-    expect seen.json_at("batches.0.warm_air_kw") == "0.000"
-    expect 19.5h < json.decode<Moment>(seen.json_at("batches.0.ready_at")) - Clock.now() < 20.5h
+  with_failed_scale(rig => {
+    expect rig.moisture_and_warnings() == `78.00 ["impossible_weight","scale_failed"]`
+    expect rig.planned_heat() == 0
+    expect 19.5h < rig.ready_at() - Clock.now() < 20.5h
   })
 }
 
 test "a usable weight brings the warm air back" {
-  with_failed_scale((officer, controller) => {
-    expect controller.goes_on(9, 0).json_at("warm_air_kw") == "0.000"
-    expect controller.goes_on(1, 950).json_at("warm_air_kw") == "180.900"
-    expect moisture_and_warnings(officer) == "76.84 []"
+  with_failed_scale(rig => {
+    expect rig.controller.goes_on(9, 0).json_at("warm_air_kw") == "0.000"
+    expect rig.controller.goes_on(1, 950).json_at("warm_air_kw") == "180.900"
+    expect rig.moisture_and_warnings() == "76.84 []"
   })
 }
 
 test "another batch gets the heat that a failed scale has given up" {
-  with_failed_scale((officer, _) => {
-    _ = load(officer, "t2")
-    second = connect(scene.logged_in("manager"), "t2")  // Issuing a key takes a recent login.
-    expect second.reports(1000).json_at("warm_air_kw") == "180.900"
-    expect officer.get("/plan").text_at("batches.0.trough") == "t2"
+  with_failed_scale(rig => {
+    officer = logged_in("manager")  // Issuing a key takes a recent login.
+    second = Rig(officer, rig.worker, Load { trough: "t2" })
+    expect second.controller.reports(1000).json_at("warm_air_kw") == "180.900"
+    expect rig.queue() == ["t2 hurrying", "t1 hurrying"]
   })
 }
 
 test "a scale that never gave a usable weight fails ten minutes after the loading" {
-  with_factory((officer, worker) => {
-    (controller, _) = (connect(officer, "t1"), load(worker, "t1"))
-    _ = controller.reports(0)
-    expect controller.goes_on(9, 0).json_at("warm_air_kw") == "180.900"
-    expect controller.goes_on(1, 0).json_at("warm_air_kw") == "0.000"
+  with_rig(rig => {
+    rig.controller.begins_with(0)
+    expect rig.controller.goes_on(9, 0).json_at("warm_air_kw") == "180.900"
+    expect rig.controller.goes_on(1, 0).json_at("warm_air_kw") == "0.000"
   })
 }
 
 test "weights that are only ignored for a leaf change don't stop the warm air" {
-  with_factory((officer, worker) => {
-    (controller, id, loaded_at) = (connect(officer, "t1"), load(worker, "t1"), Clock.now())
-    _ = controller.reports(1000)
-    _ = controller.goes_on(24, 1000)
-    _ = controller.goes_on(16, 900)
-    removal = change_form("removed", 100, loaded_at + 10m).put("finished_at", Clock.now()).finish()
-    expect worker.post("/batches/{id}/leaf-changes", removal).status() == 201
+  with_rig(rig => {
+    rig.controller.begins_with(1000, minutes: 24)
+    rig.controller.goes_on(16, 900)
+    rig.records("removed", 100, 10, 40)
 
     for minutes in [1, 2] {
-      expect controller.goes_on(minutes, 900).json_at("warm_air_kw") == "180.900"
-      expect moisture_and_warnings(officer) == "78.00 []"
+      expect rig.controller.goes_on(minutes, 900).json_at("warm_air_kw") == "180.900"
+      expect rig.moisture_and_warnings() == "78.00 []"
     }
   })
 }
 
 test "recording the removal that explains a weight ends the failure at once" {
-  with_factory((officer, worker) => {
-    (controller, id, loaded_at) = (connect(officer, "t1"), load(worker, "t1"), Clock.now())
-    _ = controller.reports(1000)
-    expect controller.goes_on(15, 200).json_at("warm_air_kw") == "0.000"
+  with_rig(rig => {
+    rig.controller.begins_with(1000)
+    expect rig.controller.goes_on(15, 200).json_at("warm_air_kw") == "0.000"
 
-    removal = change_form("removed", 800, loaded_at).put("finished_at", loaded_at + 1m).finish()
-    expect worker.post("/batches/{id}/leaf-changes", removal).status() == 201
-    expect moisture_and_warnings(officer) == "78.00 []"
-    expect officer.get("/plan").json_at("batches.0.warm_air_kw") == "180.900"
+    rig.records("removed", 800, 0, 1)
+    expect rig.moisture_and_warnings() == "78.00 []"
+    expect rig.planned_heat() == 180.9
   })
 }
 
@@ -100,8 +92,7 @@ test "a batch is warmed just while it has had a usable weight in the last ten mi
   reports: [Report; 6],
 ) {
   set_time_limit(120s)
-  with_factory((officer, worker) => {
-    (controller, _) = (connect(officer, "t1"), load(worker, "t1"))
+  with_rig(rig => {
     var minutes_unweighed = 0
     for report in reports {
       wait(report.minutes_later * 1m)
@@ -113,10 +104,9 @@ test "a batch is warmed just while it has had a usable weight in the last ten mi
 
       has_failed = minutes_unweighed >= 10
       expected = if has_failed { "0.000" } else { "180.900" }
-      expect controller.reports(report.shown.weight).json_at("warm_air_kw") == expected
-
-      seen = officer.get("/plan")
-      expect seen.json_at("warm_air_kw") == expected and seen.contains("scale_failed") == has_failed
+      expect rig.controller.reports(report.shown.weight).json_at("warm_air_kw") == expected
+      expect "{read_plan(rig.officer).warm_air_kw}" == expected
+      expect rig.planned().warnings.has("scale_failed") == has_failed
     }
   })
 }

@@ -12,8 +12,7 @@ with scenarios
 
 // The scale shows 1,000 kg until minute 19, and then `weight` until this minute.
 fn Rig.drops_to(self, weight: Kilograms, until: Int) {
-  _ = @controller.reports(1000)
-  @controller.goes_on(19, 1000)
+  @controller.begins_with(1000, minutes: 19)
   @controller.goes_on(until - 19, weight)
 }
 

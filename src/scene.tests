@@ -52,6 +52,16 @@ pub fn start_shift(officer: TestClient, roller: Str, at: Moment) {
   expect officer.put("/rollers/{roller}", form).status() == 200
 }
 
+// Adds the roller if it's new. With no capacity, it takes any weight.
+pub fn set_roller(officer: TestClient, roller: Str, capacity: Int?) {
+  expect officer.put("/rollers/{roller}", "\{\"capacity_kg\":{json.encode(capacity)}}").status()
+    == 200
+}
+
+pub fn free_roller(worker: TestClient, roller: Str) {
+  expect worker.post("/rollers/{roller}/finish", "").status() == 204
+}
+
 // The form that loads a batch. Its defaults make the *usual* one.
 pub data Load is Json {
   trough: Text = "t1",
@@ -98,6 +108,12 @@ pub fn Controller.reports_for(self, at: Moment, weight: Kilograms) -> Reply {
   @sends(reading_form(weight).put("measured_at", at))
 }
 
+// Reports now, and after each of the next `minutes`.
+pub fn Controller.begins_with(self, weight: Kilograms, minutes: Int = 0) {
+  expect @reports(weight).status() == 200
+  @shows(List.filled(minutes, weight))
+}
+
 // Reports after each of the next `minutes`, and returns the last reply.
 pub fn Controller.goes_on(self, minutes: Int, weight: Kilograms) -> ignorable Reply {
   for _ in 1..minutes {
@@ -109,8 +125,25 @@ pub fn Controller.goes_on(self, minutes: Int, weight: Kilograms) -> ignorable Re
   @reports(weight)
 }
 
+// Reports these weights, a minute apart.
+pub fn Controller.shows(self, weights: [Kilograms]) {
+  for weight in weights { expect @goes_on(1, weight).status() == 200 }
+}
+
 pub fn change_form(kind: Str, weight: Kilograms, started_at: Moment) -> json.Writer {
   json.object().put("kind", kind).put("weight_kg", weight).put("started_at", started_at)
+}
+
+// A roll that names nothing but its roller.
+pub fn roll_form(roller: Str) -> json.Writer { json.object().put("roller", roller) }
+
+pub fn charge_form(roller: Str, weight: Kilograms, started_at: Moment) -> json.Writer {
+  roll_form(roller).put("weight_kg", weight).put("started_at", started_at)
+}
+
+pub fn last_charge_form(roller: Str, weight: Kilograms, started_at: Moment? = none) -> json.Writer {
+  form = roll_form(roller).put("weight_kg", weight).put("last", true)
+  if started_at is some(start) { form.put("started_at", start) } else { form }
 }
 
 // The plan as a client reads it. These aren't the server's types, so a renamed field fails a test.
@@ -134,9 +167,3 @@ pub data SeenSlot { roller: Text, starts_at: Moment, ends_at: Moment }
 pub data SeenCharge { roller: Text, starts_at: Moment, ends_at: Moment, weight_kg: Kilograms }
 
 pub fn read_plan(client: TestClient) -> SeenPlan { json.decode<SeenPlan>(client.get("/plan").body) }
-
-// What the plan shows for its first batch, as in `78.00 ["impossible_weight"]`.
-pub fn moisture_and_warnings(client: TestClient) -> Text {
-  seen = client.get("/plan")
-  "{seen.json_at("batches.0.moisture_percent")} {seen.json_at("batches.0.warnings")}"
-}

@@ -1,6 +1,6 @@
 // Leaf changes that take a while, as the batch goes on drying.
-import json
 import server/scenarios { wait }
+import ./scene { charge_form }
 import ./test_rig { with_rig }
 
 with scenarios
@@ -19,9 +19,7 @@ test "leaf that's moved for half an hour under warm air isn't taken for moisture
       if 11 <= minute <= 40 { rig.gains(gain) }
       rig.reports()
       if minute == 40 and kind == "rolled" {
-        charge = json.object().put("roller", "r1").put("weight_kg", 750)
-        form = charge.put("started_at", rig.at(10)).finish()
-        expect rig.worker.post("{rig.path()}/roll", form).status() == 200
+        expect rig.rolls(charge_form("r1", 750, rig.at(10))).status() == 200
       } else if minute == 40 {
         rig.records(kind, 750, 10, 40)
       } else if minute == 43 {

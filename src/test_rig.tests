@@ -6,15 +6,17 @@ import json
 import server/scenarios { Reply, TestClient, wait }
 import ./air { Air, Setting }
 import ./scene {
-  change_form, connect, Controller, Load, read_plan, SeenLine, try_to_load, with_factory,
+  change_form, connect, Controller, Load, read_plan, SeenLine, set_roller, try_to_load,
+  with_factory,
 }
-import ./units { Celsius, Kilograms, Percent }
+import ./units { Celsius, Kilograms, Kilowatts, Percent }
 
 // `dry` and `water` are the simulated leaf's kilograms, and `told` is the air that it's in.
 pub data Rig {
   officer: TestClient,
   worker: TestClient,
   controller: Controller,
+  load: Load,
   id: Text,
   loaded_at: Moment,
   dry: F64,
@@ -28,7 +30,7 @@ pub fn Rig.new(officer: TestClient, worker: TestClient, load: Load) -> Rig {
   (controller, id) = (connect(officer, load.trough), try_to_load(worker, load).text_at("id"))
   water = F64(load.weight_kg * load.moisture_percent) / 100.0
   dry = F64(load.weight_kg) - water
-  Rig { officer, worker, controller, id, loaded_at: Clock.now(), dry, water }
+  Rig { officer, worker, controller, load, id, loaded_at: Clock.now(), dry, water }
 }
 
 pub fn with_rig(load: Load = Load {}, scene: fn(edit Rig)) {
@@ -37,6 +39,20 @@ pub fn with_rig(load: Load = Load {}, scene: fn(edit Rig)) {
     scene(edit rig)
   })
 }
+
+// The usual batch with a target of 60%, at which it weighs a round 550 kg.
+pub const to_550_kg = Load { target_moisture_percent: 60 }
+
+// Runs `scene` with that batch, and the rollers r1, r2 and so on at these capacities.
+pub fn with_rollers(capacities: [Int?], load: Load = to_550_kg, scene: fn(edit Rig)) {
+  with_rig(load, rig => {
+    for index, capacity in capacities { set_roller(rig.officer, "r{index + 1}", capacity) }
+    scene(edit rig)
+  })
+}
+
+// Loads a like batch in another of the factory's troughs.
+pub fn Rig.twin_in(self, trough: Str) -> Rig { Rig(@officer, @worker, Load { ..@load, trough }) }
 
 // Minutes count from the loading.
 pub fn Rig.at(self, minute: Int) -> Moment { @loaded_at + minute * 1m }
@@ -69,6 +85,18 @@ pub fn Rig.withdraws(self, change: Str) {
   expect @worker.delete("{@path()}/leaf-changes/{change}").status() == 204
 }
 
+pub fn Rig.rolls(self, take form: json.Writer) -> Reply {
+  @worker.post("{@path()}/roll", form.finish())
+}
+
+// Expects this roll to change nothing, and returns its answer, as in "409 roller_busy".
+pub fn Rig.refusal(self, take form: json.Writer) -> Text {
+  before = @snapshot()
+  reply = @rolls(form)
+  expect @snapshot() == before
+  "{reply.status()} {reply.text_at("error")}"
+}
+
 // What the server shows.
 
 pub fn Rig.batch(self) -> Reply { @worker.get(@path()) }
@@ -76,6 +104,23 @@ pub fn Rig.batch(self) -> Reply { @worker.get(@path()) }
 pub fn Rig.changes(self) -> Reply { @worker.get("{@path()}/leaf-changes") }
 
 pub fn Rig.change_count(self) -> Int { @changes().int_at("leaf_changes.size") }
+
+// As in "rolled at 60.00% and 550 kg".
+pub fn Rig.outcome(self) -> Text {
+  seen = @batch()
+  weight = seen.json_at("weight_kg").trim_suffix(".000")
+  "{seen.text_at("stage")} at {seen.json_at("moisture_percent")}% and {weight} kg"
+}
+
+// The batch, its leaf changes, and whether the first roller is free.
+pub fn Rig.snapshot(self) -> (Text, Text, Bool) {
+  (@batch().body, @changes().body, @worker.get("/equipment").is_time_near("rollers.0.free_at", 0s))
+}
+
+// Each line of the plan, as in "t1 ready".
+pub fn Rig.queue(self) -> List<Text> {
+  read_plan(@worker).batches.map(line => "{line.trough} {line.status}")
+}
 
 // The batch's line of the plan.
 pub fn Rig.planned(self) -> SeenLine {
@@ -88,6 +133,8 @@ pub fn Rig.moisture_and_warnings(self) -> Text {
   "{line.moisture_percent} {json.encode(line.warnings)}"
 }
 
+pub fn Rig.planned_heat(self) -> Kilowatts { @planned().warm_air_kw else panic("it has a reading") }
+
 pub fn Rig.drying_rate(self) -> Percent {
   @planned().drying_percent_per_hour else panic("its weighings span five minutes")
 }
@@ -95,6 +142,14 @@ pub fn Rig.drying_rate(self) -> Percent {
 pub fn Rig.ready_at(self) -> Moment { @planned().ready_at else panic("it has a finishing time") }
 
 pub fn Rig.finishing_minute(self) -> F64 { (@ready_at() - @loaded_at).float_seconds() / 60.0 }
+
+// Its planned charges, as in "250 kg on r1 at 45" for minute 45.
+pub fn Rig.charges(self) -> List<Text> {
+  @planned().charges.map(charge => {
+    (weight, minute) = ("{charge.weight_kg}", (charge.starts_at - @loaded_at + 30s) / 1m)
+    "{weight.trim_suffix(".000")} kg on {charge.roller} at {minute}"
+  })
+}
 
 // The simulated leaf.
 
