@@ -53,14 +53,14 @@ test "however the clock is set back, recorded leaf isn't moisture, and weighing 
     rig.has_just_changed_to(Kilograms(weight))
     for setback in setbacks {
       wait(setback.lull * 1m)
-      if setback.reports_first { _ = rig.controller.reports(Kilograms(weight)) }
+      if setback.reports_first { rig.controller.reports(Kilograms(weight)) }
       move_clock(rig.loaded_at + setback.to * 1s - Clock.now())
       expect rig.controller.goes_on(2, Kilograms(weight)).status() == 200
       expect rig.planned().moisture_percent == 78
     }
 
     wait(1h, jumps: 1)
-    _ = rig.controller.reports(Kilograms(weight))
+    rig.controller.reports(Kilograms(weight))
     expect rig.moisture_and_warnings() == "78.00 []"
     expect rig.batch().is_time_near("weighed_at", 0s)
   })
@@ -83,7 +83,7 @@ test "a weight that has its own time still counts while the clock is behind" {
     wait(20m)
     rig.has_just_changed_to(1300)
     move_clock(-10m)
-    _ = rig.controller.reports_for(rig.at(5), 880)
+    rig.controller.reports_for(rig.at(5), 880)
     expect rig.moisture_and_warnings() == "75.00 []"
   })
 }

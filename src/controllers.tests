@@ -1,16 +1,31 @@
-import server/scenarios { TestClient, move_clock, power_loss, start, wait }
+import server/scenarios { move_clock, power_loss, start, wait }
 import ./scene {
-  connect, Controller, hire, load, Load, reading_form, start_shift, try_to_load, with_factory,
+  connect, hire, load, Load, read_plan, reading_form, set_heater, start_shift, try_to_load,
+  with_factory,
 }
+import ./test_rig { Rig, with_rig }
 import ./units { Airflow }
 
+// Runs `scene` with two loaded troughs, of which the first has just been given 180.9 of the 200 kW.
+fn with_rivals(scene: fn(Rig, Rig)) {
+  with_rig(first => {
+    second = first.twin_in("t2")
+    expect kilowatts(first, 1000) == "180.900"
+    scene(first, second)
+  })
+}
+
+// The warm air that a report of this weight gets.
+fn kilowatts(rig: Rig, weight: ScaleWeight) -> Text {
+  rig.controller.reports(weight).json_at("warm_air_kw")
+}
+
 test "readings give a batch its moisture and its drying rate" with scenarios {
-  with_factory((officer, worker) => {
-    (controller, id) = (connect(officer, "t1"), load(worker, "t1"))
-    _ = controller.reports(1000)
+  with_rig(rig => {
+    rig.controller.reports(1000)
     wait(1h)
-    _ = controller.reports(880)
-    batch = worker.get("/batches/{id}")
+    rig.controller.reports(880)
+    batch = rig.batch()
     expect batch.json_at("moisture_percent") == "75.00"
     expect batch.json_at("drying_percent_per_hour") == "3.00"
   })
@@ -39,37 +54,27 @@ test "officers can take turns at replacing a key" with scenarios {
 }
 
 test "a reading counts for the time that it was taken" with scenarios {
-  with_factory((officer, worker) => {
-    (controller, id) = (connect(officer, "t1"), load(worker, "t1"))
-    _ = controller.reports_for(Clock.now() - 1m, 500)
-    expect worker.get("/batches/{id}").json_at("moisture_percent") == "78.00"
+  with_rig(rig => {
+    rig.controller.reports_for(Clock.now() - 1m, 500)
+    expect rig.batch().json_at("moisture_percent") == "78.00"
 
     wait(1h)
-    _ = controller.reports(880)
-    _ = controller.reports_for(Clock.now() - 30m, 940)
-    expect controller.reports_for(Clock.now() + 1h, 500).text_at("error") == "future_time"
-    expect worker.get("/batches/{id}").json_at("moisture_percent") == "75.00"
+    rig.controller.reports(880)
+    rig.controller.reports_for(Clock.now() - 30m, 940)
+    expect rig.controller.reports_for(Clock.now() + 1h, 500).text_at("error") == "future_time"
+    expect rig.batch().json_at("moisture_percent") == "75.00"
   })
 }
 
-fn time_to_finish(officer: TestClient) -> Duration {
-  json.decode<Moment>(officer.get("/plan").json_at("batches.0.ready_at")) - Clock.now()
-}
-
-fn set_capacity(officer: TestClient, capacity: Int) {
-  expect officer.put("/heater", json.object().put("capacity_kw", capacity).finish()).status() == 200
-}
-
 test "a reading from an outage isn't credited with the warm air that came after it" with scenarios {
-  with_factory((officer, worker) => {
-    (controller, _) = (connect(officer, "t1"), load(worker, "t1"))
-    _ = controller.reports(1000)
+  with_rig(rig => {
+    rig.controller.reports(1000)
     wait(3h)
-    expect kilowatts(controller, 892) == "180.900"
-    expected = time_to_finish(officer)
+    expect kilowatts(rig, 892) == "180.900"
+    expected = rig.ready_at()
 
-    expect controller.reports_for(Clock.now() - 10m, 898).status() == 200
-    expect officer.get("/plan").is_time_near("batches.0.ready_at", expected)
+    expect rig.controller.reports_for(Clock.now() - 10m, 898).status() == 200
+    expect (rig.ready_at() - expected).abs() <= 2.5s
   })
 }
 
@@ -84,25 +89,24 @@ test "readings that are sent late don't change how much air the leaf has had" (
   newest_first: Bool,
 ) with scenarios {
   set_time_limit(120s)
-  with_factory((officer, worker) => {
-    (controller, _) = (connect(officer, "t1"), load(worker, "t1"))
+  with_rig(rig => {
     var unsent = List<Moment>()
     for spell in spells {
-      set_capacity(officer, spell.capacity)
-      start_shift(officer, "r1", Clock.now() + spell.shift_in * 1h)
-      _ = controller.reports(1000)
+      set_heater(rig.officer, spell.capacity)
+      start_shift(rig.officer, "r1", Clock.now() + spell.shift_in * 1h)
+      rig.controller.reports(1000)
       unsent.push(Clock.now() + spell.minutes * 30s)
       wait(spell.minutes * 1m)
     }
 
-    set_capacity(officer, 200)
-    start_shift(officer, "r1", Clock.now())
-    _ = controller.reports(980)
-    expected = time_to_finish(officer)
+    set_heater(rig.officer, 200)
+    start_shift(rig.officer, "r1", Clock.now())
+    rig.controller.reports(980)
+    expected = rig.ready_at()
 
     if newest_first { unsent.reverse() }
-    for at in unsent { expect controller.reports_for(at, 1000).status() == 200 }
-    expect officer.get("/plan").is_time_near("batches.0.ready_at", expected)
+    for at in unsent { expect rig.controller.reports_for(at, 1000).status() == 200 }
+    expect (rig.ready_at() - expected).abs() <= 2.5s
   })
 }
 
@@ -122,22 +126,8 @@ test "an empty trough is stopped, and a batch for an idle roller is warmed to it
   })
 }
 
-// Runs `scene` with two loaded troughs, of which the first has just been given 180.9 of the 200 kW.
-fn with_rivals(scene: fn(TestClient, Controller, Controller)) {
-  with_factory((officer, worker) => {
-    for trough in ["t1", "t2"] { _ = load(worker, trough) }
-    (first, second) = (connect(officer, "t1"), connect(officer, "t2"))
-    expect kilowatts(first, 1000) == "180.900"
-    scene(officer, first, second)
-  })
-}
-
-fn kilowatts(controller: Controller, weight: ScaleWeight) -> Text {
-  controller.reports(weight).json_at("warm_air_kw")
-}
-
 test "heat moves to a drier batch only once the other trough has given it up" with scenarios {
-  with_rivals((_, first, second) => {
+  with_rivals((first, second) => {
     power_loss()
     start([])
     expect kilowatts(second, 900) == "18.995"
@@ -147,7 +137,7 @@ test "heat moves to a drier batch only once the other trough has given it up" wi
 }
 
 test "a silent controller keeps its heat until its command runs out" with scenarios {
-  with_rivals((_, _, second) => {
+  with_rivals((_, second) => {
     wait(9m)
     expect kilowatts(second, 1000) == "18.995"
     wait(1m)
@@ -157,11 +147,11 @@ test "a silent controller keeps its heat until its command runs out" with scenar
 
 test "after the server's clock is set back, an old reading doesn't pass for a new one"
     with scenarios {
-  with_rivals((officer, first, _) => {
+  with_rivals((first, _) => {
     move_clock(-3h)
     wait(2h)
     expect kilowatts(first, 500) == "0.000"
-    expect officer.get("/plan").json_at("batches.0.warnings") == `["controller_silent"]`
+    expect first.planned().warnings == ["controller_silent"]
 
     wait(1h)
     expect kilowatts(first, 900) == "180.900"
@@ -169,8 +159,8 @@ test "after the server's clock is set back, an old reading doesn't pass for a ne
 }
 
 test "once the capacity is lowered, no heat is given until it fits" with scenarios {
-  with_rivals((officer, first, second) => {
-    expect officer.put("/heater", `{"capacity_kw":90.45}`).status() == 200
+  with_rivals((first, second) => {
+    expect first.officer.put("/heater", `{"capacity_kw":90.45}`).status() == 200
     expect kilowatts(second, 900) == "0.000"
     expect kilowatts(first, 1000) == "0.000"
     expect kilowatts(second, 900) == "90.450"
@@ -178,21 +168,21 @@ test "once the capacity is lowered, no heat is given until it fits" with scenari
 }
 
 test "a repeated report gets a fresh command" with scenarios {
-  with_rivals((_, first, second) => {
-    repeater = Controller { ..first, client: first.client.with_header("idempotency-key", "k") }
+  with_rivals((first, second) => {
+    var repeater = copy first
+    repeater.controller.client = first.controller.client.with_header("idempotency-key", "k")
     expect kilowatts(repeater, 1000) == "180.900"
-    _ = second.reports(900)
+    second.controller.reports(900)
     expect kilowatts(repeater, 1000) == "18.995"
   })
 }
 
 test "an emptied trough isn't removed until it has given up its heat" with scenarios {
-  with_rivals((officer, first, _) => {
-    id = officer.get("/batches").text_at("batches.1.id")
-    expect officer.post("/batches/{id}/discard", "").text_at("trough") == "t1"
-    expect officer.delete("/troughs/t1").status() == 409
+  with_rivals((first, _) => {
+    first.discards()
+    expect first.officer.delete("/troughs/t1").status() == 409
     expect kilowatts(first, 0) == "0.000"
-    expect officer.delete("/troughs/t1").status() == 204
+    expect first.officer.delete("/troughs/t1").status() == 204
   })
 }
 
@@ -201,42 +191,28 @@ data Report { is_first: Bool, weight: ScaleWeight, air: Air, minutes_later: u8 }
 // The search in main.tests can't sign in as a controller, so this stands in for it.
 test "any readings get a command, and a plan" (reports: [Report; 6]) with scenarios {
   set_time_limit(120s)
-  with_rivals((officer, first, second) => {
+  with_rivals((first, second) => {
     for each in reports {
       wait(Int(each.minutes_later) * 1m)
-      Controller { trough, client } = if each.is_first { first } else { second }
-      form = ReadingForm {
-        weight_kg: each.weight,
-        air_celsius: each.air.temperature,
-        humidity_percent: each.air.humidity,
-        measured_at: none,
-      }
-
-      expect client.post("/troughs/{trough}/readings", json.encode(form)).status() == 200
-      expect officer.get("/plan").int_at("batches.size") == 2
+      rig = if each.is_first { first } else { second }
+      form = reading_form(each.weight, each.air.temperature, each.air.humidity)
+      expect rig.controller.sends(form).status() == 200
+      expect read_plan(rig.officer).batches.size == 2
     }
   })
 }
 
 test "a batch isn't loaded while the last one's warm air is too hot for it" with scenarios {
-  with_rivals((officer, first, _) => {
-    _ = officer.post("/batches/{batch_id(officer, "t1")}/discard", "")
+  with_rivals((first, _) => {
+    first.discards()
     form = Load { trough: "t1", max_celsius: 22 }
-    refusal = try_to_load(officer, form)
+    refusal = try_to_load(first.officer, form)
     expect refusal.status() == 409 and refusal.text_at("error") == "trough_too_warm"
 
     expect kilowatts(first, 0) == "0.000"
-    expect try_to_load(officer, form).status() == 201
-    expect first.reports(1000).json_at("warm_to_celsius") == "22.00"
+    expect try_to_load(first.officer, form).status() == 201
+    expect first.controller.reports(1000).json_at("warm_to_celsius") == "22.00"
   })
-}
-
-data PlanLine { id: Text, trough: Text }
-data SeenPlan is Json { batches: List<PlanLine> }
-
-fn batch_id(officer: TestClient, trough: Str) -> Text {
-  seen = json.decode<SeenPlan>(officer.get("/plan").body)
-  seen.batches.first_where(line => line.trough == trough)?.id else panic("that trough is loaded")
 }
 
 type Which = Int where 0 <= it <= 1
@@ -253,15 +229,14 @@ type Step =
   | power_cut
 
 // A trough as the people in the loft know it, without asking the server.
-data Real { controller: Controller, limit: Int = 30, airflow: Int = 900, told: CommandView }
+data Real { rig: Rig, limit: Int = 30, airflow: Int = 900, told: CommandView }
 
 fn Real.watts(self) -> Int {
   if Clock.now() < @told.valid_until { @told.warm_air_kw.units } else { 0 }
 }
 
 fn Real.report(edit self, intake: Degrees, watts_free: Int) {
-  form = json.object().put("weight_kg", 1000).put("air_celsius", intake).put("humidity_percent", 95)
-  reply = @controller.client.post("/troughs/{@controller.trough}/readings", form.finish())
+  reply = @rig.controller.sends(reading_form(1000, Celsius(intake), humidity: 95))
   @told = json.decode<CommandView>(reply.body)
   expect @told.fan_percent >= 20
   if @watts() == 0 { return }
@@ -273,15 +248,17 @@ fn Real.report(edit self, intake: Degrees, watts_free: Int) {
 }
 
 // A batch is refused just if the air that's on is too hot for it, and then only until a report.
-fn Real.reload(edit self, officer: TestClient, limit: Degrees) {
-  _ = officer.post("/batches/{batch_id(officer, @controller.trough)}/discard", "")
-  form = Load { trough: @controller.trough, max_celsius: limit }
+fn Real.reload(edit self, limit: Degrees) {
+  @rig.discards()
+  form = Load { ..@rig.load, max_celsius: limit }
   if @watts() > 0 and @told.warm_to_celsius is some(stated) and stated > Celsius(limit) {
-    expect try_to_load(officer, form).status() == 409
-    @told = json.decode<CommandView>(@controller.reports(0).body)
+    expect try_to_load(@rig.officer, form).status() == 409
+    @told = json.decode<CommandView>(@rig.controller.reports(0).body)
   }
 
-  expect try_to_load(officer, form).status() == 201
+  loaded = try_to_load(@rig.officer, form)
+  expect loaded.status() == 201
+  @rig.id = loaded.text_at("id")
   @limit = limit
 }
 
@@ -289,30 +266,29 @@ test "controllers that do as they're told never overdraw the heater or scorch th
   steps: [Step; 8],
 ) with scenarios {
   set_time_limit(120s)
-  with_rivals((officer, first, second) => {
+  with_rivals((first, second) => {
     var capacity = 200
-    var troughs = [first, second].map(controller => {
-      Real { controller, told: json.decode<CommandView>(controller.reports(1000).body) }
+    var troughs = [first, second].map(rig => {
+      Real { rig, told: json.decode<CommandView>(rig.controller.reports(1000).body) }
     })
 
     for step in steps {
       match step {
         :report(n, intake) => troughs[n].report(intake, capacity * 1_000 - troughs[1 - n].watts())
         :set_limit(n, limit) => {
-          form = json.object().put("max_celsius", limit).finish()
-          expect officer.patch("/batches/{batch_id(officer, "t{n + 1}")}", form).status() == 200
+          troughs[n].rig.sets_limit(limit)
           troughs[n].limit = limit
         }
         :set_airflow(n, airflow) => {
           form = json.object().put("airflow_m3_per_minute", airflow).finish()
-          expect officer.put("/troughs/t{n + 1}", form).status() == 200
+          expect first.officer.put("/troughs/t{n + 1}", form).status() == 200
           troughs[n].airflow = airflow
         }
         :set_capacity(given) => {
-          set_capacity(officer, given)
+          set_heater(first.officer, given)
           capacity = given
         }
-        :reload(n, limit) => troughs[n].reload(officer, limit)
+        :reload(n, limit) => troughs[n].reload(limit)
         :pause(minutes) => wait(minutes * 1m)
         :power_cut => {
           power_loss()

@@ -1,6 +1,6 @@
 // A whole night through the real server, with simulated troughs that do as they're told.
 import server/scenarios { Reply, wait }
-import ./scene { change_form, connect, Controller, load, start_shift, with_factory }
+import ./scene { change_form, connect, Controller, load, read_plan, start_shift, with_factory }
 
 // Its physics is its own, and differs from the server's model: drying grows more slowly than the
 // fan's speed, and some of the water is bound in the leaf.
@@ -67,7 +67,7 @@ test "each batch is at its target when its turn on the roller comes" with scenar
       }
 
       if minute >= 720 and minute % 30 == 0 {
-        id = officer.get("/plan").text_at("batches.0.id")
+        id = read_plan(officer).batches[0].id
         due = troughs.first_where(trough => trough.batch == id) else panic("that isn't a batch")
         expect (due.moisture() - 58.0).abs() < 0.5
         expect worker.post("/batches/{id}/roll", `{"roller":"r1"}`).status() == 200
@@ -76,6 +76,6 @@ test "each batch is at its target when its turn on the roller comes" with scenar
       wait(5m)
     }
 
-    expect officer.get("/plan").int_at("batches.size") == 0
+    expect read_plan(officer).batches.is_empty()
   })
 }

@@ -5,17 +5,15 @@ import server/access_test { Customer }
 import server/request_search
 import server/scenarios { Reply, TestClient }
 import ./scene {
-  change_form, connect, hire, load, logged_in, try_to_hire, with_factory, with_server,
+  change_form, charge_form, connect, hire, last_charge_form, load, logged_in, roll_form,
+  try_to_hire, with_factory, with_server,
 }
+import ./test_rig { with_rig }
 import ./units
 
 test "controllers that report at once share the heater" with scenarios {
-  with_factory((officer, worker) => {
-    troughs = ["t1", "t2", "t3"].map(trough => {
-      _ = load(worker, trough)
-      connect(officer, trough)
-    })
-
+  with_rig(rig => {
+    troughs = [rig, rig.twin_in("t2"), rig.twin_in("t3")].map(each => each.controller)
     replies = simulate(only: [], () => tasks.map_index(3, i => troughs[i].reports(1000)))
     given = replies.sum(
       reply => units.Kilowatts.read(reply.json_at("warm_air_kw")) else panic("that isn't a number")
@@ -59,9 +57,9 @@ fn set_up_shift(name: Str) -> Customer {
   _ = officer.put("/heater", `{"capacity_kw":200}`)
   _ = officer.put("/rollers/{name}", `{}`)
   _ = officer.put("/troughs/{name}", `{"airflow_m3_per_minute":900}`)
-  _ = worker.post("/batches/{load(worker, name)}/roll", json.object().put("roller", name).finish())
+  _ = worker.post("/batches/{load(worker, name)}/roll", roll_form(name).finish())
   _ = worker.post("/rollers/{name}/finish", "")
-  last = json.object().put("roller", name).put("weight_kg", 250).put("last", true)
+  last = last_charge_form(name, 250)
   _ = worker.post("/batches/{load(worker, name)}/roll", last.finish())
   _ = worker.post("/rollers/{name}/finish", "")
   _ = worker.post(
@@ -74,7 +72,7 @@ fn set_up_shift(name: Str) -> Customer {
   _ = controller.reports(990)
   _ = worker.post("/batches/{batch}/leaf-changes", change_form("removed", 10, Clock.now()).finish())
   _ = officer.put("/rollers/{name}", `{"capacity_kg":250}`)
-  charge = json.object().put("roller", name).put("weight_kg", 250).put("started_at", Clock.now())
+  charge = charge_form(name, 250, Clock.now())
   _ = worker.post("/batches/{batch}/roll", charge.finish())
   _ = worker.post("/rollers/{name}/finish", "")
   _ = worker.post("/batches/{batch}/roll", charge.put("last", false).finish())

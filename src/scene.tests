@@ -102,9 +102,11 @@ pub fn Controller.sends(self, take form: json.Writer) -> Reply {
   @client.post("/troughs/{@trough}/readings", form.finish())
 }
 
-pub fn Controller.reports(self, weight: Kilograms) -> Reply { @sends(reading_form(weight)) }
+pub fn Controller.reports(self, weight: Kilograms) -> ignorable Reply {
+  @sends(reading_form(weight))
+}
 
-pub fn Controller.reports_for(self, at: Moment, weight: Kilograms) -> Reply {
+pub fn Controller.reports_for(self, at: Moment, weight: Kilograms) -> ignorable Reply {
   @sends(reading_form(weight).put("measured_at", at))
 }
 

@@ -59,7 +59,7 @@ pub fn Rig.at(self, minute: Int) -> Moment { @loaded_at + minute * 1m }
 
 pub fn Rig.path(self) -> Text { "/batches/{@id}" }
 
-// What workers record.
+// What people record.
 
 pub fn Rig.tries_change(self, take form: json.Writer) -> Reply {
   @worker.post("{@path()}/leaf-changes", form.finish())
@@ -95,6 +95,15 @@ pub fn Rig.refusal(self, take form: json.Writer) -> Text {
   reply = @rolls(form)
   expect @snapshot() == before
   "{reply.status()} {reply.text_at("error")}"
+}
+
+pub fn Rig.discards(self) {
+  expect @officer.post("{@path()}/discard", "").text_at("trough") == @load.trough
+}
+
+pub fn Rig.sets_limit(self, max_celsius: Int) {
+  form = json.object().put("max_celsius", max_celsius).finish()
+  expect @officer.patch(@path(), form).status() == 200
 }
 
 // What the server shows.
