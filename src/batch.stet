@@ -2,9 +2,11 @@
 import json { Json }
 import ./command
 import ./leaf { Leaf }
+import ./leaf_change { Handling, LeafChange }
+import ./reading { Reading }
 import ./reported_time { max_skew }
 import ./units { LeafWeight, Minutes, Moisture, Percent, Temperature }
-import ./wither { Handling, LeafChange, Reading, Wither }
+import ./wither { Wither }
 
 // How a batch is to be treated.
 pub data Recipe {

@@ -12,10 +12,10 @@ import ./access
 import ./air { Air }
 import ./command { Command }
 import ./dispatch
+import ./reading { Reading }
 import ./reported_time
 import ./state { database }
 import ./units { Celsius, FanSpeed, Heat, Humidity, Name, ScaleWeight, Temperature }
-import ./wither { Reading }
 
 pub fn add_routes(edit router: http.Router<Text>) {
   router.with(members.slow, group => group.write("POST /troughs/:trough/key", issue_key))

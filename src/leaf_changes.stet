@@ -3,10 +3,10 @@ import error
 import json { Json }
 import server/http { Request, Response, SignedIn }
 import server/verbs { Verbs }
+import ./leaf_change { LeafChange, Movement }
 import ./reported_time
 import ./state { database }
 import ./units { LeafWeight, Moisture }
-import ./wither { LeafChange, Movement }
 
 pub fn add_routes(edit router: http.Router<Text>) {
   router.write("POST /batches/:id/leaf-changes", record_change)

@@ -47,7 +47,7 @@ proof fn weighs_outside_changes(start: Wither, events: [Event]) {
 spec fn Event.grams_since(self, since: Moment) -> Int { @grams_within(since, @at()) }
 
 spec fn Event.grams_within(self, from: Moment, to: Moment) -> Int {
-  if self is :change(change) { change.grams_within(from, to) } else { 0 }
+  if self is :change(change) { grams_within(change, from, to) } else { 0 }
 }
 
 // What `recorded_leaf_is_not_moisture` supposes of an event, in terms of those before it.
@@ -62,7 +62,7 @@ spec fn Event.is_only_work(
   opaque
 
   @at() < since or match self {
-    :change(change) => change.movement.is_between(driest, wettest)
+    :change(change) => adds_between(change, driest, wettest)
     :reading(reading) => reading.is_mistimed
       or (any event in earlier { event is :change(change) and reading.at <= change.until })
       or reading.weight.units == then.weight.units + earlier.sum(event => event.grams_since(since))
@@ -83,7 +83,7 @@ proof fn only_work_in_order(
     reading.at < since or shows_only_work(reading, then, since, changes)
   })
       and (every change in changes {
-        change.from < since or change.movement.is_between(driest, wettest)
+        change.from < since or adds_between(change, driest, wettest)
       }) {
     every i in 0..events.size {
       events[i].is_only_work(events[..i], then, since, driest, wettest)
@@ -93,7 +93,7 @@ proof fn only_work_in_order(
   has_same_history(changes, readings, events)
   prove every i in 0..events.size {
     if events[i] is :reading(reading) {
-      changes.sum(change => change.grams_within(since, reading.at))
+      changes.sum(change => grams_within(change, since, reading.at))
         == events[..i].sum(event => event.grams_since(since))
     }
   } by {
@@ -110,7 +110,7 @@ proof fn earlier_changes_add_up(
 ) {
   require is_made_of(events, changes, readings), is_in_order(events), 0 <= index < events.size
   claim if events[index] is :reading(reading) {
-    changes.sum(change => change.grams_within(since, reading.at))
+    changes.sum(change => grams_within(change, since, reading.at))
       == events[..index].sum(event => event.grams_since(since))
   }
 
@@ -121,7 +121,7 @@ proof fn earlier_changes_add_up(
       changes.map(each => Event.change(each)) + readings.map(each => Event.reading(each)),
       event => event.grams_within(since, reading.at),
     )
-    prove total == changes.sum(change => change.grams_within(since, reading.at))
+    prove total == changes.sum(change => grams_within(change, since, reading.at))
 
     // Any change that comes later started after the reading.
     prove every event in events[index..] { event.grams_within(since, reading.at) == 0 }

@@ -5,10 +5,10 @@ import server/http { Request, Response, SignedIn }
 import server/verbs { Verbs }
 import ./batches { unloading }
 import ./charges { Charge }
+import ./leaf_change { LeafChange }
 import ./leaf_changes
 import ./state { database, State }
 import ./units { LeafWeight, Name }
-import ./wither { LeafChange }
 
 pub fn add_routes(edit router: http.Router<Text>) {
   router.with(unloading, group => group.write("POST /batches/:id/roll", roll_batch))

@@ -7,8 +7,9 @@ import server/store
 import ./access
 import ./batch { Batch, Estimate, estimate_from, margin, Stage }
 import ./command { Command }
+import ./leaf_change { LeafChange }
+import ./reading { Reading }
 import ./units { Airflow, Heat, LeafWeight, Temperature }
-import ./wither { LeafChange, Reading }
 
 const max_troughs = 200
 const max_rollers = 100

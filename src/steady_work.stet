@@ -42,9 +42,9 @@ fn Gap.contents_at(self, reading: Reading, curve: Curve) -> Contents? {
 // its own.
 data Flow { grams: F64 = 0.0, mixed_grams: F64 = 0.0, mixed_dry_grams: F64 = 0.0 }
 
-fn Movement.flow(self) -> Flow {
-  grams = F64(@gain().units)
-  :added(_, some(given)) = self else return Flow { grams }
+fn Flow.new(movement: Movement) -> Flow {
+  grams = F64(movement.gain().units)
+  :added(_, some(given)) = movement else return Flow { grams }
   Flow { grams, mixed_grams: grams, mixed_dry_grams: grams * (1.0 - F64(given.units) / 10_000.0) }
 }
 
@@ -79,9 +79,9 @@ fn Gap.edges(self, air: [Blow], end: Moment) -> List<(Moment, Edge)> {
     // A worker's clock can put a change before the loading.
     (start, finish) = (max(change.started_at, @from), max(change.finished_at, @from))
     if start == finish {
-      edges.push((start, :all_at_once(change.movement.flow())))
+      edges.push((start, :all_at_once(Flow(change.movement))))
     } else {
-      hourly = change.movement.flow().times(1.0 / hours(finish - start))
+      hourly = Flow(change.movement).times(1.0 / hours(finish - start))
       edges.push((start, :starts(hourly)))
       edges.push((finish, :finishes(hourly)))
     }

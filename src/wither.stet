@@ -5,66 +5,12 @@
 // that they were reported.
 part gap_proofs, replay_proofs, steady_work, warning_proofs
 
-import ./air { Air, gentlest, Setting }
-import ./command { Command }
 import ./drying { Blow, Curve, Dried, hours }
 import ./leaf { Leaf }
+import ./leaf_change { Handling, Movement }
 import ./orders { Orders }
-import ./units { Kilograms, LeafWeight, Moisture, ScaleWeight }
-
-// What a controller measured. `last_command` is the one that its report replaced, so a batch's
-// readings say what air was ordered for it.
-pub data Reading {
-  at: Moment,
-  weight: ScaleWeight,
-  air: Air,
-  // This counts only for time that no command covers, as in readings that an early release saved.
-  setting: Setting = gentlest,
-  last_command: Command? = none,
-  // Whether `at` may put it before things that came first, so that its weight can't be used.
-  is_mistimed: Bool = false,
-}
-
-pub type Movement = added(weight: LeafWeight, moisture: Moisture?) | removed(LeafWeight)
-
-fn Movement.applied_to(self, leaf: Leaf) -> Leaf? {
-  claim if result is some(moved) {
-    moved.weight == leaf.weight + @gain() and match self {
-      :added(weight, some(given)) =>
-        moved.dry_micrograms == leaf.dry_micrograms + weight.units * (1_000_000 - given.units * 100)
-      else => moved.dry_share() == leaf.dry_share()
-    }
-  }
-
-  match self {
-    :added(weight, moisture) => leaf.mixed_with(weight, moisture)
-    :removed(weight) => leaf.without(weight)
-  }
-}
-
-fn Movement.gain(self) -> Kilograms {
-  match self {
-    :added(weight, _) => weight
-    :removed(weight) => -weight
-  }
-}
-
-// A charge is a removal that names the `roller` that took it.
-pub data LeafChange {
-  movement: Movement,
-  started_at: Moment,
-  finished_at: Moment,
-  roller: Text? = none,
-} where started_at <= finished_at
-
-// A leaf change as it's replayed. A reading between `from` and `until` may show any part of it.
-pub data Handling {
-  movement: Movement,
-  started_at: Moment,
-  finished_at: Moment,
-  from: Moment,
-  until: Moment,
-}
+import ./reading { Reading }
+import ./units { Moisture, ScaleWeight }
 
 // What these changes would leave of the leaf, if it lost no water meanwhile.
 spec fn as_recorded(leaf: Leaf, changes: [Handling]) -> Leaf? {
@@ -177,7 +123,7 @@ pub proof fn recorded_leaf_is_not_moisture(
       })
       and driest <= then.leaf.moisture() <= wettest
       and (every change in changes {
-        change.from < since or change.movement.is_between(driest, wettest)
+        change.from < since or adds_between(change, driest, wettest)
       }) {
     driest <= now.leaf.moisture() <= wettest
   }
@@ -197,20 +143,21 @@ spec fn shows_only_work(reading: Reading, then: Leaf, since: Moment, changes: [H
   reading.is_mistimed
     or (any change in changes { change.from <= reading.at <= change.until })
     or reading.weight.units
-      == then.weight.units + changes.sum(change => change.grams_within(since, reading.at))
+      == then.weight.units + changes.sum(change => grams_within(change, since, reading.at))
 }
 
 // What this adds to the trough, if it starts within these times.
-spec fn Handling.grams_within(self, from: Moment, to: Moment) -> Int {
-  if not from <= @from <= to { return 0 }
-  match @movement {
+spec fn grams_within(change: Handling, from: Moment, to: Moment) -> Int {
+  if not from <= change.from <= to { return 0 }
+  match change.movement {
     :added(weight, _) => weight.units
     :removed(weight) => -weight.units
   }
 }
 
-spec fn Movement.is_between(self, driest: Moisture, wettest: Moisture) -> Bool {
-  if self is :added(_, some(given)) { driest <= given <= wettest }
+// Whether any moisture that the change gives for its leaf is between these.
+spec fn adds_between(change: Handling, driest: Moisture, wettest: Moisture) -> Bool {
+  if change.movement is :added(_, some(given)) { driest <= given <= wettest }
 }
 
 type Event = change(Handling) | reading(Reading)

@@ -1,3 +1,6 @@
+import ./air { Air, Setting }
+import ./units { Kilograms, LeafWeight }
+
 fn minute(n: Int) -> Moment { Moment.epoch() + n * 1m }
 
 fn reading(at: Int, weight: ScaleWeight) -> Reading {
