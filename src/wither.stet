@@ -3,13 +3,14 @@
 // A worker usually records a change after the scale has already shown it. So an estimate is always
 // worked out afresh from the whole history, in the order that things happened and not the order
 // that they were reported.
-part gap_proofs, replay_proofs, steady_work, warning_proofs
+part gap_proofs, moisture_proofs, replay_proofs, steady_work, warning_proofs
 
 import ./drying { Blow, Curve, Dried, hours }
 import ./leaf { Leaf }
 import ./leaf_change { Handling, Movement }
 import ./orders { Orders }
 import ./reading { Reading }
+import ./spreading { Spreading }
 import ./units { Moisture, ScaleWeight }
 
 // What these changes would leave of the leaf, if it lost no water meanwhile.
@@ -48,8 +49,7 @@ pub type Wither {
   gap: Gap,
   // The air that was ordered, from the latest reading on.
   orders: Orders,
-  // This is none once all the leaf that was loaded is taken to be in the trough.
-  spreading: Spreading?,
+  spreading: Spreading,
 }
   claim as_recorded(@gap.leaf, @gap.changes) == @leaf
 
@@ -59,7 +59,7 @@ pub fn Wither.new(loaded: Leaf, loaded_at: Moment, readings: [Reading]) -> Withe
     leaf: loaded,
     gap: Gap { from: loaded_at, leaf: loaded },
     orders,
-    spreading: Spreading { until: loaded_at + longest_spreading },
+    spreading: Spreading(loaded.weight, loaded_at),
   }
 }
 
@@ -99,65 +99,6 @@ pub fn replay(
   proof has_same_history(changes, readings, events)
   proof weighs_outside_changes(Wither(loaded, loaded_at, readings), events)
   wither
-}
-
-// If all that the scale has shown since some time is the work that was recorded, then the moisture
-// is what it was at that time, or between that and the moistures given for added leaf. That holds
-// whatever came before, however the changes overlap, and in whatever order they were reported.
-pub proof fn recorded_leaf_is_not_moisture(
-  loaded: Leaf,
-  loaded_at: Moment,
-  changes: [Handling],
-  readings: [Reading],
-  since: Moment,
-  driest: Moisture,
-  wettest: Moisture,
-) {
-  claim if replay(loaded, loaded_at, changes, readings) is some(now)
-      and played(
-        Wither(loaded, loaded_at, readings),
-        in_order(changes, readings).filter(event => event.at() < since),
-      ) is some(then)
-      and (every reading in readings {
-        reading.at < since or shows_only_work(reading, then.leaf, since, changes)
-      })
-      and driest <= then.leaf.moisture() <= wettest
-      and (every change in changes {
-        change.from < since or adds_between(change, driest, wettest)
-      }) {
-    driest <= now.leaf.moisture() <= wettest
-  }
-
-  if replay(loaded, loaded_at, changes, readings) is not none {
-    (start, events) = (Wither(loaded, loaded_at, readings), in_order(changes, readings))
-    if played(start, events.filter(event => event.at() < since)) is some(then) {
-      only_work_in_order(changes, readings, events, then.leaf, since, driest, wettest)
-      work_keeps_moisture(start, events, since, driest, wettest)
-    }
-  }
-}
-
-// Whether the reading is mistimed or was taken during a change, or shows what the changes since
-// then left.
-spec fn shows_only_work(reading: Reading, then: Leaf, since: Moment, changes: [Handling]) -> Bool {
-  reading.is_mistimed
-    or (any change in changes { change.from <= reading.at <= change.until })
-    or reading.weight.units
-      == then.weight.units + changes.sum(change => grams_within(change, since, reading.at))
-}
-
-// What this adds to the trough, if it starts within these times.
-spec fn grams_within(change: Handling, from: Moment, to: Moment) -> Int {
-  if not from <= change.from <= to { return 0 }
-  match change.movement {
-    :added(weight, _) => weight.units
-    :removed(weight) => -weight.units
-  }
-}
-
-// Whether any moisture that the change gives for its leaf is between these.
-spec fn adds_between(change: Handling, driest: Moisture, wettest: Moisture) -> Bool {
-  if change.movement is :added(_, some(given)) { driest <= given <= wettest }
 }
 
 type Event = change(Handling) | reading(Reading)
@@ -279,7 +220,7 @@ fn Wither.apply_change(edit self, change: Handling) -> Bool {
 
   @leaf = change.movement.applied_to(@leaf) else return false
   @gap.changes.push(change)
-  @spreading = none
+  @spreading.end()
   if not @is_handled(change.until) { @handled_until = change.until }
   true
 }
@@ -315,7 +256,7 @@ fn Wither.apply_reading(edit self, reading: Reading) {
   @has_impossible_weight = weighed is none
   (leaf, dried) = weighed else return
   if @contradicts_removal(reading.weight) { @has_contradicted_removal = true }
-  @allow_for_spreading(reading)
+  if @spreading.note_weight(reading.weight, reading.at) { @curve = Curve() }
   @curve.add_weighing(reading.at, dried)
   @leaf = leaf
   @weighed_at = reading.at
@@ -331,24 +272,6 @@ fn Wither.expose_until(edit self, reading: Reading) {
 
   while @orders.take_before(reading.at) is some((setting, time)) {
     @curve.add_exposure(reading.air.drying_power(setting), time)
-  }
-}
-
-const longest_spreading = 30m
-
-// How long the loaded leaf may still be arriving, and the heaviest usable weight so far.
-data Spreading { until: Moment, heaviest: ScaleWeight = 0 }
-
-// A first weight that's over 1% short means that leaf was still being spread. Drying is then
-// measured afresh from each usable weight that's the heaviest yet.
-fn Wither.allow_for_spreading(edit self, reading: Reading) {
-  Spreading { until, heaviest } = @spreading else return
-  began_whole = @weighed_at is none and reading.weight.units * 100 >= @leaf.weight.units * 99
-  if began_whole or reading.at > until {
-    @spreading = none
-  } else if reading.weight > heaviest {
-    @spreading = Spreading { until, heaviest: reading.weight }
-    @curve = Curve()
   }
 }
 
