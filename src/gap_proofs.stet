@@ -1,5 +1,16 @@
-// The lemmas behind `Wither.weighed_by`'s claim, which limit how far lost water moves the moisture.
-part of wither
+// The lemmas behind `Gap.may_close_as`, which limit how far lost water moves the moisture.
+part of gap
+
+// A gap may always close as the leaf that its records leave, with more or less water.
+pub proof fn same_dry_matter_closes(gap: Gap, recorded: Leaf, leaf: Leaf) {
+  require leaf.dry_micrograms == recorded.dry_micrograms
+  claim if as_recorded(gap.leaf, gap.changes) == recorded { gap.may_close_as(leaf, recorded) }
+
+  least = lightest(gap.leaf, gap.changes) - (recorded.weight.units - leaf.weight.units).abs()
+  if least > 0 and as_recorded(gap.leaf, gap.changes) == recorded {
+    drying_is_explained(recorded, leaf, least)
+  }
+}
 
 proof fn drying_is_explained(leaf: Leaf, drier: Leaf, grams: Int) {
   require drier.dry_micrograms == leaf.dry_micrograms

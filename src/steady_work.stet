@@ -3,7 +3,10 @@
 // Each change moves its leaf at a steady pace, and whatever is in the trough loses a fixed share of
 // its weight for each unit of exposure. That share is the *rate*, and only one rate ends at the
 // second weight. If the air isn't given, each hour counts as one unit.
-part of wither
+import ./drying { Blow, Dried, hours }
+import ./leaf { Leaf }
+import ./leaf_change { Handling, Movement }
+import ./units { ScaleWeight }
 
 // No leaf dries faster than this, which takes 63% of its weight in an hour. A weight that would
 // need more is a fault of the scale, and mustn't decide how wet the moved leaf was.
@@ -11,32 +14,6 @@ const fastest_rate = 1.0
 
 // Drying and mixing are worked out in turns, each of which dries away no more than this share.
 const loss_per_turn = 0.0001
-
-// The air that was ordered explains a loss if it predicts it to within this share.
-const air_tolerance = 0.25
-
-// A batch's response isn't learned well enough to tell apart misfits that are closer than this.
-const response_error = 0.02
-
-// What's in the trough at `reading`, or none if steady work and drying can't explain its weight.
-//
-// It matters when the water went, and the air often changes partway, since a removal that isn't yet
-// recorded makes its batch look ready. So the loss follows the air if that explains it, and does so
-// as well as the leaf's having gone on as it began. Otherwise it's even over time.
-fn Gap.contents_at(self, reading: Reading, curve: Curve) -> Contents? {
-  even = try @contents_after(@spells([], reading.at), reading.weight)
-  [first, _, ..] = curve.air_since_weighing else return even
-  spells = @spells(curve.air_since_weighing, reading.at)
-  by_air = @contents_after(spells, reading.weight) else return even
-
-  air_misfit = curve.misfit(by_air.dried, spells.sum(spell => spell.exposure))
-  even_misfit = curve.misfit(even.dried, first.power * hours(reading.at - @from))
-  if air_misfit <= air_tolerance and air_misfit <= even_misfit + response_error {
-    by_air
-  } else {
-    even
-  }
-}
 
 // The leaf that goes into a trough, less what comes out. The `mixed` part of it has a moisture of
 // its own.
@@ -63,21 +40,20 @@ fn Flow.add(edit self, other: Flow) {
 }
 
 // A time in which the air and the work stay the same, and all that's moved in it.
-data Spell { exposure: F64, moved: Flow }
+pub type Spell { pub readonly exposure: F64, moved: Flow }
 
 type Edge = starts(hourly: Flow) | finishes(hourly: Flow) | all_at_once(Flow) | blows(power: F64)
 
-// `air` is what blew until `end`.
-fn Gap.edges(self, air: [Blow], end: Moment) -> List<(Moment, Edge)> {
+fn edges_of(changes: [Handling], air: [Blow], since: Moment, end: Moment) -> List<(Moment, Edge)> {
   var edges = List<(Moment, Edge)>(), blown_from = end - air.sum(blow => blow.time)
   for blow in air {
-    edges.push((max(blown_from, @from), :blows(blow.power)))
+    edges.push((max(blown_from, since), :blows(blow.power)))
     blown_from += blow.time
   }
 
-  for change in @changes {
+  for change in changes {
     // A worker's clock can put a change before the loading.
-    (start, finish) = (max(change.started_at, @from), max(change.finished_at, @from))
+    (start, finish) = (max(change.started_at, since), max(change.finished_at, since))
     if start == finish {
       edges.push((start, :all_at_once(Flow(change.movement))))
     } else {
@@ -91,9 +67,10 @@ fn Gap.edges(self, air: [Blow], end: Moment) -> List<(Moment, Edge)> {
   edges
 }
 
-fn Gap.spells(self, air: [Blow], end: Moment) -> List<Spell> {
-  var spells = List<Spell>(), pace = Flow {}, power = air.first()?.power else 1.0, from = @from
-  for (at, edge) in @edges(air, end) {
+// The spells between the weighings at `since` and `end`. `air` is what blew until the second.
+pub fn spells_of(changes: [Handling], air: [Blow], since: Moment, end: Moment) -> List<Spell> {
+  var spells = List<Spell>(), pace = Flow {}, power = air.first()?.power else 1.0, from = since
+  for (at, edge) in edges_of(changes, air, since, end) {
     spells.push(Spell { exposure: power * hours(at - from), moved: pace.times(hours(at - from)) })
     from = at
     match edge {
@@ -133,13 +110,14 @@ fn grams_left(spells: [Spell], grams: F64, rate: F64) -> F64 {
   left
 }
 
-// What's in the trough partway through a gap, and how far it has dried so far.
-data Contents { grams: F64, dry_percent: F64, dried: Dried = Dried() }
+// What's in the trough partway through the spells, and how far it has dried so far.
+pub data Contents { grams: F64, dry_percent: F64, dried: Dried = Dried() }
 
-fn Gap.contents_after(self, spells: [Spell], shown: ScaleWeight) -> Contents? {
+// What these spells make of `leaf`, or none if no rate of drying would bring it to `shown`.
+pub fn contents_after(leaf: Leaf, spells: [Spell], shown: ScaleWeight) -> Contents? {
   var contents = Contents {
-    grams: F64(@leaf.weight.units),
-    dry_percent: F64(@leaf.dry_share()) / 10_000.0,
+    grams: F64(leaf.weight.units),
+    dry_percent: F64(leaf.dry_share()) / 10_000.0,
   }
 
   rate = try steady_rate(spells, contents.grams, F64(shown.units))

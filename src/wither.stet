@@ -3,36 +3,16 @@
 // A worker usually records a change after the scale has already shown it. So an estimate is always
 // worked out afresh from the whole history, in the order that things happened and not the order
 // that they were reported.
-part gap_proofs, moisture_proofs, replay_proofs, steady_work, warning_proofs
+part moisture_proofs, replay_proofs, warning_proofs
 
-import ./drying { Blow, Curve, Dried, hours }
+import ./drying { Curve, Dried }
+import ./gap { as_recorded, Gap, same_dry_matter_closes }
 import ./leaf { Leaf }
-import ./leaf_change { Handling, Movement }
+import ./leaf_change { Handling }
 import ./orders { Orders }
 import ./reading { Reading }
 import ./spreading { Spreading }
 import ./units { Moisture, ScaleWeight }
-
-// What these changes would leave of the leaf, if it lost no water meanwhile.
-spec fn as_recorded(leaf: Leaf, changes: [Handling]) -> Leaf? {
-  last = changes.last() else return leaf
-  last.movement.applied_to(try as_recorded(leaf, changes[..changes.size - 1]))
-}
-
-// The least that it would weigh along the way, in grams.
-spec fn lightest(leaf: Leaf, changes: [Handling]) -> Int {
-  if changes.size == 0 { return leaf.weight.units }
-  min(lightest(leaf, changes[..changes.size - 1]), as_recorded(leaf, changes)?.weight.units else 0)
-}
-
-// Whether the two differ in moisture by no more than they differ in weight, as a share of `grams`,
-// give or take a part per million. So 1 kg in 500 can account for 0.2 percentage points.
-spec fn is_explained_by_water(one: Leaf, other: Leaf, grams: Int) -> Bool {
-  opaque
-
-  ((one.dry_share() - other.dry_share()).abs() - 1) * grams
-    <= 1_000_000 * (one.weight.units - other.weight.units).abs()
-}
 
 pub type Wither {
   pub readonly leaf: Leaf,
@@ -295,90 +275,11 @@ fn Wither.weighed_by(self, reading: Reading) -> (Leaf, Dried)? {
   if is_suspect and as_it_stands is none { return none }
 
   if reading.weight != @leaf.weight and not @gap.changes.is_empty() {
-    if @gap.closed_by(reading, @leaf, @curve) is some(spread) { return spread }
+    if @gap.closed_by(reading, @leaf, @curve) is some(closed) { return closed }
   }
 
-  // If the loss can't be spread over the gap, it all counts as having come after the changes.
+  // If steady work can't explain the loss, it all counts as having come after the changes.
   leaf = try as_it_stands
-  spec least = lightest(@gap.leaf, @gap.changes) - (@leaf.weight.units - leaf.weight.units).abs()
-  prove if least > 0 { is_explained_by_water(leaf, @leaf, least) } by {
-    drying_is_explained(@leaf, leaf, least)
-  }
-
+  proof same_dry_matter_closes(@gap, @leaf, leaf)
   (leaf, Dried().plus(@leaf, leaf))
-}
-
-// The time since the leaf's weight was last known, the leaf as it was then, and the changes since.
-data Gap { from: Moment, leaf: Leaf, changes: List<Handling> = [] }
-
-// What a weighing may make of the leaf, when the gap's changes alone would leave `recorded`. Only
-// the weight that they don't account for can move the moisture, however much leaf they moved.
-spec fn Gap.may_close_as(self, leaf: Leaf, recorded: Leaf) -> Bool {
-  least = lightest(@leaf, @changes) - (recorded.weight.units - leaf.weight.units).abs()
-  (if least > 0 { is_explained_by_water(leaf, recorded, least) })
-    // Lost weight never makes it wetter, unless leaf was added with a moisture of its own.
-    and (if leaf.weight <= recorded.weight
-        and (every change in @changes { change.movement is not :added(_, some(_)) }) {
-          leaf.dry_share() >= recorded.dry_share()
-        })
-    // If all of it was, the dry matter is known exactly.
-    and (if (every change in @changes { change.movement is :added(_, some(_)) }) {
-      leaf.dry_micrograms == recorded.dry_micrograms
-    })
-}
-
-// The leaf at `reading` and how far it has dried, when the gap's changes alone would leave
-// `recorded`. The leaf that was moved was drier than when it was last weighed, which matters if the
-// work was slow or the controller was off for hours.
-fn Gap.closed_by(self, reading: Reading, recorded: Leaf, curve: Curve) -> (Leaf, Dried)? {
-  claim if result is some((leaf, _)) { leaf.weight == reading.weight }
-  claim if result is some((leaf, _)) and as_recorded(@leaf, @changes) == recorded {
-    @may_close_as(leaf, recorded)
-  }
-
-  Contents { dry_percent, dried, .. } = try @contents_at(reading, curve)
-  lost = recorded.weight.units - reading.weight.units
-  least = @lightest_grams() - lost.abs()
-
-  // If all the leaf came with its own moisture, the dry matter doesn't depend on when it dried.
-  if @changes.all(change => change.movement is :added(_, some(_))) {
-    leaf = try recorded.weighed(reading.weight)
-    prove if least > 0 and as_recorded(@leaf, @changes) == recorded {
-      is_explained_by_water(leaf, recorded, least)
-    } by {
-      drying_is_explained(recorded, leaf, least)
-    }
-
-    return (leaf, dried)
-  }
-
-  var rise = (try (dry_percent * 10_000.0).round().to_int()) - recorded.dry_share()
-  is_mixed = @changes.any(change => change.movement is :added(_, some(_)))
-  if lost >= 0 and rise < 0 and not is_mixed { return none }
-
-  // The records mix overlapping changes one after another, and steady work mixes them together. A
-  // few lost grams mustn't make the moisture jump from the one answer to the other.
-  if least > 0 {
-    most = 1_000_000 * lost.abs() / least
-    rise = rise.clamp(-most, most)
-    prove rise.abs() * least <= 1_000_000 * lost.abs()
-  }
-
-  (try Leaf.with_dry_share(reading.weight, recorded.dry_share() + rise), dried)
-}
-
-fn Gap.lightest_grams(self) -> Int {
-  claim if as_recorded(@leaf, @changes) is not none { result == lightest(@leaf, @changes) }
-
-  var grams = @leaf.weight.units, least = grams
-  for index, change in @changes {
-    invariant if as_recorded(@leaf, @changes[..index]) is some(leaf) {
-      grams == leaf.weight.units and least == lightest(@leaf, @changes[..index])
-    }
-
-    grams += change.movement.gain().units
-    least = min(least, grams)
-  }
-
-  least
 }

@@ -1,4 +1,5 @@
 import ./air { Air, Setting }
+import ./leaf_change { Movement }
 import ./units { Kilograms, LeafWeight }
 
 fn minute(n: Int) -> Moment { Moment.epoch() + n * 1m }
