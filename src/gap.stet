@@ -1,11 +1,12 @@
 // What a weighing says of the leaf, when workers have moved some since the last one.
 part gap_proofs
 
-import ./drying { Curve, Dried, hours }
+import ./drying { Blow, Curve, Dried, hours }
 import ./leaf { Leaf }
-import ./leaf_change { Handling }
+import ./leaf_change { Handling, states_moisture }
 import ./reading { Reading }
 import ./steady_work { Contents, contents_after, spells_of }
+import ./units { ScaleWeight }
 
 // The time since the leaf's weight was last known, the leaf as it was then, and the changes since.
 pub data Gap { from: Moment, leaf: Leaf, changes: List<Handling> = [] }
@@ -38,11 +39,11 @@ pub spec fn Gap.may_close_as(self, leaf: Leaf, recorded: Leaf) -> Bool {
   (if least > 0 { is_explained_by_water(leaf, recorded, least) })
     // Lost weight never makes it wetter, unless leaf was added with a moisture of its own.
     and (if leaf.weight <= recorded.weight
-        and (every change in @changes { change.movement is not :added(_, some(_)) }) {
+        and (every change in @changes { not states_moisture(change) }) {
           leaf.dry_share() >= recorded.dry_share()
         })
     // If all of it was, the dry matter is known exactly.
-    and (if (every change in @changes { change.movement is :added(_, some(_)) }) {
+    and (if (every change in @changes { states_moisture(change) }) {
       leaf.dry_micrograms == recorded.dry_micrograms
     })
 }
@@ -57,29 +58,44 @@ pub fn Gap.closed_by(self, reading: Reading, recorded: Leaf, curve: Curve) -> (L
   }
 
   Contents { dry_percent, dried, .. } = try @contents_at(reading, curve)
-  lost = recorded.weight.units - reading.weight.units
-  least = @lightest_grams() - lost.abs()
-
-  // If all the leaf came with its own moisture, the dry matter doesn't depend on when it dried.
-  if @changes.all(change => change.movement is :added(_, some(_))) {
+  if @has_known_dry_matter() {
     leaf = try recorded.weighed(reading.weight)
     proof same_dry_matter_closes(self, recorded, leaf)
-    return (leaf, dried)
+    (leaf, dried)
+  } else {
+    (try @leaf_near(dry_percent, reading.weight, recorded), dried)
   }
+}
 
-  var rise = (try (dry_percent * 10_000.0).round().to_int()) - recorded.dry_share()
-  is_mixed = @changes.any(change => change.movement is :added(_, some(_)))
-  if lost >= 0 and rise < 0 and not is_mixed { return none }
+// If all the leaf came with its own moisture, the dry matter doesn't depend on when it dried.
+fn Gap.has_known_dry_matter(self) -> Bool {
+  @changes.all(change => change.movement.has_own_moisture())
+}
 
-  // The records mix overlapping changes one after another, and steady work mixes them together. A
-  // few lost grams mustn't make the moisture jump from the one answer to the other.
-  if least > 0 {
-    most = 1_000_000 * lost.abs() / least
-    rise = rise.clamp(-most, most)
-    prove rise.abs() * least <= 1_000_000 * lost.abs()
-  }
+// The leaf that the scale shows, as near to `dry_percent` as the weight that it has lost allows.
+fn Gap.leaf_near(self, dry_percent: F64, shown: ScaleWeight, recorded: Leaf) -> Leaf? {
+  lost_grams = recorded.weight.units - shown.units
+  rise = (try (dry_percent * 10_000.0).round().to_int()) - recorded.dry_share()
+  if rise < 0 and not @may_be_wetter(lost_grams) { return none }
+  Leaf.with_dry_share(shown, recorded.dry_share() + @limited_rise(rise, lost_grams))
+}
 
-  (try Leaf.with_dry_share(reading.weight, recorded.dry_share() + rise), dried)
+// Leaf is wetter than its records say only if it has gained weight, or other leaf was mixed in.
+fn Gap.may_be_wetter(self, lost_grams: Int) -> Bool {
+  lost_grams < 0 or @changes.any(change => change.movement.has_own_moisture())
+}
+
+// Keeps a rise or a fall in the dry share within what the lost weight could account for.
+//
+// The records mix overlapping changes one after another, and steady work mixes them together. A few
+// lost grams mustn't make the moisture jump from the one answer to the other.
+fn Gap.limited_rise(self, rise: Int, lost_grams: Int) -> Int {
+  claim result.abs() * (@lightest_grams() - lost_grams.abs()) <= 1_000_000 * lost_grams.abs()
+
+  least = @lightest_grams() - lost_grams.abs()
+  if least <= 0 { return rise }
+  most = 1_000_000 * lost_grams.abs() / least
+  rise.clamp(-most, most)
 }
 
 fn Gap.lightest_grams(self) -> Int {
@@ -110,7 +126,12 @@ const response_error = 0.02
 // recorded makes its batch look ready. So the loss follows the air if that explains it, and does so
 // as well as the leaf's having gone on as it began. Otherwise it's even over time.
 fn Gap.contents_at(self, reading: Reading, curve: Curve) -> Contents? {
-  even = try contents_after(@leaf, spells_of(@changes, [], @from, reading.at), reading.weight)
+  // An even loss counts each hour as one unit of exposure.
+  even_air = Blow { power: 1.0, time: reading.at - @from }
+  even_spells = spells_of(@changes, [even_air], @from, reading.at)
+  even = try contents_after(@leaf, even_spells, reading.weight)
+
+  // Air that never changed would give an even loss too.
   [first, _, ..] = curve.air_since_weighing else return even
   spells = spells_of(@changes, curve.air_since_weighing, @from, reading.at)
   by_air = contents_after(@leaf, spells, reading.weight) else return even

@@ -26,6 +26,9 @@ pub fn Movement.gain(self) -> Kilograms {
   }
 }
 
+// Any other leaf that's moved counts as being as wet as the rest.
+pub fn Movement.has_own_moisture(self) -> Bool { self is :added(_, some(_)) }
+
 // A charge is a removal that names the `roller` that took it.
 pub data LeafChange {
   movement: Movement,
@@ -42,3 +45,6 @@ pub data Handling {
   from: Moment,
   until: Moment,
 }
+
+// Claims say this in place of `Movement.has_own_moisture`, so that they check that too.
+pub spec fn states_moisture(change: Handling) -> Bool { change.movement is :added(_, some(_)) }

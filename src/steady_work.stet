@@ -2,14 +2,14 @@
 //
 // Each change moves its leaf at a steady pace, and whatever is in the trough loses a fixed share of
 // its weight for each unit of exposure. That share is the *rate*, and only one rate ends at the
-// second weight. If the air isn't given, each hour counts as one unit.
+// second weight.
 import ./drying { Blow, Dried, hours }
 import ./leaf { Leaf }
 import ./leaf_change { Handling, Movement }
 import ./units { ScaleWeight }
 
-// No leaf dries faster than this, which takes 63% of its weight in an hour. A weight that would
-// need more is a fault of the scale, and mustn't decide how wet the moved leaf was.
+// No leaf dries faster than this, which takes 63% of its weight for each unit of exposure. A weight
+// that would need more is a fault of the scale, and mustn't decide how wet the moved leaf was.
 const fastest_rate = 1.0
 
 // Drying and mixing are worked out in turns, each of which dries away no more than this share.
@@ -69,7 +69,9 @@ fn edges_of(changes: [Handling], air: [Blow], since: Moment, end: Moment) -> Lis
 
 // The spells between the weighings at `since` and `end`. `air` is what blew until the second.
 pub fn spells_of(changes: [Handling], air: [Blow], since: Moment, end: Moment) -> List<Spell> {
-  var spells = List<Spell>(), pace = Flow {}, power = air.first()?.power else 1.0, from = since
+  require not air.is_empty()
+
+  var spells = List<Spell>(), pace = Flow {}, power = air[0].power, from = since
   for (at, edge) in edges_of(changes, air, since, end) {
     spells.push(Spell { exposure: power * hours(at - from), moved: pace.times(hours(at - from)) })
     from = at

@@ -8,7 +8,7 @@ part moisture_proofs, replay_proofs, warning_proofs
 import ./drying { Curve, Dried }
 import ./gap { as_recorded, Gap, same_dry_matter_closes }
 import ./leaf { Leaf }
-import ./leaf_change { Handling }
+import ./leaf_change { Handling, states_moisture }
 import ./orders { Orders }
 import ./reading { Reading }
 import ./spreading { Spreading }
@@ -182,7 +182,7 @@ fn Wither.after(take self, event: Event) -> Wither? {
 // Returns false if the change is impossible.
 fn Wither.apply_change(edit self, change: Handling) -> Bool {
   // Only leaf that's said to have a moisture of its own can change the batch's.
-  claim change.movement is :added(_, some(_)) or @leaf.moisture() == (old @leaf).moisture()
+  claim states_moisture(change) or @leaf.moisture() == (old @leaf).moisture()
 
   // The weight that the scale should show moves by just what was recorded.
   claim if result {
