@@ -4,7 +4,7 @@ import server/api_keys
 import server/members { Members }
 import server/scenarios
 import ./access { Role }
-import ./air { Air, gentlest, Setting }
+import ./air { Air, Setting }
 import ./batch { Recipe }
 import ./scene { connect, with_factory }
 
@@ -99,7 +99,7 @@ test "a worker loads a batch, and only an officer changes its recipe" {
 
 test "a batch has at most 20,000 readings" {
   extra = each(0, 1)
-  reading = Reading { at: start, weight: 1000, air: night, setting: gentlest }
+  reading = Reading { at: start, weight: 1000, air: night }
   broken = broken_rule(controller(), factory(), state => {
     for i in 0..20_000 + extra { state.readings.put(("b1", "{i}"), reading) }
   })
@@ -119,7 +119,7 @@ test "a batch has at most 1,000 leaf changes" {
 
 test "unloading a batch deletes its readings, and no other's" {
   var state = factory()
-  reading = Reading { at: start, weight: 1000, air: night, setting: gentlest }
+  reading = Reading { at: start, weight: 1000, air: night }
   for id in ["b1", "b10"] { state.readings.put((id, "1"), reading) }
   _ = state.unload("b1", :discarded, start)
   expect state.readings.all().keys() == [("b10", "1")]
@@ -127,7 +127,7 @@ test "unloading a batch deletes its readings, and no other's" {
 
 // Gives the batch a reading of air at 20 degrees.
 fn State.add_reading(edit self, id: Str, at: Moment = start) {
-  @readings.put((id, "1"), Reading { at, weight: 1000, air: night, setting: gentlest })
+  @readings.put((id, "1"), Reading { at, weight: 1000, air: night })
   @reestimate(id)
 }
 
@@ -208,7 +208,7 @@ test "warm air stops ten minutes after the last usable weight, if the scale has 
   broken = rule_broken_by(warm(5, 90.45), state => {
     loaded_at = if was_weighed { start - 1h } else { start - age }
     state.batches.put("b1", Batch { ..fresh_batch("t1"), loaded_at })
-    newest = Reading { at: start, weight, air: night, setting: gentlest }
+    newest = Reading { at: start, weight, air: night }
     state.readings.put(("b1", "1"), newest)
     if was_weighed {
       state.readings.put(("b1", "2"), Reading { ..newest, at: start - age, weight: 1000 })

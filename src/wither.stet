@@ -245,9 +245,11 @@ fn Wither.apply_reading(edit self, reading: Reading) {
 
 // Counts each part of the time up to this reading with the air that was ordered for it.
 fn Wither.expose_until(edit self, reading: Reading) {
+  // Time before the first command on record has the gentlest air, unless old data gives another.
   unknown_until = min(@orders.known_from else reading.at, reading.at)
   if @latest is some(previous) and previous.at < unknown_until {
-    @curve.add_exposure(reading.air.drying_power(reading.setting), unknown_until - previous.at)
+    power = reading.air.drying_power(reading.legacy_setting)
+    @curve.add_exposure(power, unknown_until - previous.at)
   }
 
   while @orders.take_before(reading.at) is some((setting, time)) {

@@ -1,16 +1,14 @@
 import ./air { Air, Setting }
+import ./command { Command }
 import ./leaf_change { Movement }
-import ./units { Kilograms, LeafWeight }
+import ./units { FanSpeed, Kilograms, LeafWeight }
+
+const intake = Air { temperature: 20, humidity: 70 }
 
 fn minute(n: Int) -> Moment { Moment.epoch() + n * 1m }
 
 fn reading(at: Int, weight: ScaleWeight) -> Reading {
-  Reading {
-    at: minute(at),
-    weight,
-    air: Air { temperature: 20, humidity: 70 },
-    setting: Setting { fan: 100 },
-  }
+  Reading { at: minute(at), weight, air: intake }
 }
 
 fn change(from: Int, to: Int, movement: Movement) -> Handling {
@@ -18,8 +16,38 @@ fn change(from: Int, to: Int, movement: Movement) -> Handling {
   Handling { movement, started_at, finished_at, from: started_at, until: finished_at }
 }
 
+// The command for this setting, in a trough of 900 cubic meters a minute.
+fn ordered(setting: Setting, at: Moment) -> Command {
+  unheated = Command.unheated(setting.fan, at)
+  if setting.warming == 0 { return unheated }
+  Command {
+    ..unheated,
+    setting,
+    heat: setting.heat(900),
+    warmed_to: intake.temperature + setting.warming,
+  }
+}
+
+// The readings as the server saves them, if the trough has had this fan since minute 0. Each report
+// comes in as soon as it can, and replaces the command that the one before it got.
+fn under_fan(fan: FanSpeed, readings: [Reading]) -> List<Reading> {
+  var saved = List<Reading>(), last_report = minute(0)
+  for each in readings {
+    saved.push(Reading { ..each, last_command: ordered(Setting { fan }, last_report) })
+    last_report = max(last_report, each.at)
+  }
+
+  saved
+}
+
+// Replays 1,000 kg at 78%, which was loaded at minute 0.
+fn replayed(changes: [Handling], saved: [Reading]) -> Wither {
+  replay(Leaf(1000, 78), minute(0), changes, saved) else panic("these changes are possible")
+}
+
+// The same at full fan.
 fn wither_of(changes: [Handling], readings: [Reading]) -> Wither {
-  replay(Leaf(1000, 78), minute(0), changes, readings) else panic("these changes are possible")
+  replayed(changes, under_fan(100, readings))
 }
 
 test "the newest reading gives the moisture, whatever order they came in" {
@@ -124,9 +152,8 @@ test "leaf that's mixed in doesn't change how fast the rest had dried" {
 }
 
 test "leaf that dried as much with less air needs less air to finish" {
-  brisk = [reading(0, 1000), reading(60, 950)]
-  gentle = brisk.map(each => Reading { ..each, setting: Setting { fan: 50 } })
-  (slow, quick) = (wither_of([], brisk), wither_of([], gentle))
+  readings = [reading(0, 1000), reading(60, 950)]
+  (slow, quick) = (wither_of([], readings), replayed([], under_fan(50, readings)))
   expect quick.curve.exposure_needed(quick.leaf, 58) < slow.curve.exposure_needed(slow.leaf, 58)
 }
 
@@ -366,21 +393,21 @@ fn move_in_changing_air(
 
   var pile = Pile {}, readings: List<Reading> = [reading(0, 1000)]
   for now in 1..=81 {
-    setting = drafts[if now <= 50 + air_changes_after { 0 } else { 1 }].setting
-    taken = Reading {
-      ..reading(now, 0),
-      setting: if now <= 20 { Draft.warm.setting } else { setting },
+    draft = if now <= 20 {
+      Draft.warm
+    } else {
+      drafts[if now <= 50 + air_changes_after { 0 } else { 1 }]
     }
 
-    kept_in_half_a_minute =
-      (-F64(response) / 120_000.0 * taken.air.drying_power(taken.setting)).exp()
+    kept_in_half_a_minute = (-F64(response) / 120_000.0 * intake.drying_power(draft.setting)).exp()
     pile.water *= kept_in_half_a_minute
     if 50 < now <= 50 + lasts { pile.move(movement, 1.0 / F64(lasts), pile.moisture()) }
     pile.water *= kept_in_half_a_minute
-    readings.push(Reading { ..taken, weight: pile.shown() })
+    last_command = ordered(draft.setting, minute(now - 1))
+    readings.push(Reading { ..reading(now, pile.shown()), last_command })
   }
 
-  wither = wither_of([change(50, 50 + lasts, movement)], readings)
+  wither = replayed([change(50, 50 + lasts, movement)], readings)
   expect (F64(wither.leaf.moisture().units) / 100.0 - pile.moisture()).abs() < 0.2
 }
 
@@ -451,4 +478,26 @@ test "spreading ends at any leaf change" {
   expect counts_first([reading(0, 900), reading(10, 990)], changes)
   expect counts_first([reading(10, 900), reading(20, 1000)], changes)
   expect not counts_first([reading(0, 900), reading(4, 1000), reading(10, 1090)], changes)
+}
+
+test "old readings give their air by a setting, which counts until there are commands" {
+  fan = each(20, 50, 100)
+  readings = [reading(0, 1000), reading(5, 996), reading(10, 992)]
+  (current, early) = (
+    under_fan(fan, readings),
+    readings.map(each => Reading { ..each, legacy_setting: Setting { fan } }),
+  )
+  expected = replayed([], current).outlook()
+
+  // The server was upgraded after this many readings.
+  upgraded = each(1..=3)
+  expect replayed([], early[..upgraded] + current[upgraded..]).outlook() == expected
+
+  overruled = current.map(each => Reading { ..each, legacy_setting: Setting { fan: 70 } })
+  expect replayed([], overruled).outlook() == expected
+}
+
+test "time before a new batch's first command counts as 20% fan" {
+  readings = [reading(0, 1000), reading(10, 992)]
+  expect replayed([], readings).outlook() == replayed([], under_fan(20, readings)).outlook()
 }
