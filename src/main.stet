@@ -21,7 +21,7 @@
 //   `batch.with_margins` allows for the callers' clocks. A charge that leaves some leaf is saved as
 //   a removal, so all of that covers it too. `Reading.is_mistimed` allows for the server's clock.
 // - Leaf that's moved steadily is mistaken for moisture while its batch dries. `Gap.contents_at`
-//   tells them apart, and wither.tests checks it against simulated leaf.
+//   tells them apart, and gap.tests checks it against simulated leaf.
 // - A batch's drying is judged by air that wasn't ordered for it. A replay takes its air from
 //   `Orders`, and ordered_air.tests checks the finish that comes of that.
 // - Leaf that's lifted for a charge with a start is mistaken for moisture, even if it empties the
