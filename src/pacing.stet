@@ -55,10 +55,12 @@ pub spec fn Demand.is_well_paced(self, setting: Setting, time: Duration, watts: 
     and (@finishes_within(setting, allowed) or @is_flat_out(setting, watts))
 }
 
-// This is infinite if the setting dries nothing.
-pub fn Demand.hours_at(self, setting: Setting) -> F64 {
-  if @exposure <= 0.0 { 0.0 } else { @exposure / @air.drying_power(setting) }
+// This is infinite in air that has no drying power.
+fn Demand.hours_at(self, power: F64) -> F64 {
+  if @exposure <= 0.0 { 0.0 } else { @exposure / power }
 }
+
+fn Demand.strongest(self, heat: Heat) -> Setting { @air.strongest(@limit, @airflow, heat) }
 
 // The gentlest setting that finishes within `time`, or else the strongest that `heat` allows. Warm
 // air costs fuel and quality, so it's used only once the fan is at full speed.
@@ -74,7 +76,7 @@ fn Demand.setting_for(self, time: Duration, heat: Heat) -> Setting {
   warming_time = max(time, shortest_warming)
   if @is_met(Setting { fan: 100 }, warming_time) { return Setting { fan: 100 } }
 
-  var too_little: Warming = 0, enough: Warming = @air.strongest(@limit, @airflow, heat).warming
+  var too_little: Warming = 0, enough: Warming = @strongest(heat).warming
   while enough.units - too_little.units > 1 {
     invariant not @finishes_within(Setting { fan: 100, warming: too_little }, warming_time)
     invariant enough == 0 or too_little < enough
@@ -93,7 +95,7 @@ fn Demand.setting_for(self, time: Duration, heat: Heat) -> Setting {
 }
 
 fn Demand.is_met(self, setting: Setting, time: Duration) -> Bool {
-  @exposure <= 0.0 or @hours_at(setting) <= hours(time)
+  @exposure <= 0.0 or @hours_at(@air.drying_power(setting)) <= hours(time)
 }
 
 // A batch's setting for now, and when it should reach its target, if that's within the horizon.
@@ -106,31 +108,23 @@ pub spec fn Pace.is_at_rest(self, now: Moment) -> Bool {
 // Heat that comes free later, when a batch has finished with it.
 data Release { at: Moment, heat: Heat }
 
-// The heat that the batches paced so far have left for the rest. The earliest release is first.
+// The heat that the batches paced so far have left for the rest.
 pub type Heater { pub readonly spare: Heat, releases: List<Release> = [] }
+  claim every i in 1..@releases.size { @releases[i - 1].at <= @releases[i].at }
 
 pub fn Heater.new(capacity: Heat) -> Heater { Heater { spare: capacity } }
+
+fn Heater.release(edit self, heat: Heat, at: Moment) {
+  if heat == 0 { return }
+  @releases.insert(@releases.partition_point(release => release.at <= at), Release { at, heat })
+}
 
 // How soon a batch could be ready with all the heat that's left, both now and as it's released.
 // This is infinite if it would never dry.
 pub fn Heater.fewest_hours(self, demand: Demand, now: Moment) -> F64 {
-  Demand { exposure, air, limit, airflow } = demand
-  if exposure <= 0.0 { return 0.0 }
-
-  // As in `forecast`, spare heat that's too little to use now isn't counted on later.
-  var setting = air.strongest(limit, airflow, @spare)
-  var held: Heat = setting.heat(airflow), needed = exposure, from = now
-  for release in @releases {
-    if air.temperature + setting.warming >= limit { break }
-    done = air.drying_power(setting) * hours(release.at - from)
-    if done >= needed { break }
-    needed -= done
-    held += release.heat
-    from = release.at
-    setting = air.strongest(limit, airflow, held)
-  }
-
-  hours(from - now) + needed / air.drying_power(setting)
+  first = Stretch(now, demand, demand.strongest(@spare))
+  last = @forecast(first, deadline: now, (left, _, heat) => left.strongest(heat)).last
+  hours(last.from - now) + last.hours_needed()
 }
 
 // Paces a batch to be ready at `deadline`, and sets aside the heat that this takes.
@@ -141,58 +135,74 @@ pub fn Heater.pace(edit self, demand: Demand, now: Moment, deadline: Moment) -> 
   claim (result.ready_at else now) <= now + 168h
   claim if demand.exposure <= 0.0 { result.is_at_rest(now) }
 
-  setting = demand.setting_for(deadline - now, @spare)
-  @spare -= setting.heat(demand.airflow)
-  first = Stretch { from: now, demand, setting }
-  ready_at = forecast(first, deadline, edit @releases)
-  @releases.sort_by(release => release.at)
+  first = Stretch(now, demand, demand.setting_for(deadline - now, @spare))
+  Forecast { last, held, releases_taken } =
+    @forecast(first, deadline, (left, time, heat) => left.setting_for(time, heat))
+  ready_at = last.ready_at()
+
+  // What it doesn't use of the heat that it takes over is passed straight on.
+  @spare -= first.heat()
+  @releases.remove_range(0, releases_taken)
+  @release(held - last.heat(), last.from)
+  if ready_at is some(at) { @release(last.heat(), at) }
+
   is_too_late = ready_at is some(at) and at > now + horizon
-  Pace { setting, ready_at: if is_too_late { none } else { ready_at } }
+  Pace { setting: first.setting, ready_at: if is_too_late { none } else { ready_at } }
+}
+
+// The stretch in which a batch finishes, the heat that it holds by then, and how many of the
+// heater's releases went into that.
+data Forecast { last: Stretch, held: Heat, releases_taken: Size }
+
+// A batch that's behind takes over the heat that others release, and `choose` gives its setting for
+// the time and the heat that it then has. Without that, a humid night's later batches would seem to
+// need days. Spare heat that the first stretch doesn't use isn't counted on later.
+fn Heater.forecast(
+  self,
+  first: Stretch,
+  deadline: Moment,
+  choose: fn(Demand, Duration, Heat) -> Setting,
+) -> Forecast {
+  claim if first.demand.exposure <= 0.0 { identical(result.last, first) }
+
+  var last = first, held: Heat = first.heat(), releases_taken: Size = 0
+  for release in @releases {
+    invariant if first.demand.exposure <= 0.0 { identical(last, first) }
+
+    if not last.wants_heat_at(release.at, deadline) { break }
+    held += release.heat
+    releases_taken += 1
+    left = last.demand_at(release.at)
+    last = Stretch(release.at, left, choose(left, deadline - release.at, held))
+  }
+
+  Forecast { last, held, releases_taken }
 }
 
 // A part of a forecast in which the setting stays the same. `demand` is what's left at its start.
-data Stretch { from: Moment, demand: Demand, setting: Setting }
+// Its air's drying `power` is kept, since that's costly to work out and a plan needs it often.
+data Stretch { from: Moment, demand: Demand, setting: Setting, power: F64 }
+
+fn Stretch.new(from: Moment, demand: Demand, setting: Setting) -> Stretch {
+  Stretch { from, demand, setting, power: demand.air.drying_power(setting) }
+}
+
+fn Stretch.heat(self) -> Heat { @setting.heat(@demand.airflow) }
+
+fn Stretch.hours_needed(self) -> F64 { @demand.hours_at(@power) }
 
 fn Stretch.ready_at(self) -> Moment? {
   claim if @demand.exposure <= 0.0 { result == @from }
 
-  seconds = try (@demand.hours_at(@setting) * 3_600.0).floor().to_int(0, horizon.seconds())
+  seconds = try (@hours_needed() * 3_600.0).floor().to_int(0, horizon.seconds())
   @from + Duration.from_seconds(seconds)
 }
 
 fn Stretch.wants_heat_at(self, at: Moment, deadline: Moment) -> Bool {
   is_below_limit = @demand.air.temperature + @setting.warming < @demand.limit
-  is_below_limit and not @demand.is_met(@setting, max(at, deadline) - @from)
+  is_below_limit and @demand.exposure > 0.0 and @hours_needed() > hours(max(at, deadline) - @from)
 }
 
-// The stretch that follows if the batch may have `heat` from `at` on.
-fn Stretch.repaced(self, at: Moment, deadline: Moment, heat: Heat) -> Stretch {
-  done = @demand.air.drying_power(@setting) * hours(at - @from)
-  demand = Demand { ..@demand, exposure: @demand.exposure - done }
-  Stretch { from: at, demand, setting: demand.setting_for(deadline - at, heat) }
-}
-
-// When a batch should be ready. One that's behind takes over the heat that others release, and
-// releases it in turn. Without that, a humid night's later batches would seem to need days.
-fn forecast(first: Stretch, deadline: Moment, edit releases: List<Release>) -> Moment? {
-  claim if first.demand.exposure <= 0.0 { result == first.from }
-
-  var stretch = first, held: Heat = first.setting.heat(first.demand.airflow)
-  while releases.find_min_by(release => release.at) is some(next)
-      and stretch.wants_heat_at(releases[next].at, deadline) {
-    invariant if first.demand.exposure <= 0.0 { identical(stretch, first) }
-
-    release = releases.swap_remove(next)
-    held += release.heat
-    stretch = stretch.repaced(release.at, deadline, held)
-  }
-
-  used = stretch.setting.heat(stretch.demand.airflow)
-  if used < held {
-    releases.push(Release { at: stretch.from, heat: held - used })
-  }
-
-  ready_at = try stretch.ready_at()
-  if used > 0 { releases.push(Release { at: ready_at, heat: used }) }
-  ready_at
+fn Stretch.demand_at(self, at: Moment) -> Demand {
+  Demand { ..@demand, exposure: @demand.exposure - @power * hours(at - @from) }
 }
