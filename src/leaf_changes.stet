@@ -36,40 +36,19 @@ fn ChangeForm.to_change(self, loaded_at: Moment, now: Moment) -> LeafChange {
   started_at = reported_time.resolve(@started_at, now)
   finished_at = reported_time.resolve(@finished_at, now)
   error.check(started_at <= finished_at, "A change can't finish before it starts.")
-  error.check(started_at >= loaded_at - reported_time.max_skew, "The batch wasn't loaded then.")
+  reported_time.require_after_loading(started_at, loaded_at)
   error.check(@kind is :added or @moisture_percent is none, "Only added leaf has its own moisture.")
+  error.check(
+    not @lacks_finish(now),
+    "That change started over 15 minutes ago, so send its finished_at.",
+  )
+
   movement: Movement = match @kind {
     :added => :added(@weight_kg, @moisture_percent)
     :removed => :removed(@weight_kg)
   }
 
   LeafChange { movement, started_at, finished_at }
-}
-
-// The removal that a charge makes, from `started_at` until now.
-pub fn for_charge(
-  roller: Str,
-  weight_kg: LeafWeight,
-  started_at: Moment,
-  loaded_at: Moment,
-  now: Moment,
-) -> LeafChange {
-  claim if succeeds {
-    result.movement == :removed(weight_kg)
-      and result.roller == roller
-      and result.started_at == min(started_at, now)
-      and result.finished_at == now
-  }
-
-  form = ChangeForm {
-    kind: :removed,
-    weight_kg,
-    moisture_percent: none,
-    started_at,
-    finished_at: none,
-  }
-
-  LeafChange { ..form.to_change(loaded_at, now), roller }
 }
 
 data ChangeView {
@@ -98,10 +77,6 @@ fn change_view(id: Str, change: LeafChange) -> ChangeView {
 fn record_change(caller: SignedIn<Text>, request: Request, id: Str, form: ChangeForm) -> Response {
   database.write(request, caller, (state, tx) => {
     change = form.to_change(state.withering_batch(id).loaded_at, tx.now)
-    error.check(
-      not form.lacks_finish(tx.now),
-      "That change started over 15 minutes ago, so send its finished_at.",
-    )
     change_id = tx.new_id()
     state.record_change(id, change_id, change)
     http.json_of(201, change_view(change_id, change))

@@ -11,3 +11,8 @@ pub fn resolve(given: Moment?, now: Moment) -> Moment {
   error.check(at <= now + max_skew, "That time is in the future.", code: "future_time")
   min(at, now)
 }
+
+// Work on a batch can't start before its loading, except by as much as a clock may be out.
+pub fn require_after_loading(started_at: Moment, loaded_at: Moment) {
+  error.check(started_at >= loaded_at - max_skew, "The batch wasn't loaded then.")
+}

@@ -6,7 +6,7 @@ import server/verbs { Verbs }
 import ./batches { unloading }
 import ./charges { Charge }
 import ./leaf_change { LeafChange }
-import ./leaf_changes
+import ./reported_time
 import ./state { database, State }
 import ./units { LeafWeight, Name }
 
@@ -29,6 +29,15 @@ fn Portion.started_at(self) -> Moment? {
     :last(_, started_at) => started_at
     :all_as_estimated => none
   }
+}
+
+// When workers began to lift it, if they said. That has to be between the loading and now.
+fn Portion.checked_start(self, loaded_at: Moment, now: Moment) -> Moment? {
+  claim if succeeds { result == @started_at().map(start => min(start, now)) }
+
+  start = reported_time.resolve(try @started_at(), now)
+  reported_time.require_after_loading(start, loaded_at)
+  start
 }
 
 fn RollForm.portion(self) -> Portion {
@@ -62,28 +71,39 @@ fn roll_batch(caller: SignedIn<Text>, request: Request, id: Str, form: RollForm)
         and (old state).gives_estimate_before(id, rolled, min(start, tx.now) - 2m)
     }
 
+    // A charge that leaves some leaf is saved as a removal, from its start until now.
+    claim if succeeds and portion is :part(given, start) {
+      any change_id: Text {
+        state.leaf_changes.row((id, change_id)) is some(removal)
+          and removal.movement == :removed(given)
+          and removal.roller == form.roller
+          and removal.started_at == min(start, tx.now)
+          and removal.finished_at == tx.now
+      }
+    }
+
     batch = state.withering_batch(id)
+    lifted_from = portion.checked_start(batch.loaded_at, tx.now)
     weight = match portion {
       :part(given, _) | :last(given, _) => given
       :all_as_estimated => batch.estimate.weight
     }
 
-    // A last charge's removal is checked like any other, but only its start is used.
-    removal: LeafChange? = if portion.started_at() is some(started_at) {
-      leaf_changes.for_charge(form.roller, weight, started_at, batch.loaded_at, tx.now)
-    } else {
-      none
-    }
-
     charge = start_charge(edit state, form.roller, weight, batch.recipe.rolling_time(), tx.now)
-    if portion is :part(_, _) and removal is some(change) {
-      state.record_change(id, tx.new_id(), change)
+    if portion is :part(_, _) and lifted_from is some(started_at) {
+      state.record_change(id, tx.new_id(), removal_for(charge, started_at))
     } else {
-      _ = state.unload(id, :rolled, tx.now, lifted_from: removal?.started_at)
+      _ = state.unload(id, :rolled, tx.now, lifted_from)
     }
 
     http.json_of(200, charge)
   })
+}
+
+// A charge's leaf is being lifted until its roller starts.
+fn removal_for(charge: Charge, started_at: Moment) -> LeafChange {
+  Charge { roller, starts_at, weight_kg, .. } = charge
+  LeafChange { movement: :removed(weight_kg), started_at, finished_at: starts_at, roller }
 }
 
 fn start_charge(
