@@ -139,6 +139,12 @@ fn with_margins(changes: [LeafChange]) -> List<Handling> {
   })
 }
 
+// A weight from before the loading is of an empty trough, or of the batch before. But once the
+// batch has had a command, every report has to be kept for the one that it replaces.
+pub fn Batch.keeps_reading_from(self, at: Moment) -> Bool {
+  at >= @loaded_at or @estimate.latest is not none
+}
+
 // Whether its controller has gone without reporting for as long as a command lasts. If the clock
 // has been set back to before its newest reading, nothing is known of that reading's age.
 pub fn Batch.is_silent(self, now: Moment) -> Bool {

@@ -90,18 +90,13 @@ fn report(
   database.write(request, rules.caller(controller).ignore_idempotency_key(), (state, tx) => {
     access.require_controller(tx, trough)
     at = reported_time.resolve(form.measured_at, tx.now)
-
-    // A weight from before the loading is of an empty trough, or of the batch before. But once the
-    // batch has had a command, every report has to be kept for the one that it replaces.
-    if state.batch_in(trough) is some((id, batch))
-        and (at >= batch.loaded_at or batch.estimate.latest is not none) {
+    if state.batch_in(trough) is some((id, batch)) and batch.keeps_reading_from(at) {
       reading = Reading {
         at,
         weight: form.weight_kg,
         air: Air { temperature: form.air_celsius, humidity: form.humidity_percent },
         last_command: state.commands.get(trough),
-        is_mistimed: at < batch.loaded_at
-          or (form.measured_at is none and state.is_clock_behind(id, tx.now)),
+        is_mistimed: state.is_mistimed(id, at, has_own_time: form.measured_at is not none),
       }
 
       state.record_reading(id, tx.new_id(), reading)

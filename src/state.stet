@@ -184,11 +184,16 @@ pub fn State.record_reading(edit self, id: Str, reading_id: Str, reading: Readin
   @reestimate(id)
 }
 
-// Whether the clock has been set back to before the batch's newest reading, or the finish of one of
-// its leaf changes.
-pub fn State.is_clock_behind(self, id: Str, now: Moment) -> Bool {
-  now < (@batches.get(id)?.estimate.latest?.at else now)
-    or history(@leaf_changes, id).any(change => now < change.finished_at)
+// Whether a reading at this time may be out of place in the batch's history. One that has no time
+// of its own gets the server's, whose clock may have been set back.
+pub fn State.is_mistimed(self, id: Str, at: Moment, has_own_time: Bool) -> Bool {
+  at < @withering_batch(id).loaded_at or (not has_own_time and @has_history_after(id, at))
+}
+
+// Whether the batch's newest reading, or the finish of one of its leaf changes, is later than this.
+fn State.has_history_after(self, id: Str, at: Moment) -> Bool {
+  at < (@batches.get(id)?.estimate.latest?.at else at)
+    or history(@leaf_changes, id).any(change => at < change.finished_at)
 }
 
 pub fn State.record_change(edit self, id: Str, change_id: Str, change: LeafChange) {
