@@ -126,7 +126,8 @@ test "an empty trough is stopped, and a batch for an idle roller is warmed to it
   })
 }
 
-test "heat moves to a drier batch only once the other trough has given it up" with scenarios {
+test "heat moves to a batch that goes ahead only once the other trough has given it up"
+    with scenarios {
   with_rivals((first, second) => {
     power_loss()
     start([])

@@ -19,8 +19,8 @@ const learning_exposure = 2.0
 // Totals since the first weighing. `log_water_lost` is the fall in the logarithm of the water.
 data Point { at: Moment, exposure: F64 = 0.0, log_water_lost: F64 = 0.0, percent_lost: F64 = 0.0 }
 
-// How far leaf has dried. It adds up only the spells between leaf changes, so leaf that's mixed in
-// neither shows as a step nor dilutes the drying that came before it.
+// How far leaf has dried, during leaf changes as well as between them. It adds up only what lost
+// water did, so leaf that's mixed in neither shows as a step nor dilutes the drying before it.
 pub type Dried { log_water: F64 = 0.0, percent: F64 = 0.0 }
 
 pub fn Dried.new() -> Dried { Dried {} }

@@ -16,16 +16,14 @@
 //   every batch that it loads.
 // - A batch whose scale has failed gets warm air. `State.rules` rules that out for every command,
 //   and `overview.plan_view` for the plan.
-// - Recorded leaf is mistaken for moisture. `wither.recorded_leaf_is_not_moisture` and
-//   `Gap.may_close_as` rule that out for an estimate, and `State.rules` that a saved one is stale.
-//   `batch.with_margins` allows for the callers' clocks. A charge that leaves some leaf is saved as
-//   a removal, so all of that covers it too. `Reading.is_mistimed` allows for the server's clock.
-// - Leaf that's moved steadily is mistaken for moisture while its batch dries. `Gap.contents_at`
-//   tells them apart, and gap.tests checks it against simulated leaf.
+// - Recorded leaf is mistaken for moisture, whether it's added, removed or lifted for a charge.
+//   `wither.recorded_leaf_is_not_moisture` rules that out for leaf that didn't dry meanwhile. If it
+//   did, `Gap.may_close_as` limits the error, and gap.tests checks `Gap.contents_at` against
+//   simulated leaf. `rolling.roll_batch` claims that the lifting of a charge with a start is
+//   ignored, even if it empties the trough, and `State.rules` that no saved estimate is stale.
+//   `batch.with_margins` allows for the callers' clocks, and `State.is_mistimed` for the server's.
 // - A batch's drying is judged by air that wasn't ordered for it. A replay takes its air from
 //   `Orders`, and ordered_air.tests checks the finish that comes of that.
-// - Leaf that's lifted for a charge with a start is mistaken for moisture, even if it empties the
-//   trough. The claims in `rolling.roll_batch` rule that out.
 // - The scale contradicts a removal, and nobody is told. `wither.warnings_follow_history` says that
 //   an estimate flags it, and `overview.plan_view` that the plan shows the flag.
 // - A batch is late while there's air that it could have. `plan.is_well_paced` rules that out.

@@ -64,7 +64,8 @@ test "a late record that would empty the trough is refused, and one that nearly 
 data Work { from: Int, to: Int, gain: Int }
 data Weighing { at: Int, weight: Int }
 
-// The ticket's rule, followed a minute at a time. The only impossible weight here is 0.
+// Whether the first usable weight after some removal is over 5% above the records, worked out a
+// minute at a time. The only impossible weight here is 0.
 fn should_warn(records: [Work], weighings: [Weighing]) -> Bool {
   var on_record = 1_000, follows_removal = false
   for minute in 0..=60 {

@@ -34,7 +34,7 @@ test "of two like batches on one roller, one is hurried and the other held back"
   expect entries[0].pace.setting.warming > 0 and entries[1].pace.setting.fan == 84
 }
 
-test "the driest batch goes first, to the roller that's free first" {
+test "the batch that could be ready soonest goes first, to the roller that's free first" {
   batches = [batch("wet", 9.0), batch("dry", 5.0), batch("middle", 7.0)]
   entries = make(batches, rollers_free_in([390m, 6h]), 500, start)
   expect timetable(entries) == ["dry r2 360", "middle r1 390", "wet r2 420"]
@@ -55,7 +55,7 @@ test "a batch that won't dry doesn't hold up a roller" {
   expect timetable(entries) == ["a r1 360", "stuck unplanned"]
 }
 
-test "with no rollers, batches are held back" {
+test "with no rollers, a batch gets the gentlest air if that dries it within a week" {
   entries = make([batch("a", 10.0)], rollers_free_in([]), 500, start)
   expect timetable(entries) == ["a unplanned"] and entries[0].pace.setting == gentlest
 }
@@ -80,8 +80,8 @@ fn shared_out(grams: Int, turns: [Turn]) -> List<Int> {
   List.filled_by(turns.size, at => grams / turns.size + if at < grams % turns.size { 1 } else { 0 })
 }
 
-// The tickets' rules for batches that are ready, followed a minute at a time. Each roller that's
-// idle, in order of name, gives a turn to the first batch whose turns can't yet hold it.
+// The charges of batches that are ready, worked out a minute at a time. Each roller that's idle, in
+// order of name, gives a turn to the first batch whose turns can't yet hold it.
 fn rolled_by_the_minute(machines: [Machine], queue: [Waiting]) -> List<Text> {
   var busy_until = machines.map(machine => Int(machine.waits)), log = List<Text>()
   var batch_at = 0, turns = List<Turn>(), minute = 0
