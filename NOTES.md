@@ -21,6 +21,9 @@
 12. Putting a roller changes only the settings that were sent.
 
 ## Other rules
+These are the ones that neither SPEC.md nor README.md gives.
+
+### Planning and warm air
 - Partly rolled batches go first, by when their first standing charges were recorded. After them,
   each next place for the rollers and the heater goes to the batch that could be ready soonest with
   the heat that those ahead of it leave, both now and as they finish. Ties go by loading order.
@@ -33,11 +36,11 @@
 - Whoever loads a batch chooses its temperature limit, up to 60 degrees.
 - Warm air is used only at full fan. A loaded trough's fan never runs below 20%, so a batch that
   waits long for a roller goes on drying past its target. An empty trough's fan is stopped.
-- A command lasts ten minutes. Its heat goes to no other trough until it's replaced or runs out, so
-  a controller may briefly get less warm air than the plan shows.
-- A changed heater capacity, temperature limit or airflow reaches a controller at its next report,
-  and so does a batch's first charge. Until the commands in force fit the new capacity, no warm air
-  is assigned.
+- A command's heat goes to no other trough until it's replaced or runs out, so a controller may
+  briefly get less warm air than the plan shows.
+- Once the heater's capacity is lowered, no warm air is assigned until the commands in force fit it.
+
+### Estimates
 - Leaf that's added with no moisture counts as being as wet as the batch.
 - Between two weighings, the leaf in a trough is taken to be well mixed and to lose a steady share
   of its weight, which says how wet it was as it was moved. If that would take over 63% an hour, or
@@ -48,12 +51,10 @@
   even over time.
 - Whether a leaf change would empty or overload its trough is judged with whole changes, in the
   order of their starts.
-- A trough whose newest reading is ten minutes old is planned with no warm air. Its finishing time
-  counts from now at its last known moisture, and the plan warns of it. The same goes after the
-  server's clock is set back, until it passes that reading's time again.
-- A batch is planned once it has a reading. It has no finishing time or roller if it wouldn't be
-  ready in a week. A roller that won't be free within a week is left out, and with no rollers a
-  batch is paced to take a week, even if that needs warm air.
+- If a batch's first usable weight is over 1% below its loaded weight, its leaf was still being
+  spread. Its drying is then measured from the heaviest usable weight of its first 30 minutes,
+  before any leaf change. Ties go to the earliest. Earlier weights have no bearing on its rate,
+  finish or settings.
 - A weight that would mean a moisture outside 1% to 99% is ignored, and the plan warns of it.
   Drying before a leaf change can explain a weight, unless it's under a twentieth of the weight on
   record or the scale's last weight was impossible.
@@ -68,19 +69,21 @@
 - Readings with the very same time count in the order that they arrived.
 - Each part of the time between two readings counts with the fan and warm air that were ordered for
   it, however late they were sent, and with the later reading's intake air. Once a command has run
-  out, that's its fan alone.
-- An impossible weight doesn't contradict a removal.
+  out, that's its fan alone. Time before the first command on record counts as 20% fan, or with the
+  setting that an early release saved in the reading.
 - Any request is refused if a leaf change would then empty its trough, or take it past 100,000 kg.
   The message suggests checking the change's weight and giving an earlier start.
-- Any batch may be rolled on any free roller that can take the charge, whatever the plan says. The
-  roller comes free by itself after the batch's rolling time.
+- Each withering batch is estimated afresh at startup. If that fails, it's logged, and waits for the
+  batch's next reading or leaf change. Until then, a batch from before there were charges is planned
+  at its present weight.
+
+### Rolling, equipment and people
+- A charge may go to any free roller that can take it, whatever the plan says. The roller comes free
+  by itself after the batch's rolling time.
 - A roll is refused first for its form, then its batch, its start, its roller (unknown, busy or too
   small), and last as an impossible change.
-- A batch that leaves its trough can't be changed. Its estimate and its leaf changes are kept, and
-  its readings are deleted.
+- A batch that leaves its trough keeps its estimate and its leaf changes. Its readings are deleted.
 - A trough can't be removed while it holds a batch or draws warm air, nor a roller while it rolls.
 - A person can be added with a role up to the caller's own, and removed only by a higher role.
 - A controller's key outlasts the officer who issued it.
 - Reminders are asked for, and never pushed.
-- The quotas are 200 troughs, 100 rollers, and 20,000 readings and 1,000 leaf changes for a batch.
-  A report that's past the quota gets no command.
