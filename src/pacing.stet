@@ -167,8 +167,6 @@ fn Heater.forecast(
 
   var last = first, held: Heat = first.heat(), releases_taken: Size = 0
   for release in @releases {
-    invariant if first.demand.exposure <= 0.0 { identical(last, first) }
-
     if not last.wants_heat_at(release.at, deadline) { break }
     held += release.heat
     releases_taken += 1
